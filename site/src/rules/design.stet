@@ -1,0 +1,59 @@
+// What a designer makes: one screen's blocks, and the requests that they wait for.
+
+pub const max_ms = 60_000
+pub const min_height = 40
+pub const max_height = 400
+
+pub type Id = Size
+pub type Ms = Int where 0 <= it <= max_ms, "must be from 0 to 60,000 ms"
+pub type Height = Int where min_height <= it <= max_height, "must be from 40 to 400 px"
+
+pub data Request {
+  key id: Id,
+  name: Text,
+  // It's sent `pause` after this earlier request is answered, or else after the screen opens.
+  after: Id? = none,
+  pause: Ms = 0,
+  // How long the response takes in the designer's own run, at its fastest and at its slowest.
+  delay: Ms,
+  fast: Ms,
+  slow: Ms,
+  timeout: Ms,
+  // Whether a response that comes after the timeout may replace the error screen.
+  allows_late: Bool = false,
+} where fast <= slow
+
+pub table Style | label: Str {
+  spinner       | "Spinner"
+  skeleton      | "Skeleton"
+}
+
+// It appears if its block is still waiting `delay` after the screen opens.
+pub data Placeholder { style: Style, delay: Ms, minimum: Ms }
+
+pub table Kind  | label: Str      | height: Height {
+  heading       | "Heading"       | 44
+  flight        | "Flight"        | 88
+  passenger     | "Passenger"     | 56
+  seat_map      | "Seat map"      | 170
+  bags          | "Bags"          | 96
+  offer         | "Offer"         | 72
+  notice        | "Notice"        | 56
+  boarding_pass | "Boarding pass" | 180
+  button        | "Button"        | 56
+}
+
+pub data Block {
+  key id: Id,
+  name: Text,
+  kind: Kind,
+  height: Height,
+  needs: List<Id> = [],
+  placeholder: Placeholder? = none,
+  // Whether it takes its full height even before its content has come.
+  keeps_space: Bool = false,
+  // How long after a button appears the passenger taps it, if they do.
+  tap_after: Ms? = none,
+} where tap_after is none or kind == :button
+
+pub data Design { requests: List<Request> = [], blocks: List<Block> = [] }

@@ -1,0 +1,70 @@
+// Works out when each request is sent and answered, given how long each response takes.
+import ./design { Id, Ms, Request }
+import ./outcome { Outcome, Timeout, both }
+
+// What became of one request. It's never sent if the one that it follows has failed.
+pub data Exchange { key request: Id, sent: Int?, outcome: Outcome }
+
+// A response can't be used before it has arrived, nor at all if it's late and that isn't allowed.
+pub spec fn is_honest(exchange: Exchange, request: Request, delay: Ms) -> Bool {
+  exchange.request == request.id
+    and if exchange.outcome.ready_at() is some(ready) {
+      exchange.sent is some(sent)
+        and sent + delay <= ready
+        and (delay <= request.timeout or request.allows_late)
+    } else {
+      true
+    }
+}
+
+// `delays` has a response time for each request.
+pub fn exchange_all(requests: [Request], delays: [Ms]) -> List<Exchange> {
+  require delays.size == requests.size
+  claim result.size == requests.size
+  claim every i in 0..requests.size { is_honest(result[i], requests[i], delays[i]) }
+  claim if every i in 0..requests.size { delays[i] <= requests[i].timeout } {
+    every done in result { done.outcome is :on_time(_) }
+  }
+
+  var exchanges = List<Exchange>()
+  for i, request in requests {
+    before = if request.after is some(id) { wait_for([id], exchanges) } else { Outcome.on_time(0) }
+    exchanges.push(send(request, delays[i], before))
+  }
+
+  exchanges
+}
+
+fn send(request: Request, delay: Ms, before: Outcome) -> Exchange {
+  cleared = before.ready_at()
+    else return Exchange { request: request.id, sent: none, outcome: before }
+  sent = cleared + request.pause
+  Exchange { request: request.id, sent, outcome: both(before, answer(request, sent, delay)) }
+}
+
+// A response that arrives at the very moment of its timeout is on time.
+fn answer(request: Request, sent: Int, delay: Ms) -> Outcome {
+  if delay <= request.timeout { return :on_time(sent + delay) }
+  timeout = Timeout { at: sent + request.timeout, request: request.id }
+  if request.allows_late { :recovered(timeout, sent + delay) } else { :failed(timeout) }
+}
+
+// How it turns out to wait for all of these requests.
+pub fn wait_for(needs: [Id], exchanges: [Exchange]) -> Outcome {
+  claim if result.ready_at() is some(ready) {
+    every done in exchanges {
+      if needs.has(done.request) { done.outcome.ready_at() is some(at) and at <= ready }
+    }
+  }
+
+  claim (result is :on_time(_)) == every done in exchanges {
+    if needs.has(done.request) { done.outcome is :on_time(_) }
+  }
+
+  var all = Outcome.on_time(0)
+  for exchange in exchanges {
+    if needs.has(exchange.request) { all = both(all, exchange.outcome) }
+  }
+
+  all
+}
