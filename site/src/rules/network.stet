@@ -28,7 +28,12 @@ pub fn exchange_all(requests: [Request], delays: [Ms]) -> List<Exchange> {
 
   var exchanges = List<Exchange>()
   for i, request in requests {
-    before = if request.after is some(id) { wait_for([id], exchanges) } else { Outcome.on_time(0) }
+    before: Outcome = if request.after is some(id) {
+      wait_for([id], exchanges)
+    } else {
+      :on_time(0)
+    }
+
     exchanges.push(send(request, delays[i], before))
   }
 
@@ -57,11 +62,17 @@ pub fn wait_for(needs: [Id], exchanges: [Exchange]) -> Outcome {
     }
   }
 
+  claim if result.ready_at() != 0 {
+    any done in exchanges {
+      needs.has(done.request) and done.outcome.ready_at() == result.ready_at()
+    }
+  }
+
   claim (result is :on_time(_)) == every done in exchanges {
     if needs.has(done.request) { done.outcome is :on_time(_) }
   }
 
-  var all = Outcome.on_time(0)
+  var all: Outcome = :on_time(0)
   for exchange in exchanges {
     if needs.has(exchange.request) { all = both(all, exchange.outcome) }
   }

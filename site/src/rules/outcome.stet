@@ -4,21 +4,23 @@ import ./design { Id }
 
 pub data Timeout { at: Int, request: Id }
 
-pub type Outcome =
+pub type Ending =
   | on_time(at: Int)
   // There was a timeout, and then a late response that the designer allows.
   | recovered(timeout: Timeout, at: Int)
   | failed(timeout: Timeout)
 
+pub type Outcome = Ending where if it is :recovered(timeout, at) { timeout.at < at } else { true }
+
 // When everything that was waited for can be used, if it ever can.
-pub fn Outcome.ready_at(self) -> Int? {
+pub fn Ending.ready_at(self) -> Int? {
   match self {
     :on_time(at) | :recovered(_, at) => at
     :failed(_) => none
   }
 }
 
-pub fn Outcome.timeout(self) -> Timeout? {
+pub fn Ending.timeout(self) -> Timeout? {
   match self {
     :on_time(_) => none
     :recovered(timeout, _) | :failed(timeout) => timeout
@@ -26,7 +28,7 @@ pub fn Outcome.timeout(self) -> Timeout? {
 }
 
 // When there's first something to show, be it content or an error.
-pub fn Outcome.wait_ends(self) -> Int {
+pub fn Ending.wait_ends(self) -> Int {
   match self {
     :on_time(at) => at
     :recovered(timeout, _) | :failed(timeout) => timeout.at

@@ -1,0 +1,42 @@
+// Plays a design once, under one set of response times.
+import ./design { Block, Design, Ms }
+import ./network { Exchange }
+import ./outcome { Outcome }
+import ./promises
+import ./schedule { Phase, Schedule }
+
+// One block's part in a replay.
+pub data Lane { block: Block, wait: Outcome, schedule: Schedule }
+
+pub fn Lane.phase_at(self, time: Int) -> Phase { @schedule.phase_at(time) }
+
+// These are in the order of the design's requests and blocks.
+pub data Replay { exchanges: List<Exchange>, lanes: List<Lane> }
+
+// `delays` has a response time for each request.
+pub fn play(design: Design, delays: [Ms]) -> Replay {
+  require delays.size == design.requests.size
+  claim result.exchanges.size == delays.size
+  claim result.lanes.map(lane => lane.block) == design.blocks
+  claim every lane in result.lanes { promises.content_waits(design, delays, result, lane) }
+  claim every lane in result.lanes { promises.placeholder_stays(lane) }
+  claim every lane in result.lanes { promises.error_stays(design, delays, lane) }
+  claim every lane in result.lanes { promises.no_false_alarm(design, delays, lane) }
+  claim every lane in result.lanes { promises.no_needless_wait(result.exchanges, lane) }
+
+  exchanges = network.exchange_all(design.requests, delays)
+  lanes = design.blocks.map(block => play_block(block, exchanges))
+  Replay { exchanges, lanes }
+}
+
+fn play_block(block: Block, exchanges: [Exchange]) -> Lane {
+  claim promises.no_needless_wait(exchanges, result)
+
+  wait = network.wait_for(block.needs, exchanges)
+  Lane { block, wait, schedule: Schedule(block.placeholder, wait) }
+}
+
+// The moment after which nothing on the screen changes.
+pub fn Replay.settles_at(self) -> Int {
+  @lanes.map(lane => lane.schedule.content_at else lane.schedule.error_at).max() else 0
+}

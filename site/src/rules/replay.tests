@@ -1,0 +1,50 @@
+// Compares `play` with a kiosk that's written the plain way. It lives through each millisecond in
+// turn, and knows nothing of the future.
+import ./samples { Sketch, horizon }
+
+data Call { sent: Int? = none, answered: Int? = none, has_timed_out: Bool = false }
+
+fn tick_calls(edit calls: List<Call>, design: Design, now: Int) {
+  for i, request in design.requests {
+    before = if request.after is some(id) { copy calls[id] } else { Call { answered: 0 } }
+    edit call = calls[i]
+    if before.has_timed_out { call.has_timed_out = true }
+    if before.answered == now - request.pause { call.sent = now }
+
+    age = now - (call.sent else continue)
+    if age == request.delay and (age <= request.timeout or request.allows_late) {
+      call.answered = now
+    }
+
+    if age == request.timeout and call.answered is none { call.has_timed_out = true }
+  }
+}
+
+fn tick_block(phase: Phase, block: Block, calls: [Call], now: Int) -> Phase {
+  is_held = block.placeholder is some(it) and now - it.delay < it.minimum
+  if phase == :placeholder and is_held { return phase }
+  if block.needs.all(id => calls[id].answered is not none) { return :content }
+  if block.needs.any(id => calls[id].has_timed_out) { return :error }
+  if block.placeholder?.delay == now { :placeholder } else { phase }
+}
+
+test "a replay agrees at every millisecond with a kiosk that ticks" (sketch: Sketch) {
+  screen = sketch.design()
+  played = play(screen, sketch.delays())
+  var calls = List.filled(screen.requests.size, Call {})
+  var phases = List.filled(screen.blocks.size, Phase.blank)
+  var last_change = 0
+
+  for now in 0..horizon {
+    tick_calls(edit calls, screen, now)
+    for i, block in screen.blocks {
+      next = tick_block(phases[i], block, calls, now)
+      if next != phases[i] { last_change = now }
+      phases[i] = next
+    }
+
+    expect played.lanes.map(lane => lane.phase_at(now)) == phases
+  }
+
+  expect played.settles_at() == last_change
+}
