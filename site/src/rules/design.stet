@@ -56,4 +56,12 @@ pub data Block {
   tap_after: Ms? = none,
 } where tap_after is none or kind == :button
 
-pub data Design { requests: List<Request> = [], blocks: List<Block> = [] }
+// Whatever shows for less than `blink` has blinked, and a passenger picks the spot to touch `aim`
+// before the tap.
+pub data Checks { blink: Ms = 300, aim: Ms = 500 }
+
+pub data Design {
+  requests: List<Request> = [],
+  blocks: List<Block> = [],
+  checks: Checks = Checks {},
+}

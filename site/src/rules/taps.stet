@@ -1,0 +1,25 @@
+// A passenger aims at the middle of a button, and touches that spot a little later, whatever has
+// come to be there.
+import ./design { Checks }
+import ./layout
+import ./replay { Lane }
+
+// `button` and `hit` are positions among the lanes.
+pub data Tap { key button: Size, aimed_at: Int, at: Int, y: Int, hit: Size? }
+
+pub fn Tap.is_miss(self) -> Bool { @hit != @button }
+
+pub fn all(lanes: [Lane], checks: Checks) -> List<Tap> {
+  var found = List<Tap>()
+  for button, lane in lanes {
+    appears = lane.schedule.content_at else continue
+    at = appears + (lane.block.tap_after else continue)
+
+    // Nobody aims at a button before it's there.
+    aimed_at = max(appears, at - checks.aim)
+    y = layout.top_at(lanes, button, aimed_at) + lane.block.height / 2
+    found.push(Tap { button, aimed_at, at, y, hit: layout.find_at(lanes, y, at) })
+  }
+
+  found
+}
