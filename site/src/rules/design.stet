@@ -65,3 +65,7 @@ pub data Design {
   blocks: List<Block> = [],
   checks: Checks = Checks {},
 }
+
+pub fn Design.block(self, id: Id) -> read Block? { @blocks.first_where(block => block.id == id) }
+
+pub fn Design.block_name(self, id: Id) -> Str { @block(id)?.name else "" }

@@ -1,0 +1,20 @@
+// Ways for the page tests to read the page back.
+import test_tabs { BrowserTab, css }
+
+// `kiosk` is "fast", "own" or "slow".
+pub fn verdict(tab: BrowserTab, kiosk: Str) -> List<Text> { tab.texts(css("#{kiosk} .verdict li")) }
+
+// What each block of a kiosk shows, from the top down.
+pub fn phases(tab: BrowserTab, kiosk: Str) -> Text {
+  slots = "#{kiosk} .slot"
+  List
+    .filled_by(
+      tab.count(css(slots)),
+      i => tab.attribute(css("{slots}:nth-child({i + 1})"), "data-phase") else "",
+    )
+    .join(" ")
+}
+
+pub fn style(tab: BrowserTab, selector: Str) -> Text {
+  tab.attribute(css(selector), "style") else ""
+}

@@ -1,0 +1,28 @@
+// One replay of a design, with all that the page has to say about it.
+import ./design { Design, Id, Ms }
+import ./findings { Finding }
+import ./replay { Replay }
+import ./taps { Tap }
+
+pub data Run { delays: List<Ms>, played: Replay, taps: List<Tap>, findings: List<Finding> }
+
+pub fn Run.new(design: Design, delays: [Ms]) -> Run {
+  played = replay.play(design, delays)
+  Run {
+    delays,
+    taps: taps.all(played.lanes, design.checks),
+    findings: findings.find(played, design.checks),
+    played,
+  }
+}
+
+// The last moment at which a block changes, a response arrives or a button is tapped.
+pub fn Run.ends_at(self) -> Int {
+  var end = @played.settles_at()
+  for tap in @taps { end = max(end, tap.at) }
+  for i, exchange in @played.exchanges {
+    end = max(end, (exchange.sent else continue) + @delays[i])
+  }
+
+  end
+}

@@ -1,0 +1,19 @@
+.stage {
+  display: grid;
+  grid-template: auto minmax(0, 1fr) 3.3rem / repeat(3, minmax(0, 1fr));
+  gap: 6px 12px;
+  padding: 10px 16px 4px;
+  background: radial-gradient(90% 90% at 50% 35%, #1c2c4e, #0b1426);
+  color: #e9eefa;
+}
+.version { display: grid; grid-row: span 3; grid-template: subgrid / minmax(0, 1fr) }
+#own { --bezel: var(--signal) }
+#own h2 { color: var(--signal) }
+h2 { margin: 0; font-size: 0.9rem; text-align: center }
+h2 small { margin-inline-start: 0.3em; color: #a5b3cf; font-size: 0.75rem; font-weight: 400 }
+
+.verdict { margin: 0; padding: 0; overflow-y: auto; list-style: none; font-size: 0.75rem; line-height: 1.35; text-align: center }
+.verdict li { color: var(--blink) }
+.verdict .shift { color: var(--shift) }
+.verdict .steady { color: var(--steady) }
+.verdict :global(svg) { display: inline; margin-inline-end: 0.3em; vertical-align: -0.15em }

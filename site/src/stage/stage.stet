@@ -1,0 +1,32 @@
+// The designer's own run, between a fast one and a slow one.
+import icons { Icon }
+import ../rules/run { Run }
+import ../state/document
+import ../state/playback
+import ../state/runs
+import ../words
+import ./kiosk { Kiosk }
+
+pub view Stage() {
+  <section class="stage dark" aria-label="Replays" style.--time={playback.time}>
+    <Version id="fast" title="Fast" run={runs.fast}/>
+    <Version id="own" title="Your run" run={runs.own}/>
+    <Version id="slow" title="Slow" run={runs.slow}/>
+  </section>
+}
+
+view Version(id: HtmlName, title: Str, run: Run) {
+  <div class="version" id={id}>
+    <h2>"{title} " <small>"settles at {words.ms(run.played.settles_at())}"</small></h2>
+    <Kiosk run={run} time={playback.time}/>
+    <ul class="verdict">
+      for i, found in run.findings key i {
+        <li class.shift={found.problem.is_shift()}>
+          <Icon name={if found.problem.is_shift() { icons.move_vertical } else { icons.zap }}/>
+          {words.finding(document.design, found)}
+        </li>
+      }
+      if run.findings.is_empty() { <li class="steady"><Icon name={icons.check}/>"Steady"</li> }
+    </ul>
+  </div>
+}

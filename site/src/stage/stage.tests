@@ -1,0 +1,23 @@
+import test_tabs { css, open_tab }
+import ../reading { phases, style, verdict }
+
+with test_tabs
+
+test "the page opens on the missed tap, beside a fast and a slow version" {
+  tab = open_tab("/")
+  expect phases(tab, "fast") == "content content content content content content"
+  expect phases(tab, "slow") == "content content content placeholder blank content"
+  expect style(tab, "#own [data-block='6']").contains("--top: 506;")
+  expect style(tab, "#slow [data-block='6']").contains("--top: 324;")
+  expect style(tab, "#slow [data-block='4']").contains("--height: 72")
+}
+
+test "each version says when it settles and what goes wrong" {
+  tab = open_tab("/")
+  expect tab.texts(css(".version h2"))
+    == ["Fast settles at 230 ms", "Your run settles at 1,680 ms", "Slow settles at 3,900 ms"]
+  expect verdict(tab, "fast") == ["Steady"]
+  expect verdict(tab, "own")
+    == ["Passenger blinks for 130 ms", "Continue moves 98 px, 200 ms before the tap"]
+  expect verdict(tab, "slow") == ["Continue moves 84 px, 400 ms before the tap"]
+}

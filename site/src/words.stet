@@ -1,0 +1,15 @@
+// How the page words times and findings.
+import ./rules/design { Design }
+import ./rules/findings { Finding }
+
+pub fn ms(time: Int) -> Text { "{time.with_commas()} ms" }
+
+pub fn finding(design: Design, found: Finding) -> Text {
+  name = design.block_name(found.problem.block())
+  length = ms(found.until - found.from)
+  match found.problem {
+    :blink(_) => "{name} blinks for {length}"
+    :error_flash(_, _) => "{name} flashes an error for {length}"
+    :shift(_, _) => "{name} moves {found.distance.abs()} px, {length} before the tap"
+  }
+}
