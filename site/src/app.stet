@@ -1,5 +1,11 @@
+import widgets/tooltips
 import ./stage/stage { Stage }
+import ./timeline/transport { Transport }
 
 view Page() {
-  <main class="app"><Stage/></main>
+  <main class="app">
+    <Stage/>
+    <Transport/>
+    <tooltips.Tooltips/>
+  </main>
 }

@@ -18,3 +18,7 @@ pub fn phases(tab: BrowserTab, kiosk: Str) -> Text {
 pub fn style(tab: BrowserTab, selector: Str) -> Text {
   tab.attribute(css(selector), "style") else ""
 }
+
+pub fn clock(tab: BrowserTab) -> Int {
+  tab.texts(css(".clock"))[0].replace(",", "").replace(" ms", "").to_int() else panic("not a time")
+}

@@ -13,6 +13,11 @@ pub type Problem =
 // screen at `from`, and is tapped at `until`.
 pub data Finding { problem: Problem, from: Int, until: Int, distance: Int = 0 }
 
+// The moment at which a still picture shows it best.
+pub fn Finding.moment(self) -> Int {
+  if @problem.is_shift() { @until } else { @from }
+}
+
 // The block in which the passenger sees it.
 pub fn Problem.block(self) -> Id {
   match self {

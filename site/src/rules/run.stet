@@ -26,3 +26,9 @@ pub fn Run.ends_at(self) -> Int {
 
   end
 }
+
+pub fn Run.flickers(self, block: Id, time: Int) -> Bool {
+  @findings.any(
+    it => not it.problem.is_shift() and it.problem.block() == block and it.from <= time < it.until
+  )
+}

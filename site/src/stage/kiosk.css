@@ -37,3 +37,38 @@
 .bones { display: grid; align-content: center; gap: 0.5em; height: 100%; padding: 0 0.9em; background: #e0e6f0 }
 .bones i { height: 0.8em; border-radius: 1em; background: #c5cfe0 }
 .bones i + i { width: 55% }
+.flickers { box-shadow: 0 0 0 0.2em #f59e0b }
+
+.finger {
+  --mark: #14213d;
+  position: absolute;
+  top: calc(var(--top) * 0.25cqw);
+  left: 79%;
+  width: 2.5em;
+  height: 2.5em;
+  border: 0.16em dashed white;
+  border-radius: 50%;
+  background: color-mix(in srgb, var(--mark) 35%, transparent);
+  box-shadow: 0 0 0 0.16em var(--mark);
+  font-size: 4.6cqw;
+  translate: -50% -50%;
+  pointer-events: none;
+}
+.landed { --mark: #0c7a52; border-style: solid }
+.landed.missed { --mark: #d6175c }
+.finger span {
+  position: absolute;
+  right: -1.6em;
+  bottom: calc(100% + 0.6em);
+  max-width: 18em;
+  padding: 0.35em 0.7em;
+  overflow: hidden;
+  border-radius: 0.5em;
+  background: var(--mark);
+  box-shadow: 0 0.2em 0.6em #0005;
+  color: white;
+  font-size: 1.1em;
+  font-weight: 700;
+  text-overflow: ellipsis;
+  white-space: nowrap;
+}

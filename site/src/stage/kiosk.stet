@@ -2,9 +2,14 @@
 import icons { Icon }
 import ../rules/design { Block }
 import ../rules/layout
+import ../rules/replay { Lane }
 import ../rules/run { Run }
 import ../rules/schedule { Phase }
+import ../rules/taps { Tap }
 import ./content { Content }
+
+// How long a tap's mark stays on the screen, in milliseconds.
+const tap_lingers = 900
 
 // The style sheet scales the kiosk's own pixels to the room that it has.
 pub view Kiosk(run: Run, time: Int) {
@@ -16,6 +21,7 @@ pub view Kiosk(run: Run, time: Int) {
         phase = lane.phase_at(time)
         <div
           class="slot"
+          class.flickers={run.flickers(lane.block.id, time)}
           data-block={lane.block.id}
           data-phase={phase}
           style.--top={layout.top_at(@lanes, index, time)}
@@ -23,6 +29,9 @@ pub view Kiosk(run: Run, time: Int) {
         >
           <Face block={lane.block} phase={phase}/>
         </div>
+      }
+      for tap in run.taps if tap.aimed_at <= time < tap.at + tap_lingers {
+        <Finger tap={tap} lanes={@lanes} has_landed={time >= tap.at}/>
       }
     </div>
   </div>
@@ -38,4 +47,16 @@ view Face(block: Block, phase: Phase) {
     </div>
     :content => <Content block={block}/>
   }
+}
+
+// A ring where the passenger is aiming, and then a note of what they touched.
+view Finger(tap: Tap, lanes: [Lane], has_landed: Bool) {
+  <div class="finger" class.landed={has_landed} class.missed={tap.is_miss()} style.--top={tap.y}>
+    if has_landed {
+      touched = if tap.hit is some(index) { lanes[index].block.name } else { "nothing" }
+      <span>
+        if tap.is_miss() { "Missed! Tapped {touched}" } else { "Tapped {touched}" }
+      </span>
+    }
+  </div>
 }

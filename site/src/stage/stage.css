@@ -17,3 +17,5 @@ h2 small { margin-inline-start: 0.3em; color: #a5b3cf; font-size: 0.75rem; font-
 .verdict .shift { color: var(--shift) }
 .verdict .steady { color: var(--steady) }
 .verdict :global(svg) { display: inline; margin-inline-end: 0.3em; vertical-align: -0.15em }
+.verdict button { display: inline; color: inherit; font: inherit; text-align: inherit }
+.verdict button:hover { text-decoration: underline }

@@ -22,8 +22,10 @@ view Version(id: HtmlName, title: Str, run: Run) {
     <ul class="verdict">
       for i, found in run.findings key i {
         <li class.shift={found.problem.is_shift()}>
-          <Icon name={if found.problem.is_shift() { icons.move_vertical } else { icons.zap }}/>
-          {words.finding(document.design, found)}
+          <button class="plain" on.click={playback.seek(found.moment())}>
+            <Icon name={if found.problem.is_shift() { icons.move_vertical } else { icons.zap }}/>
+            {words.finding(document.design, found)}
+          </button>
         </li>
       }
       if run.findings.is_empty() { <li class="steady"><Icon name={icons.check}/>"Steady"</li> }
