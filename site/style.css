@@ -10,6 +10,33 @@
   --steady: light-dark(#0c7a52, #5fdba7);
   --blink: light-dark(#a35f00, #ffc15e);
   --shift: light-dark(#c81e5b, #ff8fb0);
+  --failure: light-dark(#d92d20, #f97066);
 }
 
-.app { display: grid; height: 100dvh }
+/* Each request has a color, which is none of those. */
+[data-hue="1"] { --hue: light-dark(#2563eb, #6ea2ff) }
+[data-hue="2"] { --hue: light-dark(#0b8f9e, #35cddd) }
+[data-hue="3"] { --hue: light-dark(#8b3fd9, #c293ff) }
+[data-hue="4"] { --hue: light-dark(#62870f, #b3d956) }
+[data-hue="5"] { --hue: light-dark(#8d6240, #d1a681) }
+[data-hue="0"] { --hue: light-dark(#566379, #a4b1c7) }
+.request-dot { display: inline-block; flex: none; width: 10px; height: 10px; margin-inline: 2px; border-radius: 50%; background: var(--hue) }
+
+/* A track runs from 0 to --span. A stretch on it has --from and --until, and a moment has --at. */
+.track {
+  position: relative;
+  background: linear-gradient(90deg, var(--border) 1px, transparent 0) 0 0 / calc(100% * var(--step) / var(--span));
+}
+.stretch, .moment { position: absolute; top: 50% }
+.stretch {
+  left: calc(100% * var(--from) / var(--span));
+  width: calc(100% * (var(--until) - var(--from)) / var(--span));
+  translate: 0 -50%;
+}
+.moment { left: calc(100% * var(--at) / var(--span)); translate: -50% -50% }
+
+.spell[data-phase="content"] { background: light-dark(#cfdcf1, #2b3c5c) }
+.spell[data-phase="error"] { background: var(--failure) }
+.spell[data-phase="placeholder"] { background: repeating-linear-gradient(120deg, #f6c453 0 4px, #fbe3a6 0 8px) }
+
+.app { display: grid; grid-template-rows: 1fr auto; height: 100dvh }

@@ -1,11 +1,11 @@
 import widgets/tooltips
 import ./stage/stage { Stage }
-import ./timeline/transport { Transport }
+import ./timeline/timeline { Timeline }
 
 view Page() {
   <main class="app">
     <Stage/>
-    <Transport/>
+    <Timeline/>
     <tooltips.Tooltips/>
   </main>
 }

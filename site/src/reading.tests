@@ -22,3 +22,13 @@ pub fn style(tab: BrowserTab, selector: Str) -> Text {
 pub fn clock(tab: BrowserTab) -> Int {
   tab.texts(css(".clock"))[0].replace(",", "").replace(" ms", "").to_int() else panic("not a time")
 }
+
+// Where something is drawn on its track, as in "380" for a moment or "0 380" for a stretch.
+pub fn drawn(tab: BrowserTab, selector: Str) -> Text {
+  style(tab, selector)
+    .replace(";", "")
+    .split(' ')
+    .list()
+    .filter(word => word.to_int() is not none)
+    .join(" ")
+}

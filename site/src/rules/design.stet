@@ -69,3 +69,9 @@ pub data Design {
 pub fn Design.block(self, id: Id) -> read Block? { @blocks.first_where(block => block.id == id) }
 
 pub fn Design.block_name(self, id: Id) -> Str { @block(id)?.name else "" }
+
+pub fn Design.request(self, id: Id) -> read Request? {
+  @requests.first_where(request => request.id == id)
+}
+
+pub fn Design.request_name(self, id: Id) -> Str { @request(id)?.name else "" }

@@ -32,3 +32,16 @@ pub fn Run.flickers(self, block: Id, time: Int) -> Bool {
     it => not it.problem.is_shift() and it.problem.block() == block and it.from <= time < it.until
   )
 }
+
+// Which of its three response times each request takes.
+pub type Pace = fast | own | slow
+
+pub fn Pace.run(self, design: Design) -> Run {
+  delays = design.requests.map(request => match self {
+    :fast => request.fast
+    :own => request.delay
+    :slow => request.slow
+  })
+
+  Run(design, delays)
+}

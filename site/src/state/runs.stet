@@ -1,9 +1,11 @@
 // The three runs that play side by side.
-import ../rules/run { Run }
+import ../rules/axis { Axis }
+import ../rules/run { Pace }
 import ./document
 
-pub live fast = Run(document.design, document.design.requests.map(request => request.fast))
-pub live own = Run(document.design, document.design.requests.map(request => request.delay))
-pub live slow = Run(document.design, document.design.requests.map(request => request.slow))
+pub live fast = Pace.fast.run(document.design)
+pub live own = Pace.own.run(document.design)
+pub live slow = Pace.slow.run(document.design)
 
 pub live end = max(@own.ends_at(), max(@fast.ends_at(), @slow.ends_at()))
+pub live scale = Axis(document.design)

@@ -1,0 +1,32 @@
+.timeline {
+  --row: 26px;
+  --names: 180px;
+  --end: 18px;
+  display: grid;
+  grid-template: auto minmax(0, 1fr) / minmax(0, 1fr);
+  height: 100%;
+  background: var(--background);
+  user-select: none;
+}
+header { display: flex; flex-wrap: wrap; align-items: center; justify-content: space-between; gap: 6px 16px; padding: 8px var(--end) 8px 12px }
+.legend { display: flex; gap: 14px; margin: 0; padding: 0; color: var(--muted-foreground); font-size: 0.75rem }
+.legend li { display: flex; align-items: center; gap: 5px }
+.legend i { width: 16px; height: 10px; border-radius: 2px }
+.legend b { color: var(--failure) }
+
+.scroller { overflow: hidden auto }
+.lines { position: relative }
+.line { display: grid; grid-template-columns: var(--names) minmax(0, 1fr); height: var(--row); padding-inline-end: var(--end) }
+.name { display: flex; align-items: center; gap: 7px; min-width: 0; padding: 0 10px 0 28px; font-size: 0.8125rem }
+.name span { overflow: hidden; text-overflow: ellipsis; white-space: nowrap }
+.name :global(svg) { flex: none; color: var(--muted-foreground) }
+
+.ruler { position: sticky; top: 0; z-index: 4; border-block: 1px solid var(--border); background: var(--muted) }
+.tick { color: var(--muted-foreground); font-size: 0.6875rem; white-space: nowrap; translate: 5px -50% }
+/* The slider can't be seen. It overhangs by half its thumb, so that the thumb is under the cursor. */
+.ruler input { position: absolute; inset: 0 -8px; width: calc(100% + 16px); max-width: none; height: 100%; margin: 0; opacity: 0; cursor: col-resize }
+.cursor { width: 12px; height: 18px; border: 1px solid #8a6500; border-radius: 3px 3px 7px 7px; background: var(--signal); pointer-events: none }
+input:focus-visible + .cursor { outline: 2px solid var(--ring); outline-offset: 1px }
+
+.overlay { position: absolute; inset: 0 var(--end) 0 var(--names); pointer-events: none }
+.playhead { width: 2px; height: 100%; background: #e5ae12 }

@@ -1,0 +1,80 @@
+// The designer's own run, with a track for each request and then for each block.
+import ../marks { KindIcon, RequestDot }
+import ../state/document
+import ../state/playback
+import ../state/runs
+import ../words
+import ./block_track { BlockTrack }
+import ./request_track { RequestTrack }
+import ./transport { Transport }
+import ./wires { Wires }
+
+pub view Timeline() {
+  <section
+    class="timeline"
+    aria-label="Timeline"
+    style.--span={runs.scale.span}
+    style.--step={runs.scale.step}
+  >
+    <header><Transport/><Legend/></header>
+    <div class="scroller">
+      <Ruler/>
+      <div class="lines">
+        <Requests/>
+        <Blocks/>
+        <div class="overlay">
+          <Wires/><i class="moment playhead" style.--at={playback.time}></i>
+        </div>
+      </div>
+    </div>
+  </section>
+}
+
+view Legend() {
+  <ul class="legend">
+    <li><i data-phase="placeholder" class="spell"></i>"Placeholder"</li>
+    <li><i data-phase="content" class="spell"></i>"Content"</li>
+    <li><i data-phase="error" class="spell"></i>"Error"</li>
+    <li><b>"▼"</b>"Timeout"</li>
+  </ul>
+}
+
+view Ruler() {
+  <div class="line ruler">
+    <span></span>
+    <div class="track" id="axis">
+      for at in 0..runs.scale.span by runs.scale.step {
+        <span class="moment tick" style.--at={at}>"{(F64(at) / 1000.0).to_fixed(1)} s"</span>
+      }
+      <input
+        type="range"
+        aria-label="Playhead"
+        aria-valuetext={words.ms(playback.time)}
+        min="0"
+        max={runs.scale.span}
+        step="10"
+        value={playback.time}
+        on.input={playback.seek(value)}
+      />
+      <i class="moment cursor" style.--at={playback.time}></i>
+    </div>
+  </div>
+}
+
+view Requests() {
+  for i, request in document.design.requests {
+    <div class="line">
+      <span class="name"><RequestDot request={request.id}/><span>{request.name}</span></span>
+      <RequestTrack request={request} sent={runs.own.played.exchanges[i].sent}/>
+    </div>
+  }
+}
+
+view Blocks() {
+  for lane in runs.own.played.lanes key lane.block.id {
+    <div class="line">
+      <span class="name"><KindIcon kind={lane.block.kind}/><span>{lane.block.name}</span></span>
+      <BlockTrack lane={lane}/>
+    </div>
+  }
+}
