@@ -25,10 +25,13 @@ pub fn clock(tab: BrowserTab) -> Int {
 
 // Where something is drawn on its track, as in "380" for a moment or "0 380" for a stretch.
 pub fn drawn(tab: BrowserTab, selector: Str) -> Text {
-  style(tab, selector)
-    .replace(";", "")
-    .split(' ')
-    .list()
-    .filter(word => word.to_int() is not none)
-    .join(" ")
+  declared = style(tab, selector)
+  names = if declared.contains("--from") { ["--from: ", "--until: "][..] } else { ["--at: "][..] }
+  names.map(name => Text((declared.cut_text(name).1 else "?").cut(';').0)).join(" ")
+}
+
+// Puts the pointer on a track at a moment, while the timeline is 5 seconds long.
+pub fn point_at_time(tab: BrowserTab, track: Str, time: Int) {
+  width = tab.bounding_box(css(track)).width
+  tab.point_at(css(track), width * F64(time) / 5000.0, 13.0)
 }

@@ -75,3 +75,15 @@ pub fn Design.request(self, id: Id) -> read Request? {
 }
 
 pub fn Design.request_name(self, id: Id) -> Str { @request(id)?.name else "" }
+
+// This and `change_block` do nothing if the id has gone, as it may have after an Undo.
+pub fn Design.change_request(edit self, id: Id, change: fn(edit Request)) {
+  if edit @requests.first_where(request => request.id == id) is some(found) { change(edit found) }
+}
+
+pub fn Design.change_block(edit self, id: Id, change: fn(edit Block)) {
+  if edit @blocks.first_where(block => block.id == id) is some(found) { change(edit found) }
+}
+
+// The nearest time that's a whole number of hundredths of a second.
+pub fn round_ms(time: F64) -> Ms { (time / 10.0).round().to_int_clamped(0, max_ms / 10) * 10 }

@@ -8,4 +8,6 @@ pub live own = Pace.own.run(document.design)
 pub live slow = Pace.slow.run(document.design)
 
 pub live end = max(@own.ends_at(), max(@fast.ends_at(), @slow.ends_at()))
-pub live scale = Axis(document.design)
+
+// This ignores a drag in progress, so that the track holds still under the pointer.
+pub live scale = Axis(document.saved)

@@ -2,6 +2,7 @@
 import icons { Icon }
 import ../rules/replay { Lane }
 import ../state/runs
+import ./handle { Handle }
 import ./wires { Joints }
 
 pub view BlockTrack(lane: Lane) {
@@ -25,7 +26,15 @@ pub view BlockTrack(lane: Lane) {
     }
     <Joints needs={lane.block.needs}/>
     if lane.schedule.content_at is some(appears) and lane.block.tap_after is some(after) {
-      <i class="moment tap" style.--at={appears + after}><Icon name={icons.pointer}/></i>
+      <Handle
+        class="moment tap"
+        knob={:tap(lane.block.id)}
+        label="Tap on {lane.block.name}"
+        origin={appears}
+        value={after}
+      >
+        <Icon name={icons.pointer}/>
+      </Handle>
     }
   </div>
 }

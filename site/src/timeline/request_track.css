@@ -23,6 +23,7 @@
   box-shadow: 0 1px 4px #0006;
 }
 .reading {
+  z-index: 1;
   padding: 0 3px;
   border-radius: 3px;
   background: var(--background);

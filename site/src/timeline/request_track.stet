@@ -4,6 +4,7 @@ import ../rules/design { Request }
 import ../state/document
 import ../state/runs
 import ../words
+import ./handle { Handle }
 
 pub view RequestTrack(request: Request, sent: Int?) {
   <div class="track" data-request={request.id} data-hue={marks.hue(request.id)}>
@@ -33,12 +34,34 @@ view Trip(request: Request, sent: Int) {
     style.--from={sent + request.fast}
     style.--until={sent + request.slow}
   ></i>
-  <i class="stretch bar" style.--from={sent} style.--until={min(@arrives, @deadline)}></i>
+  <Handle
+    class="stretch bar"
+    knob={:pause(request.id)}
+    label="Pause before {request.name}"
+    origin={sent - request.pause}
+    value={request.pause}
+    style.--from={sent}
+    style.--until={min(@arrives, @deadline)}
+  />
   if @arrives > @deadline {
     <i class="stretch overdue" style.--from={@deadline} style.--until={@arrives}></i>
   }
-  if @deadline <= runs.scale.span { <i class="moment deadline" style.--at={@deadline}></i> }
-  <i class="moment response" style.--at={@arrives}></i>
+  if @deadline <= runs.scale.span {
+    <Handle
+      class="moment deadline"
+      knob={:timeout(request.id)}
+      label="{request.name} timeout"
+      origin={sent}
+      value={request.timeout}
+    />
+  }
+  <Handle
+    class="moment response"
+    knob={:response(request.id)}
+    label="{request.name} response"
+    origin={sent}
+    value={request.delay}
+  />
   <span
     class="moment reading"
     class.flipped={@arrives > runs.scale.span * 3 / 4}

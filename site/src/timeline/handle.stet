@@ -1,0 +1,101 @@
+// Something on a track that can be dragged, or moved with the arrow keys.
+import page
+import extra/sortable/dragging
+import ../rules/design { Ms, max_ms, round_ms }
+import ../rules/knobs { Knob }
+import ../state/document
+import ../state/playback
+import ../state/runs
+import ../words
+
+// A knob's value counts from `origin` on the timeline.
+data Grip { knob: Knob, origin: Int, value: Ms, pressed_x: F64 }
+
+var held: Grip? = none
+
+live drag = dragging.drag<Grip>(
+  on.lift: lift(value),
+  on.follow: follow(),
+  on.drop: drop(),
+  on.cancel: let_go(),
+)
+
+// The moment on the timeline that's this far from the window's left edge.
+pub fn time_at(client_x: F64) -> F64 {
+  box = page.rect("#axis") else panic("the timeline isn't drawn")
+  (client_x - box.x) / box.width * F64(runs.scale.span)
+}
+
+fn dragged_value(grip: Grip) -> Ms {
+  wanted = F64(grip.value) + time_at(@drag.pointer.x) - time_at(grip.pressed_x)
+  round_ms(min(wanted, F64(runs.scale.span - grip.origin)))
+}
+
+fn lift(grip: Grip) {
+  @held = grip
+  follow()
+}
+
+fn follow() {
+  grip = @held else return
+  value = dragged_value(grip)
+  document.set_preview((grip.knob, value))
+  playback.seek(grip.origin + value)
+}
+
+fn drop() {
+  grip = @held else return
+  value = dragged_value(grip)
+  document.change(it => grip.knob.set(edit it, value))
+  let_go()
+  playback.restart()
+}
+
+fn let_go() {
+  @held = none
+  document.set_preview(none)
+}
+
+task cancel_at_escape {
+  run while @held is not none
+
+  await Window.wait_for_key("Escape")
+  @drag.stop()
+  let_go()
+}
+
+pub view Handle(knob: Knob, label: Str, origin: Int, value: Ms, children: view(), ...div) {
+  fn nudge(key: KeyEvent) {
+    direction = match key.key {
+      "ArrowRight" | "ArrowUp" => 1
+      "ArrowLeft" | "ArrowDown" => -1
+      else => return
+    }
+
+    key.prevent_default()
+    moved = round_ms(F64(value + direction * if key.shift { 100 } else { 10 }))
+    document.change(it => knob.set(edit it, moved))
+    playback.seek(origin + moved)
+  }
+
+  <div
+    role="slider"
+    tabindex="0"
+    aria-label={label}
+    aria-valuemin="0"
+    aria-valuemax={max_ms}
+    aria-valuenow={value}
+    aria-valuetext={words.ms(value)}
+    data-tip={if @held is none { "{label}: {words.ms(value)}" } else { none }}
+    style.--at={origin + value}
+    on.pointerdown={@drag.begin(
+      Grip { knob, origin, value, pressed_x: event.client_x },
+      event.handle,
+      on_handle: true,
+    )}
+    on.keydown={nudge(event)}
+    ...
+  >
+    children()
+  </div>
+}

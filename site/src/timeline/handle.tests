@@ -1,0 +1,64 @@
+import test_tabs { BrowserTab, css, open_tab, wait }
+import ../reading { clock, drawn, phases, point_at_time, verdict }
+
+with test_tabs
+
+fn hold_and_move(tab: BrowserTab, track: Str, from: Int, to: Int) {
+  point_at_time(tab, track, from)
+  tab.pointer_down()
+  point_at_time(tab, track, to)
+  wait(50ms)
+}
+
+test "the kiosks follow a dragged response, and replay when it's dropped" {
+  tab = open_tab("/")
+  hold_and_move(tab, "[data-request='2']", 1680, 1000)
+  expect clock(tab) == 1000
+  expect verdict(tab, "own") == ["Passenger blinks for 130 ms"]
+  tab.pointer_up()
+  expect tab.is_visible("Pause") and clock(tab) < 500
+  expect tab.texts(css(".reading")) == ["380 ms", "620 ms", "900 ms"]
+  expect verdict(tab, "slow") == ["Continue moves 84 px, 400 ms before the tap"]
+}
+
+test "a response that's dragged past its timeout replaces the error only where that's allowed" {
+  tab = open_tab("/")
+  hold_and_move(tab, "[data-request='2']", 1680, 3500)
+  tab.pointer_up()
+  hold_and_move(tab, "[data-request='3']", 900, 3500)
+  tab.pointer_up()
+  expect tab.texts(css(".reading"))[1..]
+    == ["3,120 ms, late and ignored", "3,500 ms, late but allowed"]
+  tab.type("Playhead", "3000")
+  expect phases(tab, "own") == "content content content error error content"
+  tab.type("Playhead", "4000")
+  expect phases(tab, "own") == "content content content error content content"
+}
+
+test "a request isn't sent when the one that it follows is too late" {
+  tab = open_tab("/")
+  hold_and_move(tab, "[data-request='1']", 380, 3500)
+  expect tab.is_visible("Never sent, because Booking failed")
+}
+
+test "Escape puts a dragged response back" {
+  tab = open_tab("/")
+  hold_and_move(tab, "[data-request='2']", 1680, 100)
+  expect drawn(tab, "[data-request='2'] .response") == "380"
+  tab.press("escape")
+  tab.pointer_up()
+  expect drawn(tab, "[data-request='2'] .response") == "1680"
+}
+
+test "the arrow keys move each kind of handle" {
+  tab = open_tab("/")
+  tab.press_in("Booking response", "shift+right")
+  tab.press_in("Pause before Seats", "right")
+  tab.press_in("Seats timeout", "shift+left")
+  tab.press_in("Tap on Continue", "left")
+  tab.press_in("Pause before Offers", "left")
+  expect drawn(tab, "[data-request='2'] .response") == "1790"
+  expect drawn(tab, "[data-request='2'] .deadline") == "2890"
+  expect drawn(tab, "[data-request='3'] .response") == "900"
+  expect drawn(tab, ".tap") == "1970"
+}
