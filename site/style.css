@@ -39,4 +39,3 @@
 .spell[data-phase="error"] { background: var(--failure) }
 .spell[data-phase="placeholder"] { background: repeating-linear-gradient(120deg, #f6c453 0 4px, #fbe3a6 0 8px) }
 
-.app { display: grid; grid-template-rows: 1fr auto; height: 100dvh }

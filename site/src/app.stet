@@ -1,11 +1,15 @@
 import widgets/tooltips
 import ./stage/stage { Stage }
 import ./timeline/timeline { Timeline }
+import ./toolbar { Toolbar }
 
 view Page() {
-  <main class="app">
-    <Stage/>
-    <Timeline/>
+  <div class="app">
+    <Toolbar/>
+    <main>
+      <Stage/>
+      <Timeline/>
+    </main>
     <tooltips.Tooltips/>
-  </main>
+  </div>
 }

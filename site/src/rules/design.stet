@@ -1,4 +1,10 @@
 // What a designer makes: one screen's blocks, and the requests that they wait for.
+import json { Json }
+
+// Every edit replays the screen hundreds of times, so these keep a stray file from freezing the
+// page.
+pub const max_requests = 12
+pub const max_blocks = 24
 
 pub const max_ms = 60_000
 pub const min_height = 40
@@ -60,11 +66,9 @@ pub data Block {
 // before the tap.
 pub data Checks { blink: Ms = 300, aim: Ms = 500 }
 
-pub data Design {
-  requests: List<Request> = [],
-  blocks: List<Block> = [],
-  checks: Checks = Checks {},
-}
+pub data Design { requests: List<Request>, blocks: List<Block>, checks: Checks = Checks {} }
+
+pub Design is Json { is_saved = true }
 
 pub fn Design.block(self, id: Id) -> read Block? { @blocks.first_where(block => block.id == id) }
 

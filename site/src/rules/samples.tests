@@ -19,7 +19,7 @@ pub data Sketch { requests: [RequestSketch; 3], blocks: [BlockSketch; 4] }
 pub const horizon = 100
 
 pub fn Sketch.design(self) -> Design {
-  var built = Design {}
+  var built = Design { requests: [], blocks: [] }
   for id, it in @requests {
     built.requests.push(Request {
       id,

@@ -1,14 +1,32 @@
-// The design that's being edited.
+// The design that's being edited, which is saved in the browser, and its history.
+import storage
+import extra/undo
 import ../rules/design { Design, Ms }
 import ../rules/examples
 import ../rules/knobs { Knob }
+import ../rules/reader { read_design }
 
-pub var saved = examples.check_in
+// Undo mustn't erase what another tab has done, so a change from there clears the history.
+live store = storage.slot(
+  "design",
+  examples.check_in,
+  from_text: read_design,
+  on.outside_change: forget_history(),
+)
+
+var history = undo.History<Design>.new()
+
+// The control that made the latest change, for a moment after it did.
+var last_source: Text? = none
 
 // A drag in progress. It's laid over the saved design, so canceling it leaves nothing to undo.
 var preview: (Knob, Ms)? = none
 
+pub live saved = @store.value
 pub live design = with_preview(@saved, @preview)
+pub live is_unreadable = @store.is_unreadable
+pub live can_undo = @history.can_undo()
+pub live can_redo = @history.can_redo()
 
 fn with_preview(take base: Design, dragged: (Knob, Ms)?) -> Design {
   if dragged is some((knob, value)) { knob.set(edit base, value) }
@@ -17,4 +35,38 @@ fn with_preview(take base: Design, dragged: (Knob, Ms)?) -> Design {
 
 pub fn set_preview(dragged: (Knob, Ms)?) { @preview = dragged }
 
-pub fn change(make_change: fn(edit Design)) { make_change(edit @saved) }
+// Changes that come quickly from one `source`, such as the letters of a name, are undone together.
+pub fn change(make_change: fn(edit Design), source: Text? = none) {
+  var next = copy @saved
+  make_change(edit next)
+  if next == @saved { return }
+
+  if source is none or source != @last_source { @history.record(@saved) }
+  remember_source(source)
+  @store.set(next)
+}
+
+action remember_source(source: Text?) {
+  restart if running
+
+  @last_source = source
+  await sleep(1s)
+  @last_source = none
+}
+
+pub fn step_back() {
+  var earlier = copy @saved
+  if @history.undo(edit earlier) { @store.set(earlier) }
+  @last_source = none
+}
+
+pub fn step_forward() {
+  var later = copy @saved
+  if @history.redo(edit later) { @store.set(later) }
+  @last_source = none
+}
+
+fn forget_history() {
+  @history.clear()
+  @last_source = none
+}

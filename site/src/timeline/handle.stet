@@ -74,7 +74,7 @@ pub view Handle(knob: Knob, label: Str, origin: Int, value: Ms, children: view()
 
     key.prevent_default()
     moved = round_ms(F64(value + direction * if key.shift { 100 } else { 10 }))
-    document.change(it => knob.set(edit it, moved))
+    document.change(it => knob.set(edit it, moved), source: label)
     playback.seek(origin + moved)
   }
 

@@ -1,0 +1,42 @@
+import test_tabs { BrowserTab, css, open_blank_tab, open_tab, role, wait }
+
+with test_tabs
+
+fn booking(tab: BrowserTab) -> Text { tab.texts(css(".reading"))[0] }
+
+test "a burst of nudges is one step to undo and redo" {
+  tab = open_tab("/")
+  expect tab.is_disabled("Undo")
+  for _ in 0..3 { tab.press_in("Booking response", "right") }
+  wait(2s)
+  tab.press_in("Booking response", "right")
+  tab.click("Undo")
+  expect booking(tab) == "410 ms"
+  tab.click("Undo")
+  expect booking(tab) == "380 ms" and tab.is_disabled("Undo")
+  tab.click("Redo")
+  expect booking(tab) == "410 ms"
+}
+
+test "an edit that changes nothing isn't a step" {
+  tab = open_tab("/")
+  tab.press_in("Pause before Offers", "left")
+  expect tab.is_disabled("Undo")
+}
+
+test "the design outlasts a reload, and Undo can't erase another tab's work" {
+  (tab, other) = (open_tab("/"), open_tab("/"))
+  tab.press_in("Booking response", "right")
+  other.press_in("Booking response", "right")
+  expect booking(tab) == "400 ms" and tab.is_disabled("Undo")
+  tab.reload()
+  expect booking(tab) == "400 ms"
+}
+
+test "a saved design that can't be read gives the example, and says so" {
+  tab = open_blank_tab()
+  tab.store(:local, "design", "nonsense")
+  tab.visit("/")
+  expect booking(tab) == "380 ms"
+  expect tab.has_text(role(:alert), "couldn't be read")
+}

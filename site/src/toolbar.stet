@@ -1,0 +1,36 @@
+// The bar along the top of the page.
+import icons { Icon }
+import ./state/document
+
+pub view Toolbar() {
+  <header class="dark">
+    <span class="logo"><Icon name={icons.loader_circle}/></span>
+    <h1>"Kiosk Waiting Screen Timeline"</h1>
+    <p>"Find the flicker and the moving buttons before a passenger does."</p>
+    <div class="row end">
+      <button
+        class="ghost icon"
+        aria-label="Undo"
+        data-tip="Undo"
+        disabled={not document.can_undo}
+        on.click={document.step_back()}
+      >
+        <Icon name={icons.undo_2}/>
+      </button>
+      <button
+        class="ghost icon"
+        aria-label="Redo"
+        data-tip="Redo"
+        disabled={not document.can_redo}
+        on.click={document.step_forward()}
+      >
+        <Icon name={icons.redo_2}/>
+      </button>
+    </div>
+  </header>
+  if document.is_unreadable {
+    <p class="alert warning" role="alert">
+      "The screen saved in this browser couldn't be read, so this is the example."
+    </p>
+  }
+}
