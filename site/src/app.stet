@@ -1,4 +1,5 @@
 import widgets/tooltips
+import ./inspector/inspector { Inspector }
 import ./stage/stage { Stage }
 import ./timeline/timeline { Timeline }
 import ./toolbar { Toolbar }
@@ -7,7 +8,7 @@ view Page() {
   <div class="app">
     <Toolbar/>
     <main>
-      <Stage/>
+      <div class="top"><Stage/><Inspector/></div>
       <Timeline/>
     </main>
     <tooltips.Tooltips/>

@@ -35,3 +35,8 @@ pub fn point_at_time(tab: BrowserTab, track: Str, time: Int) {
   width = tab.bounding_box(css(track)).width
   tab.point_at(css(track), width * F64(time) / 5000.0, 13.0)
 }
+
+pub fn enter(tab: BrowserTab, field: Str, text: Str) {
+  tab.type(field, text)
+  tab.press("enter")
+}

@@ -9,6 +9,7 @@ pub const max_blocks = 24
 pub const max_ms = 60_000
 pub const min_height = 40
 pub const max_height = 400
+pub const usual_tap = 1500
 
 pub type Id = Size
 pub type Ms = Int where 0 <= it <= max_ms, "must be from 0 to 60,000 ms"

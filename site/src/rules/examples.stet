@@ -4,6 +4,7 @@ import ./design { Block, Design, Placeholder, Request }
 const booking = 1
 const seats = 2
 const offers = 3
+pub const seat_map = 4
 
 pub const check_in = Design {
   requests: [
@@ -47,7 +48,7 @@ pub const check_in = Design {
       placeholder: Placeholder { style: :spinner, delay: 250, minimum: 0 },
     },
     Block {
-      id: 4,
+      id: seat_map,
       name: "Seat map",
       kind: :seat_map,
       height: 170,

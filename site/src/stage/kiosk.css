@@ -19,6 +19,7 @@
   height: calc(var(--height) * 0.25cqw);
   overflow: hidden;
   border-radius: 0.6em;
+  cursor: pointer;
   font-size: 4.6cqw;
 }
 
@@ -37,6 +38,7 @@
 .bones { display: grid; align-content: center; gap: 0.5em; height: 100%; padding: 0 0.9em; background: #e0e6f0 }
 .bones i { height: 0.8em; border-radius: 1em; background: #c5cfe0 }
 .bones i + i { width: 55% }
+.selected:not([data-phase="blank"]) { outline: 0.12em dashed var(--airline); outline-offset: 0.15em }
 .flickers { box-shadow: 0 0 0 0.2em #f59e0b }
 
 .finger {

@@ -6,13 +6,14 @@ import ../rules/replay { Lane }
 import ../rules/run { Run }
 import ../rules/schedule { Phase }
 import ../rules/taps { Tap }
+import ../state/selection
 import ./content { Content }
 
 // How long a tap's mark stays on the screen, in milliseconds.
 const tap_lingers = 900
 
 // The style sheet scales the kiosk's own pixels to the room that it has.
-pub view Kiosk(run: Run, time: Int) {
+pub view Kiosk(run: Run, time: Int, shows_selection: Bool) {
   live lanes = run.played.lanes
 
   <div class="stand" aria-hidden="true">
@@ -22,10 +23,12 @@ pub view Kiosk(run: Run, time: Int) {
         <div
           class="slot"
           class.flickers={run.flickers(lane.block.id, time)}
+          class.selected={shows_selection and selection.part == :block(lane.block.id)}
           data-block={lane.block.id}
           data-phase={phase}
           style.--top={layout.top_at(@lanes, index, time)}
           style.--height={layout.height_in(lane.block, phase)}
+          on.click={selection.select(:block(lane.block.id))}
         >
           <Face block={lane.block} phase={phase}/>
         </div>

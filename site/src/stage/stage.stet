@@ -18,7 +18,7 @@ pub view Stage() {
 view Version(id: HtmlName, title: Str, run: Run) {
   <div class="version" id={id}>
     <h2>"{title} " <small>"settles at {words.ms(run.played.settles_at())}"</small></h2>
-    <Kiosk run={run} time={playback.time}/>
+    <Kiosk run={run} time={playback.time} shows_selection={id == "own"}/>
     <ul class="verdict">
       for i, found in run.findings key i {
         <li class.shift={found.problem.is_shift()}>

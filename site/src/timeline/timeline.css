@@ -18,6 +18,9 @@ header { display: flex; flex-wrap: wrap; align-items: center; justify-content: s
 .lines { position: relative }
 .line { display: grid; grid-template-columns: var(--names) minmax(0, 1fr); height: var(--row); padding-inline-end: var(--end) }
 .name { display: flex; align-items: center; gap: 7px; min-width: 0; padding: 0 10px 0 28px; font-size: 0.8125rem }
+.line.selected { background: color-mix(in srgb, var(--primary) 9%, transparent) }
+.name[aria-pressed="true"] { background: none; font-weight: 700 }
+.name:hover { color: var(--primary-text) }
 .name span { overflow: hidden; text-overflow: ellipsis; white-space: nowrap }
 .name :global(svg) { flex: none; color: var(--muted-foreground) }
 

@@ -3,6 +3,7 @@ import ../marks { KindIcon, RequestDot }
 import ../state/document
 import ../state/playback
 import ../state/runs
+import ../state/selection { Part }
 import ../words
 import ./block_track { BlockTrack }
 import ./request_track { RequestTrack }
@@ -63,18 +64,34 @@ view Ruler() {
 
 view Requests() {
   for i, request in document.design.requests {
-    <div class="line">
-      <span class="name"><RequestDot request={request.id}/><span>{request.name}</span></span>
+    <Line part={:request(request.id)} name={request.name}>
+      view mark() { <RequestDot request={request.id}/> }
       <RequestTrack request={request} sent={runs.own.played.exchanges[i].sent}/>
-    </div>
+    </Line>
   }
 }
 
 view Blocks() {
   for lane in runs.own.played.lanes key lane.block.id {
-    <div class="line">
-      <span class="name"><KindIcon kind={lane.block.kind}/><span>{lane.block.name}</span></span>
+    <Line part={:block(lane.block.id)} name={lane.block.name}>
+      view mark() { <KindIcon kind={lane.block.kind}/> }
       <BlockTrack lane={lane}/>
-    </div>
+    </Line>
   }
+}
+
+// A track, after the name that selects it.
+view Line(part: Part, name: Str, mark: view(), children: view()) {
+  <div class="line" class.selected={selection.part == part}>
+    <button
+      class="plain name"
+      aria-label="Edit {name}"
+      aria-pressed={selection.part == part}
+      on.click={selection.select(part)}
+    >
+      mark()
+      <span>{name}</span>
+    </button>
+    children()
+  </div>
 }

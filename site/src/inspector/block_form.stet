@@ -1,0 +1,115 @@
+// Edits one block: its size, what it waits for and what it shows meanwhile.
+import text_search
+import widgets/combobox
+import ../marks { KindIcon }
+import ../rules/design { Block, Id, Placeholder, Style, max_height, min_height }
+import ../state/document
+import ./controls { NameField, SideBySide, Switch, TimeField }
+
+const usual_placeholder = Placeholder { style: :spinner, delay: 200, minimum: 0 }
+
+fn change(id: Id, make_change: fn(edit Block), source: Text? = none) {
+  document.change(it => it.change_block(id, make_change), source: source)
+}
+
+pub view BlockForm(block: Block) {
+  <header class="row">
+    <KindIcon kind={block.kind}/>
+    <NameField name={block.name} on.rename={change(block.id, it => it.name = value)}/>
+  </header>
+  <Needs block={block}/>
+  <PlaceholderFields block={block}/>
+  <label>
+    "Height: {block.height} px"
+    <input
+      type="range"
+      aria-label="Height"
+      min={min_height}
+      max={max_height}
+      step="2"
+      value={block.height}
+      on.input={change(block.id, it => it.height = value, source: "height {block.id}")}
+    />
+  </label>
+  <Switch
+    label="Keep its space while it waits"
+    is_on={block.keeps_space}
+    on.flip={change(block.id, it => it.keeps_space = value)}
+  />
+  if block.kind == :button { <TapFields block={block}/> }
+}
+
+fn option_for(request: Id) -> combobox.Option {
+  combobox.Option { value: "{request}", label: document.design.request_name(request) }
+}
+
+view Needs(block: Block) {
+  var typed = ""
+  live matches = document.design.requests.filter(it => text_search.contains(it.name, @typed))
+
+  <div class="stack" style.--gap="5px">
+    <label for="needs">"Waits for"</label>
+    <combobox.MultiSelect
+      id="needs"
+      placeholder={
+        if block.needs.is_empty() { "Nothing, so it shows at once" } else { "Add a request" }
+      }
+      no_options="No other requests"
+      chosen={block.needs.map(id => option_for(id))}
+      options={@matches.map(it => option_for(it.id))}
+      on.search={@typed = value}
+      on.change={change(
+        block.id,
+        it => it.needs = value.filter_map(option => Id.of(try option.value.to_int())),
+      )}
+    />
+  </div>
+}
+
+view PlaceholderFields(block: Block) {
+  fn attach(placeholder: Placeholder?) { change(block.id, it => it.placeholder = placeholder) }
+
+  <div class="stack" style.--gap="5px">
+    <span class="caption">"Placeholder"</span>
+    <div class="segmented" role="group" aria-label="Placeholder">
+      <button aria-pressed={block.placeholder is none} on.click={attach(none)}>"None"</button>
+      for style in Style.all {
+        <button
+          aria-pressed={block.placeholder?.style == style}
+          on.click={attach(Placeholder { ..(block.placeholder else usual_placeholder), style })}
+        >
+          {style.label}
+        </button>
+      }
+    </div>
+  </div>
+  if block.placeholder is some(current) {
+    <SideBySide>
+      <TimeField
+        label="Appears after"
+        time={current.delay}
+        on.enter={attach(Placeholder { ..current, delay: value })}
+      />
+      <TimeField
+        label="Stays at least"
+        time={current.minimum}
+        on.enter={attach(Placeholder { ..current, minimum: value })}
+      />
+    </SideBySide>
+  }
+}
+
+view TapFields(block: Block) {
+  <Switch
+    label="The passenger taps it"
+    is_on={block.tap_after is not none}
+    on.flip={change(block.id, it => it.tap_after = if value { design.usual_tap } else { none })}
+  />
+  if block.tap_after is some(after) {
+    <TimeField
+      label="Time from appearing to tap"
+      time={after}
+      on.enter={change(block.id, it => it.tap_after = value)}
+    />
+  }
+}
