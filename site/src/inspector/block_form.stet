@@ -4,7 +4,7 @@ import widgets/combobox
 import ../marks { KindIcon }
 import ../rules/design { Block, Id, Placeholder, Style, max_height, min_height }
 import ../state/document
-import ./controls { NameField, SideBySide, Switch, TimeField }
+import ./controls { NameField, RemoveButton, SideBySide, Switch, TimeField }
 
 const usual_placeholder = Placeholder { style: :spinner, delay: 200, minimum: 0 }
 
@@ -16,6 +16,7 @@ pub view BlockForm(block: Block) {
   <header class="row">
     <KindIcon kind={block.kind}/>
     <NameField name={block.name} on.rename={change(block.id, it => it.name = value)}/>
+    <RemoveButton part={:block(block.id)} name={block.name}/>
   </header>
   <Needs block={block}/>
   <PlaceholderFields block={block}/>

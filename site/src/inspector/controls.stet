@@ -1,6 +1,9 @@
 // The fields that the inspector is made of. Each reports an entry only once it's finished, so that
 // half of a number never reaches the design.
+import icons { Icon }
 import ../rules/design { Ms }
+import ../state/parts
+import ../state/selection { Part }
 
 pub view NameField(name: Text, on.rename: Text) {
   <input
@@ -10,6 +13,17 @@ pub view NameField(name: Text, on.rename: Text) {
     value={name}
     on.change={if not value.is_blank() { on.rename(value.trim()) }}
   />
+}
+
+pub view RemoveButton(part: Part, name: Str) {
+  <button
+    class="ghost icon"
+    aria-label="Remove {name}"
+    data-tip="Remove"
+    on.click={parts.remove(part)}
+  >
+    <Icon name={icons.trash}/>
+  </button>
 }
 
 pub view TimeField(label: Str, time: Ms, on.enter: Ms) {

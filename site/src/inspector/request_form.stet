@@ -2,7 +2,7 @@
 import ../marks { RequestDot }
 import ../rules/design { Request }
 import ../state/document
-import ./controls { NameField, SideBySide, Switch, TimeField }
+import ./controls { NameField, RemoveButton, SideBySide, Switch, TimeField }
 
 pub view RequestForm(request: Request) {
   // A request can follow only one that's above it, so no two can wait for each other.
@@ -15,6 +15,7 @@ pub view RequestForm(request: Request) {
   <header class="row">
     <RequestDot request={request.id}/>
     <NameField name={request.name} on.rename={save(Request { ..request, name: value })}/>
+    <RemoveButton part={:request(request.id)} name={request.name}/>
   </header>
   <SideBySide>
     <label>

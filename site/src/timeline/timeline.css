@@ -16,15 +16,8 @@ header { display: flex; flex-wrap: wrap; align-items: center; justify-content: s
 
 .scroller { overflow: hidden auto }
 .lines { position: relative }
-.line { display: grid; grid-template-columns: var(--names) minmax(0, 1fr); height: var(--row); padding-inline-end: var(--end) }
-.name { display: flex; align-items: center; gap: 7px; min-width: 0; padding: 0 10px 0 28px; font-size: 0.8125rem }
-.line.selected { background: color-mix(in srgb, var(--primary) 9%, transparent) }
-.name[aria-pressed="true"] { background: none; font-weight: 700 }
-.name:hover { color: var(--primary-text) }
-.name span { overflow: hidden; text-overflow: ellipsis; white-space: nowrap }
-.name :global(svg) { flex: none; color: var(--muted-foreground) }
 
-.ruler { position: sticky; top: 0; z-index: 4; border-block: 1px solid var(--border); background: var(--muted) }
+.ruler { display: grid; height: var(--row); padding-inline: var(--names) var(--end); position: sticky; top: 0; z-index: 4; border-block: 1px solid var(--border); background: var(--muted) }
 .tick { color: var(--muted-foreground); font-size: 0.6875rem; white-space: nowrap; translate: 5px -50% }
 /* The slider can't be seen. It overhangs by half its thumb, so that the thumb is under the cursor. */
 .ruler input { position: absolute; inset: 0 -8px; width: calc(100% + 16px); max-width: none; height: 100%; margin: 0; opacity: 0; cursor: col-resize }

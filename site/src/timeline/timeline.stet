@@ -1,12 +1,8 @@
 // The designer's own run, with a track for each request and then for each block.
-import ../marks { KindIcon, RequestDot }
-import ../state/document
 import ../state/playback
 import ../state/runs
-import ../state/selection { Part }
 import ../words
-import ./block_track { BlockTrack }
-import ./request_track { RequestTrack }
+import ./lines { Blocks, Requests }
 import ./transport { Transport }
 import ./wires { Wires }
 
@@ -41,8 +37,7 @@ view Legend() {
 }
 
 view Ruler() {
-  <div class="line ruler">
-    <span></span>
+  <div class="ruler">
     <div class="track" id="axis">
       for at in 0..runs.scale.span by runs.scale.step {
         <span class="moment tick" style.--at={at}>"{(F64(at) / 1000.0).to_fixed(1)} s"</span>
@@ -59,39 +54,5 @@ view Ruler() {
       />
       <i class="moment cursor" style.--at={playback.time}></i>
     </div>
-  </div>
-}
-
-view Requests() {
-  for i, request in document.design.requests {
-    <Line part={:request(request.id)} name={request.name}>
-      view mark() { <RequestDot request={request.id}/> }
-      <RequestTrack request={request} sent={runs.own.played.exchanges[i].sent}/>
-    </Line>
-  }
-}
-
-view Blocks() {
-  for lane in runs.own.played.lanes key lane.block.id {
-    <Line part={:block(lane.block.id)} name={lane.block.name}>
-      view mark() { <KindIcon kind={lane.block.kind}/> }
-      <BlockTrack lane={lane}/>
-    </Line>
-  }
-}
-
-// A track, after the name that selects it.
-view Line(part: Part, name: Str, mark: view(), children: view()) {
-  <div class="line" class.selected={selection.part == part}>
-    <button
-      class="plain name"
-      aria-label="Edit {name}"
-      aria-pressed={selection.part == part}
-      on.click={selection.select(part)}
-    >
-      mark()
-      <span>{name}</span>
-    </button>
-    children()
   </div>
 }

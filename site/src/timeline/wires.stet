@@ -4,6 +4,7 @@ import ../rules/design
 import ../state/document
 import ../state/runs
 
+// The line for adding a request comes between the requests and the blocks.
 pub view Wires() {
   requests = document.design.requests
 
@@ -16,7 +17,7 @@ pub view Wires() {
       data-hue={marks.hue(request.id)}
       style.--at={sent + request.delay}
       style.--first={row}
-      style.--last={requests.size + last}
+      style.--last={requests.size + 1 + last}
     ></i>
   }
 }

@@ -1,0 +1,69 @@
+// Adds parts to a design and removes them, so that its ids always add up.
+import ./design {
+  Block, Design, Id, Kind, Ms, Request, max_blocks, max_ms, max_requests, usual_tap,
+}
+
+// Returns the new block's id, or none if the screen is full.
+pub fn add_block(edit screen: Design, kind: Kind) -> Id? {
+  if screen.blocks.size >= max_blocks { return none }
+  id = unused_id(screen.blocks.map(block => block.id))
+  name = unused_name(kind.label, screen.blocks.map(block => block.name))
+  tap_after: Ms? = if kind == :button { usual_tap } else { none }
+
+  // Content goes above the buttons that end the screen.
+  last_content = screen.blocks.find_last_where(block => block.kind != :button) else -1
+  position = if kind == :button { screen.blocks.size } else { last_content + 1 }
+  screen.blocks.insert(position, Block { id, name, kind, height: kind.height, tap_after })
+  id
+}
+
+// Returns the new request's id, or none if there's no room. Its other times are guessed from
+// `delay`.
+pub fn add_request(edit screen: Design, pause: Ms, delay: Ms) -> Id? {
+  if screen.requests.size >= max_requests { return none }
+  id = unused_id(screen.requests.map(request => request.id))
+  name = unused_name("Request", screen.requests.map(request => request.name))
+  slow = min(delay * 2, max_ms)
+  screen.requests.push(Request {
+    id,
+    name,
+    pause,
+    delay,
+    fast: delay / 5,
+    slow,
+    timeout: max(slow, 2500),
+  })
+
+  id
+}
+
+pub fn remove_block(edit screen: Design, id: Id) { screen.blocks.retain(block => block.id != id) }
+
+// The requests that followed it now follow whatever it did.
+pub fn remove_request(edit screen: Design, id: Id) {
+  before = screen.request(id)?.after
+  screen.requests.retain(request => request.id != id)
+  for edit request in screen.requests {
+    if request.after == id { request.after = before }
+  }
+
+  for edit block in screen.blocks { block.needs.retain(need => need != id) }
+}
+
+fn unused_id(used: [Id]) -> Id {
+  claim not used.has(result)
+
+  var id: Id = 1
+  while used.has(id) { id += 1 }
+  id
+}
+
+fn unused_name(stem: Str, used: [Text]) -> Text {
+  var name = Text(stem), number = 1
+  while used.has(name) {
+    number += 1
+    name = "{stem} {number}"
+  }
+
+  name
+}
