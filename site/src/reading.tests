@@ -1,5 +1,5 @@
-// Ways for the page tests to read the page back.
-import test_tabs { BrowserTab, css }
+// Ways for the page tests to work the page and read it back.
+import test_tabs { BrowserTab, css, wait }
 
 // `kiosk` is "fast", "own" or "slow".
 pub fn verdict(tab: BrowserTab, kiosk: Str) -> List<Text> { tab.texts(css("#{kiosk} .verdict li")) }
@@ -31,7 +31,7 @@ pub fn drawn(tab: BrowserTab, selector: Str) -> Text {
 }
 
 // Puts the pointer on a track at a moment, while the timeline is 5 seconds long.
-pub fn point_at_time(tab: BrowserTab, track: Str, time: Int) {
+fn point_at_time(tab: BrowserTab, track: Str, time: Int) {
   width = tab.bounding_box(css(track)).width
   tab.point_at(css(track), width * F64(time) / 5000.0, 13.0)
 }
@@ -39,4 +39,11 @@ pub fn point_at_time(tab: BrowserTab, track: Str, time: Int) {
 pub fn enter(tab: BrowserTab, field: Str, text: Str) {
   tab.type(field, text)
   tab.press("enter")
+}
+
+pub fn hold_and_move(tab: BrowserTab, track: Str, from: Int, to: Int) {
+  point_at_time(tab, track, from)
+  tab.pointer_down()
+  point_at_time(tab, track, to)
+  wait(50ms)
 }

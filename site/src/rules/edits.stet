@@ -50,6 +50,14 @@ pub fn remove_request(edit screen: Design, id: Id) {
   for edit block in screen.blocks { block.needs.retain(need => need != id) }
 }
 
+pub fn toggle_need(edit block: Block, request: Id) {
+  if block.needs.has(request) {
+    block.needs.retain(need => need != request)
+  } else {
+    block.needs.push(request)
+  }
+}
+
 fn unused_id(used: [Id]) -> Id {
   claim not used.has(result)
 

@@ -24,7 +24,7 @@ pub view BlockTrack(lane: Lane) {
         style.--until={found.until}
       ></i>
     }
-    <Joints needs={lane.block.needs}/>
+    <Joints block={lane.block}/>
     if lane.schedule.content_at is some(appears) and lane.block.tap_after is some(after) {
       <Handle
         class="moment tap"

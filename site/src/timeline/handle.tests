@@ -1,14 +1,7 @@
-import test_tabs { BrowserTab, css, open_tab, wait }
-import ../reading { clock, drawn, phases, point_at_time, verdict }
+import test_tabs { css, open_tab }
+import ../reading { clock, drawn, hold_and_move, phases, verdict }
 
 with test_tabs
-
-fn hold_and_move(tab: BrowserTab, track: Str, from: Int, to: Int) {
-  point_at_time(tab, track, from)
-  tab.pointer_down()
-  point_at_time(tab, track, to)
-  wait(50ms)
-}
 
 test "the kiosks follow a dragged response, and replay when it's dropped" {
   tab = open_tab("/")

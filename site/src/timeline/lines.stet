@@ -10,6 +10,7 @@ import ../state/parts
 import ../state/runs
 import ../state/selection { Part }
 import ./block_track { BlockTrack }
+import ./drawing { DrawingTrack }
 import ./request_track { RequestTrack }
 
 const usual_delay = 800
@@ -29,6 +30,7 @@ pub view Requests() {
     >
       <Icon name={icons.plus}/>"Add request"
     </button>
+    if parts.has_room_for_request { <DrawingTrack/> }
   </div>
 }
 

@@ -4,4 +4,7 @@
   border-inline-start: 1px solid var(--hue);
   translate: -50% 0;
 }
-.joint { z-index: 1; width: 10px; height: 10px; border-radius: 50%; background: var(--hue); box-shadow: 0 0 0 2px var(--background) }
+.joint { z-index: 1; width: 12px; height: 12px; min-height: 0; padding: 0; border: 1.5px solid var(--hue); border-radius: 50%; background: var(--background); transition: scale 0.1s }
+.joint[aria-pressed="true"] { background: var(--hue) }
+.joint:hover { scale: 1.35 }
+.joint::after { content: ""; position: absolute; inset: -7px }

@@ -1,31 +1,55 @@
-// A line from each response down to the last block that waits for it.
+// The wires that run from each response down to the blocks that wait for it.
 import ../marks
-import ../rules/design
+import ../rules/design { Block, Request }
+import ../rules/edits
 import ../state/document
 import ../state/runs
+import ../state/selection
 
-// The line for adding a request comes between the requests and the blocks.
 pub view Wires() {
-  requests = document.design.requests
+  // The line for adding a request comes between the requests and the blocks.
+  first_block_row = document.design.requests.size + 1
 
-  for row, request in requests {
+  for row, request in document.design.requests {
     sent = runs.own.played.exchanges[row].sent else continue
-    last =
-      document.design.blocks.find_last_where(block => block.needs.has(request.id)) else continue
+    last = document.design.blocks.find_last_where(block => has_joint(block, request)) else continue
     <i
       class="moment wire"
       data-hue={marks.hue(request.id)}
       style.--at={sent + request.delay}
       style.--first={row}
-      style.--last={requests.size + 1 + last}
+      style.--last={first_block_row + last}
     ></i>
   }
 }
 
-// A dot wherever a block's track meets the wire of a response that it waits for.
-pub view Joints(needs: [design.Id]) {
-  for row, request in document.design.requests if needs.has(request.id) {
+// The selected block or request also has an empty joint for each tie that it could make.
+fn has_joint(block: Block, request: Request) -> Bool {
+  block.needs.has(request.id)
+    or selection.part == :request(request.id)
+    or selection.part == :block(block.id)
+}
+
+fn toggle(block: design.Id, request: design.Id) {
+  document.change(it => it.change_block(block, found => edits.toggle_need(edit found, request)))
+
+  // With one of the two selected, an emptied joint stays in sight to be clicked again.
+  if selection.part != :request(request) { selection.select(:block(block)) }
+}
+
+// The places where the wires cross one block's track.
+pub view Joints(block: Block) {
+  for row, request in document.design.requests if has_joint(block, request) {
     sent = runs.own.played.exchanges[row].sent else continue
-    <i class="moment joint" data-hue={marks.hue(request.id)} style.--at={sent + request.delay}></i>
+    is_tied = block.needs.has(request.id)
+    <button
+      class="plain moment joint"
+      aria-label="{block.name} waits for {request.name}"
+      aria-pressed={is_tied}
+      data-tip={if is_tied { "Stop waiting for {request.name}" } else { "Wait for {request.name}" }}
+      data-hue={marks.hue(request.id)}
+      style.--at={sent + request.delay}
+      on.click={toggle(block.id, request.id)}
+    ></button>
   }
 }

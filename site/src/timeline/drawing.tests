@@ -1,0 +1,32 @@
+import test_tabs { css, open_tab }
+import ../reading { drawn, hold_and_move }
+
+with test_tabs
+
+test "a drag in either direction draws a request" {
+  (from, to) = each((500, 1200), (1200, 500))
+  tab = open_tab("/")
+  hold_and_move(tab, "#drawing", from, to)
+  expect tab.texts(css(".stroke")) == ["700 ms"]
+  tab.pointer_up()
+  expect drawn(tab, "[data-request='4'] .bar") == "500 1200"
+  expect tab.value("Name") == "Request"
+}
+
+test "a click, or a drag that's canceled, draws nothing" {
+  tab = open_tab("/")
+  tab.click(css("#drawing"))
+  hold_and_move(tab, "#drawing", 500, 1200)
+  tab.press("escape")
+  tab.pointer_up()
+  expect tab.count(css("[data-request]")) == 3 and tab.is_disabled("Undo")
+}
+
+test "a joint ties a block to a new request, and unties it" {
+  tab = open_tab("/")
+  tab.click("Add request")
+  tab.click("Choose your seat waits for Request")
+  expect drawn(tab, "[data-lane='1'] .spell") == "800 5000"
+  tab.click("Choose your seat waits for Request")
+  expect drawn(tab, "[data-lane='1'] .spell") == "0 5000"
+}
