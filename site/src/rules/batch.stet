@@ -1,0 +1,62 @@
+// Tries a design under many made-up response times.
+import random
+import ./design { Design, Ms, Request, round_ms }
+import ./findings { Finding, Problem }
+import ./replay
+
+pub const size = 200
+
+pub data Trial { key number: Int, delays: List<Ms>, findings: List<Finding> }
+
+pub fn Trial.has(self, problem: Problem) -> Bool { @findings.any(it => it.problem == problem) }
+
+// A seed gives a request the same delays whatever else is edited, so that a fix is judged by the
+// very runs that it was meant to mend.
+pub fn try_all(screen: Design, seed: Int) -> List<Trial> {
+  columns = screen.requests.map(request => make_up_delays(request, seed))
+  List.filled_by(size, row => {
+    delays = columns.map(column => column[row])
+    found = findings.find(replay.play(screen, delays), screen.checks)
+    Trial { number: row + 1, delays, findings: found }
+  })
+}
+
+fn make_up_delays(request: Request, seed: Int) -> List<Ms> {
+  claim result.size == size
+  claim every delay in result { request.fast <= delay <= request.slow }
+
+  var rng = random.stream(seed, request.id), delays = List<Ms>()
+  for _ in 0..size {
+    // Squaring makes most responses quick and a few slow, as real ones are.
+    share = rng.float()
+    delay = round_ms(F64(request.fast) + F64(request.slow - request.fast) * share * share)
+    delays.push(delay.clamp(request.fast, request.slow))
+  }
+
+  delays
+}
+
+// A problem, and how many trials have it.
+pub data Cause { key problem: Problem, trials: Int }
+
+// The commonest comes first.
+pub fn causes(trials: [Trial]) -> List<Cause> {
+  var found = List<Cause>()
+  for problem in Set.of(trials.flat_map(trial => trial.findings.map(it => it.problem))) {
+    found.push(Cause { problem, trials: trials.count(trial => trial.has(problem)) })
+  }
+
+  found.sorted_by(cause => -cause.trials)
+}
+
+// Makes one change that rules a problem out.
+pub fn fix(edit screen: Design, problem: Problem) {
+  long_enough = screen.checks.blink
+  match problem {
+    :blink(id) => screen.change_block(id, block => {
+      if edit block.placeholder is some(shown) { shown.minimum = long_enough }
+    })
+    :error_flash(_, id) => screen.change_request(id, request => request.allows_late = false)
+    :shift(_, id) => screen.change_block(id, block => block.keeps_space = true)
+  }
+}

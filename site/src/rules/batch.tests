@@ -1,0 +1,43 @@
+import ./design { Checks }
+import ./examples { check_in }
+import ./samples { Sketch }
+
+test "the passenger's spinner blinks in just the trials that were worked out by hand" {
+  trials = try_all(check_in, 1)
+  for trial in trials { expect trial.has(:blink(3)) == (250 < trial.delays[0] < 550) }
+  blinks = trials.count(trial => 250 < trial.delays[0] < 550)
+  expect blinks > 0 and causes(trials).has(Cause { problem: :blink(3), trials: blinks })
+}
+
+test "the delays reach both ends of a request's range" {
+  seats = try_all(check_in, 1).map(trial => trial.delays[1])
+  expect seats.any(delay => delay < 200) and seats.any(delay => delay > 3000)
+}
+
+test "a request's delays depend on the seed, and not on the other requests" {
+  offers = try_all(check_in, 1).map(trial => trial.delays[2])
+  alone = Design { requests: [check_in.requests[2]], blocks: [] }
+  expect try_all(alone, 1).map(trial => trial.delays[0]) == offers
+  expect try_all(alone, 2).map(trial => trial.delays[0]) != offers
+}
+
+test "a trial that has a problem twice counts once" {
+  shove = Finding { problem: :shift(2, 1), from: 0, until: 9 }
+  blink = Finding { ..shove, problem: :blink(1) }
+  trials = [
+    Trial { number: 1, delays: [], findings: [shove, shove, blink] },
+    Trial { number: 2, delays: [], findings: [blink] },
+  ]
+
+  expect causes(trials).map(it => (it.problem, it.trials)) == [(:blink(1), 2), (:shift(2, 1), 1)]
+}
+
+test "a fix rules out its problem" (sketch: Sketch) {
+  screen = Design { ..sketch.design(), checks: Checks { blink: 5, aim: 8 } }
+  for found in findings.find(replay.play(screen, sketch.delays()), screen.checks) {
+    var mended = copy screen
+    fix(edit mended, found.problem)
+    left = findings.find(replay.play(mended, sketch.delays()), screen.checks)
+    expect left.all(it => it.problem != found.problem)
+  }
+}
