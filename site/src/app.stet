@@ -1,5 +1,7 @@
+import widgets/toasts
 import widgets/tooltips
 import ./inspector/inspector { Inspector }
+import ./report/report { Report }
 import ./stage/stage { Stage }
 import ./timeline/timeline { Timeline }
 import ./toolbar { Toolbar }
@@ -10,7 +12,9 @@ view Page() {
     <main>
       <div class="top"><Stage/><Inspector/></div>
       <Timeline/>
+      <aside><Report/></aside>
     </main>
+    <toasts.ToastList/>
     <tooltips.Tooltips/>
   </div>
 }

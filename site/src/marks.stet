@@ -1,6 +1,7 @@
-// The small pictures that stand for a request or a block, all over the page.
+// The small pictures that stand for a request, a block or a problem, all over the page.
 import icons { Icon }
 import ./rules/design { Id, Kind }
+import ./rules/findings { Problem }
 
 // The style sheet has a color for each of these numbers.
 pub fn hue(request: Id) -> Int { request % 6 }
@@ -23,4 +24,8 @@ pub view KindIcon(kind: Kind) {
   }
 
   <Icon name={name}/>
+}
+
+pub view ProblemIcon(problem: Problem) {
+  <Icon name={if problem.is_shift() { icons.move_vertical } else { icons.zap }}/>
 }

@@ -1,6 +1,6 @@
 // How the page words times and findings.
 import ./rules/design { Design }
-import ./rules/findings { Finding }
+import ./rules/findings { Finding, Problem }
 
 pub fn ms(time: Int) -> Text { "{time.with_commas()} ms" }
 
@@ -11,5 +11,14 @@ pub fn finding(design: Design, found: Finding) -> Text {
     :blink(_) => "{name} blinks for {length}"
     :error_flash(_, _) => "{name} flashes an error for {length}"
     :shift(_, _) => "{name} moves {found.distance.abs()} px, {length} before the tap"
+  }
+}
+
+pub fn cause(design: Design, problem: Problem) -> Text {
+  name = design.block_name(problem.block())
+  match problem {
+    :blink(_) => "{name} blinks"
+    :error_flash(_, _) => "{name} flashes an error"
+    :shift(_, pusher) => "{design.block_name(pusher)} moves {name}"
   }
 }

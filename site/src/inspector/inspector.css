@@ -5,7 +5,6 @@
   gap: 12px;
   padding: 12px 14px;
   overflow-y: auto;
-  background: var(--card);
   outline: none;
 }
 .inspector :global(.caption) { font-weight: 500 }

@@ -1,5 +1,6 @@
 // The designer's own run, between a fast one and a slow one.
 import icons { Icon }
+import ../marks { ProblemIcon }
 import ../rules/run { Run }
 import ../state/document
 import ../state/playback
@@ -23,7 +24,7 @@ view Version(id: HtmlName, title: Str, run: Run) {
       for i, found in run.findings key i {
         <li class.shift={found.problem.is_shift()}>
           <button class="plain" on.click={playback.seek(found.moment())}>
-            <Icon name={if found.problem.is_shift() { icons.move_vertical } else { icons.zap }}/>
+            <ProblemIcon problem={found.problem}/>
             {words.finding(document.design, found)}
           </button>
         </li>

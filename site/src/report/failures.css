@@ -1,0 +1,7 @@
+.failures { flex: 0 1 auto; min-height: 9rem; max-height: 80dvh }
+.finding { color: var(--blink); font-size: 0.75rem; font-weight: 600; overflow-wrap: anywhere }
+.shift { color: var(--shift) }
+.delays { display: flex; flex-wrap: wrap; gap: 0 8px; color: var(--muted-foreground); font-size: 0.75rem; overflow-wrap: anywhere }
+.delays :global(.request-dot) { width: 7px; height: 7px; margin-inline: 0 3px }
+.failures :global(td + td), .failures :global(th + td), .failures :global(th + th) { padding-inline-start: 0 }
+.pages { flex: none; align-self: center }

@@ -1,0 +1,83 @@
+// What the batch found: a tile for each run, the problems, and the runs that have them.
+import icons { Icon }
+import ../rules/batch { Trial }
+import ../rules/findings { Problem }
+import ../state/runs
+import ../state/trials
+import ./causes { Causes }
+import ./failures { Failures }
+
+type Verdict = steady | flicker | shift
+
+fn verdict_of(trial: Trial) -> Verdict {
+  if trial.findings.is_empty() { return :steady }
+  if trial.findings.any(found => found.problem.is_shift()) { :shift } else { :flicker }
+}
+
+pub view Report() {
+  var chosen: Problem? = none
+
+  // A problem that has been fixed no longer narrows the list.
+  live only = if trials.causes.any(cause => @chosen == cause.problem) { @chosen } else { none }
+
+  <section class="report" aria-label="Batch" tabindex="-1">
+    <Score/>
+    <Tiles/>
+    if trials.failing.is_empty() {
+      <p class="all-clear">
+        <Icon name={icons.plane_takeoff}/>
+        <b>"Cleared for takeoff"</b>
+        "Nothing blinked in this batch, and no button moved before a tap. Try a new one to be surer."
+      </p>
+    } else {
+      <Causes only={@only} on.choose={@chosen = value}/>
+      <Failures key={@only} only={@only}/>
+    }
+  </section>
+}
+
+view Score() {
+  <header class="row">
+    <h2 aria-live="polite">
+      match trials.failing.size {
+        0 => "All {batch.size} runs are steady"
+        1 => "1 of {batch.size} runs goes wrong"
+        else => "{trials.failing.size} of {batch.size} runs go wrong"
+      }
+    </h2>
+    <button
+      class="ghost icon end"
+      aria-label="New batch"
+      data-tip="Make up new delays"
+      on.click={trials.make_up_more()}
+    >
+      <Icon name={icons.dices}/>
+    </button>
+  </header>
+}
+
+// These are a shortcut for the pointer. The table has the same runs for the keyboard.
+view Tiles() {
+  <div class="tiles" aria-hidden="true">
+    for trial in trials.all {
+      <i
+        data-verdict={verdict_of(trial)}
+        data-tip="Replay run {trial.number}"
+        class.current={trial.delays == runs.own.delays}
+        on.click={trials.replay(trial)}
+      ></i>
+    }
+  </div>
+  <ul class="key">
+    <Count verdict={:steady} label="steady"/>
+    <Count verdict={:flicker} label="only flicker"/>
+    <Count verdict={:shift} label="move a button"/>
+  </ul>
+}
+
+view Count(verdict: Verdict, label: Str) {
+  <li>
+    <i data-verdict={verdict}></i>
+    "{trials.all.count(trial => verdict_of(trial) == verdict)} {label}"
+  </li>
+}

@@ -1,0 +1,81 @@
+import test_tabs { BrowserTab, css, open_tab }
+import ../reading { verdict }
+import ../rules/design
+import ../rules/examples { check_in }
+
+with test_tabs
+
+fn score(tab: BrowserTab) -> Text { tab.texts(css(".report h2"))[0] }
+
+// The example's flaws, worked out by hand from the delays of Booking, Seats and Offers.
+fn moves_button(delays: [design.Ms]) -> Bool {
+  (booking, seats, offers) = (delays[0], delays[1], delays[2])
+  1000 < seats <= 1500 or 1000 < min(offers, 2500) - booking <= 1500
+}
+
+fn flickers(delays: [design.Ms]) -> Bool {
+  250 < delays[0] < 550 or 400 < delays[0] + delays[1] < 700 or 2500 < delays[2] < 2800
+}
+
+test "the score, the tiles and their key count the runs that go wrong" {
+  made_up = batch.try_all(check_in, 1).map(trial => trial.delays)
+  moving = made_up.count(delays => moves_button(delays))
+  wrong = made_up.count(delays => moves_button(delays) or flickers(delays))
+
+  tab = open_tab("/")
+  expect score(tab) == "{wrong} of 200 runs go wrong"
+  expect tab.count(css(".tiles [data-verdict='shift']")) == moving
+  expect tab.texts(css(".key li"))
+    == ["{200 - wrong} steady", "{wrong - moving} only flicker", "{moving} move a button"]
+  tab.click("New batch")
+  expect score(tab) != "{wrong} of 200 runs go wrong"
+}
+
+test "a problem narrows the list, and a listed run replays with its own delays" {
+  pushed = batch.try_all(check_in, 1).filter(trial => 1000 < trial.delays[1] <= 1500)
+  first = pushed[0]
+
+  tab = open_tab("/")
+  tab.click("Seat map moves Continue {pushed.size} runs")
+  expect tab.texts(css(".delays span"))[1] == "Seats {first.delays[1].with_commas()}"
+  tab.click("Replay run {first.number}")
+  expect tab.texts(css(".reading"))[1] == "{first.delays[1].with_commas()} ms"
+  expect verdict(tab, "own").has("Continue moves 98 px, {1500 - first.delays[1]} ms before the tap")
+  expect tab.attribute(css(".tiles .current"), "data-tip") == "Replay run {first.number}"
+}
+
+test "taking each fix in turn makes every run steady" {
+  tab = open_tab("/")
+  tab.click(css(".causes li:first-child .cause"))
+  for _ in 0..5 {
+    expect tab.count(css(".delays")) > 0
+    tab.click(css(".causes li:first-child .fix"))
+  }
+
+  expect score(tab) == "All 200 runs are steady"
+  expect tab.is_checked("Keep its space while it waits") and tab.value("Stays at least") == "300"
+}
+
+test "a double click takes just one fix" {
+  tab = open_tab("/")
+  tab.double_click(css(".causes li:first-child .fix"))
+  tab.click("Undo")
+  expect tab.is_disabled("Undo")
+}
+
+test "the list follows requests as they come and go" {
+  tab = open_tab("/")
+  tab.click("Add request")
+  expect tab.texts(css(".delays span"))[3].starts_with("Request ")
+  tab.click("Remove Request")
+  expect tab.texts(css(".delays span"))[3].starts_with("Booking ")
+}
+
+test "the pages list every run that goes wrong, and no other" {
+  wrong = batch.try_all(check_in, 1).filter(it => moves_button(it.delays) or flickers(it.delays))
+  tab = open_tab("/")
+  for i, part in wrong.chunks(25) {
+    if i > 0 { tab.click(css(".pages button", text: "{i + 1}")) }
+    expect tab.texts(css(".row-link")) == part.map(trial => "▸ {trial.number}")
+  }
+}

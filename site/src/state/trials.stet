@@ -1,0 +1,22 @@
+// The batch, which is tried again after every edit.
+import ../rules/batch { Trial }
+import ./document
+import ./playback
+
+var seed = 1
+
+pub live all = batch.try_all(document.saved, @seed)
+pub live failing = @all.filter(trial => not trial.findings.is_empty())
+pub live causes = batch.causes(@failing)
+
+pub fn make_up_more() { @seed += 1 }
+
+// Makes a trial the designer's own run, and plays it.
+pub fn replay(trial: Trial) {
+  document.change(it => {
+    for i, delay in trial.delays { it.requests[i].delay = delay }
+  })
+
+  playback.restart()
+  Window.scroll_into_view("own")
+}
