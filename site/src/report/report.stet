@@ -6,6 +6,7 @@ import ../state/runs
 import ../state/trials
 import ./causes { Causes }
 import ./failures { Failures }
+import ./limits { Limits }
 
 type Verdict = steady | flicker | shift
 
@@ -53,6 +54,7 @@ view Score() {
     >
       <Icon name={icons.dices}/>
     </button>
+    <Limits/>
   </header>
 }
 
