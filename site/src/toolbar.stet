@@ -1,5 +1,6 @@
 // The bar along the top of the page.
 import icons { Icon }
+import ./screens { ScreenButtons }
 import ./state/document
 
 pub view Toolbar() {
@@ -8,6 +9,7 @@ pub view Toolbar() {
     <h1>"Kiosk Waiting Screen Timeline"</h1>
     <p>"Find the flicker and the moving buttons before a passenger does."</p>
     <div class="row end">
+      <ScreenButtons/>
       <button
         class="ghost icon"
         aria-label="Undo"

@@ -59,3 +59,56 @@ pub const check_in = Design {
     Block { id: 6, name: "Continue", kind: :button, height: 56, needs: [booking], tap_after: 1500 },
   ],
 }
+
+const scale = 1
+const allowance = 2
+const belt = 3
+
+// Here a late notice puts Cancel where the passenger was about to press Print.
+pub const bag_drop = Design {
+  requests: [
+    Request { id: scale, name: "Scale", delay: 300, fast: 100, slow: 900, timeout: 2000 },
+    Request {
+      id: allowance,
+      name: "Allowance",
+      after: scale,
+      delay: 250,
+      fast: 60,
+      slow: 1200,
+      timeout: 2000,
+    },
+    Request {
+      id: belt,
+      name: "Belt status",
+      delay: 1500,
+      fast: 120,
+      slow: 2400,
+      timeout: 2000,
+      allows_late: true,
+    },
+  ],
+  blocks: [
+    Block { id: 1, name: "Drop your bag", kind: :heading, height: 44 },
+    Block { id: 2, name: "Use belt 4 today", kind: :notice, height: 56, needs: [belt] },
+    Block { id: 3, name: "Boarding pass", kind: :boarding_pass, height: 170 },
+    Block {
+      id: 4,
+      name: "Bags",
+      kind: :bags,
+      height: 96,
+      needs: [scale, allowance],
+      placeholder: Placeholder { style: :skeleton, delay: 0, minimum: 0 },
+    },
+    Block { id: 5, name: "Cancel", kind: :button, height: 56 },
+    Block {
+      id: 6,
+      name: "Print tag",
+      kind: :button,
+      height: 56,
+      needs: [allowance],
+      tap_after: 1200,
+    },
+  ],
+}
+
+pub const blank = Design { requests: [], blocks: [] }

@@ -74,3 +74,4 @@
   text-overflow: ellipsis;
   white-space: nowrap;
 }
+.bare { position: absolute; inset: 45% 0 auto; margin: 0; color: #55627a; font-size: 6cqw; text-align: center }

@@ -33,6 +33,7 @@ pub view Kiosk(run: Run, time: Int, shows_selection: Bool) {
           <Face block={lane.block} phase={phase}/>
         </div>
       }
+      if @lanes.is_empty() { <p class="bare">"Add a block to begin."</p> }
       for tap in run.taps if tap.aimed_at <= time < tap.at + tap_lingers {
         <Finger tap={tap} lanes={@lanes} has_landed={time >= tap.at}/>
       }

@@ -17,12 +17,18 @@ pub var speed = Speed.full
 // Until the playhead is moved, it rests on the last thing that goes wrong in the designer's run.
 live poster_time = runs.own.findings.last()?.moment() else runs.own.played.settles_at()
 
-pub live time = @position else @poster_time
+// An edit can make the timeline end before the playhead.
+pub live time = min(@position else @poster_time, runs.scale.span)
 pub live is_playing = advance.running
 
 pub fn seek(moment: Int) {
   advance.stop()
   @position = moment
+}
+
+pub fn show_poster() {
+  advance.stop()
+  @position = none
 }
 
 pub fn restart() { advance(0) }
@@ -39,7 +45,7 @@ action advance(from: Int) {
 
   @position = from
   var exact = F64(from), last_frame = await Window.next_frame()
-  while @time < runs.end {
+  while exact < F64(runs.end) {
     frame = await Window.next_frame()
     exact += min(frame - last_frame, longest_frame) * @speed.rate
     last_frame = frame
