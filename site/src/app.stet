@@ -1,19 +1,15 @@
+import site
 import widgets/toasts
 import widgets/tooltips
-import ./inspector/inspector { Inspector }
-import ./report/report { Report }
-import ./stage/stage { Stage }
-import ./timeline/timeline { Timeline }
 import ./toolbar { Toolbar }
+import ./workspace { Workspace }
+
+const config = site.Config { base: "./" }
 
 view Page() {
   <div class="app">
     <Toolbar/>
-    <main>
-      <div class="top"><Stage/><Inspector/></div>
-      <Timeline/>
-      <aside><Report/></aside>
-    </main>
+    <Workspace/>
     <toasts.ToastList/>
     <tooltips.Tooltips/>
   </div>

@@ -20,6 +20,11 @@ pub view BlockForm(block: Block) {
   </header>
   <Needs block={block}/>
   <PlaceholderFields block={block}/>
+  <Switch
+    label="Keep its space while it waits"
+    is_on={block.keeps_space}
+    on.flip={change(block.id, it => it.keeps_space = value)}
+  />
   <label>
     "Height: {block.height} px"
     <input
@@ -32,11 +37,6 @@ pub view BlockForm(block: Block) {
       on.input={change(block.id, it => it.height = value, source: "height {block.id}")}
     />
   </label>
-  <Switch
-    label="Keep its space while it waits"
-    is_on={block.keeps_space}
-    on.flip={change(block.id, it => it.keeps_space = value)}
-  />
   if block.kind == :button { <TapFields block={block}/> }
 }
 

@@ -66,6 +66,7 @@ view Tiles() {
         data-verdict={verdict_of(trial)}
         data-tip="Replay run {trial.number}"
         class.current={trial.delays == runs.own.delays}
+        role="presentation"
         on.click={trials.replay(trial)}
       ></i>
     }

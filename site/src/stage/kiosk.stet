@@ -28,6 +28,7 @@ pub view Kiosk(run: Run, time: Int, shows_selection: Bool) {
           data-phase={phase}
           style.--top={layout.top_at(@lanes, index, time)}
           style.--height={layout.height_in(lane.block, phase)}
+          role="presentation"
           on.click={selection.select(:block(lane.block.id))}
         >
           <Face block={lane.block} phase={phase}/>

@@ -1,10 +1,12 @@
-.stage {
+.stage { container-type: size; background: radial-gradient(90% 90% at 50% 35%, #1c2c4e, #0b1426); color: #e9eefa }
+.versions {
+  --verdict: 3.3rem;
   display: grid;
-  grid-template: auto minmax(0, 1fr) 3.3rem / repeat(3, minmax(0, 1fr));
+  grid-template: auto minmax(0, 45cqw) var(--verdict) / repeat(3, minmax(0, 1fr));
+  align-content: center;
   gap: 6px 12px;
-  padding: 10px 16px 4px;
-  background: radial-gradient(90% 90% at 50% 35%, #1c2c4e, #0b1426);
-  color: #e9eefa;
+  height: 100%;
+  padding: 10px 14px 2px;
 }
 .version { display: grid; grid-row: span 3; grid-template: subgrid / minmax(0, 1fr) }
 #own { --bezel: var(--signal) }
@@ -17,5 +19,10 @@ h2 small { margin-inline-start: 0.3em; color: #a5b3cf; font-size: 0.75rem; font-
 .verdict .shift { color: var(--shift) }
 .verdict .steady { color: var(--steady) }
 .verdict :global(svg) { display: inline; margin-inline-end: 0.3em; vertical-align: -0.15em }
-.verdict button { display: inline; color: inherit; font: inherit; text-align: inherit }
+.verdict button { display: inline; color: inherit; font: inherit; text-align: inherit; text-wrap: pretty; overflow-wrap: anywhere }
 .verdict button:hover { text-decoration: underline }
+
+@container (width < 560px) {
+  .versions { --verdict: 5.6rem; gap: 4px; padding-inline: 6px }
+  h2 small { display: block; margin: 0 }
+}

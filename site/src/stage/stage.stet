@@ -10,9 +10,11 @@ import ./kiosk { Kiosk }
 
 pub view Stage() {
   <section class="stage dark" aria-label="Replays" style.--time={playback.time}>
-    <Version id="fast" title="Fast" run={runs.fast}/>
-    <Version id="own" title="Your run" run={runs.own}/>
-    <Version id="slow" title="Slow" run={runs.slow}/>
+    <div class="versions">
+      <Version id="fast" title="Fast" run={runs.fast}/>
+      <Version id="own" title="Your run" run={runs.own}/>
+      <Version id="slow" title="Slow" run={runs.slow}/>
+    </div>
   </section>
 }
 

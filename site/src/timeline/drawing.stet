@@ -48,7 +48,7 @@ pub view DrawingTrack() {
         {words.ms((end - start).abs())}
       </span>
     } else {
-      <span class="hint">"or drag along here to draw one"</span>
+      <span class="hint">"Drag along this line to draw a request"</span>
     }
   </div>
 }

@@ -1,5 +1,5 @@
 .line { display: grid; grid-template-columns: var(--names) minmax(0, 1fr); height: var(--row); padding-inline-end: var(--end) }
-.name { display: flex; align-items: center; justify-content: start; gap: 7px; min-width: 0; padding: 0 10px 0 28px; font-size: 0.8125rem }
+.name { display: flex; align-items: center; justify-content: start; gap: 7px; min-width: 0; padding: 0 6px 0 28px; white-space: nowrap; font-size: 0.8125rem }
 .line.selected { background: color-mix(in srgb, var(--primary) 9%, transparent) }
 .name[aria-pressed="true"] { background: none; font-weight: 700 }
 .name:hover { color: var(--primary-text) }

@@ -1,4 +1,5 @@
 .timeline {
+  container-type: inline-size;
   --row: 26px;
   --names: 180px;
   --end: 18px;
@@ -9,6 +10,8 @@
   user-select: none;
 }
 header { display: flex; flex-wrap: wrap; align-items: center; justify-content: space-between; gap: 6px 16px; padding: 8px var(--end) 8px 12px }
+.prompt { display: flex; align-items: center; gap: 4px; margin: 0; font-size: 0.8125rem; font-weight: 600 }
+.prompt i { width: 14px; height: 14px; border: 3px solid var(--primary); border-radius: 50%; background: white }
 .legend { display: flex; gap: 14px; margin: 0; padding: 0; color: var(--muted-foreground); font-size: 0.75rem }
 .legend li { display: flex; align-items: center; gap: 5px }
 .legend i { width: 16px; height: 10px; border-radius: 2px }
@@ -26,3 +29,12 @@ input:focus-visible + .cursor { outline: 2px solid var(--ring); outline-offset: 
 
 .overlay { position: absolute; inset: 0 var(--end) 0 var(--names); pointer-events: none }
 .playhead { width: 2px; height: 100%; background: #e5ae12 }
+
+@container (width < 880px) {
+  .legend { gap: 8px }
+}
+
+@container (width < 640px) {
+  .scroller { --names: 130px; --row: 32px; --end: 12px }
+  .tick:nth-child(even) { visibility: hidden }
+}

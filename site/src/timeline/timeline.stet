@@ -13,7 +13,11 @@ pub view Timeline() {
     style.--span={runs.scale.span}
     style.--step={runs.scale.step}
   >
-    <header><Transport/><Legend/></header>
+    <header>
+      <Transport/>
+      <p class="prompt">"Drag a response " <i></i> " to replay"</p>
+      <Legend/>
+    </header>
     <div class="scroller">
       <Ruler/>
       <div class="lines">

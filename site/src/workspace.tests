@@ -1,0 +1,21 @@
+import test_tabs { css, open_tab, wait }
+
+with test_tabs
+
+test "the page fits its window, and the tracks line up with the ruler" {
+  (width, height) = each((390, 800), (1280, 720))
+  tab = open_tab("/")
+  tab.resize(width, height)
+  wait(50ms)
+  expect not tab.overflows_horizontally(css("html"))
+
+  ruler = tab.bounding_box(css("#axis"))
+  response = tab.bounding_box("Seats response")
+  content = tab.bounding_box(css("[data-lane='4'] [data-phase='content']"))
+  expected = ruler.x + ruler.width * 1680.0 / 5000.0
+  expect (response.x + response.width / 2.0 - expected).abs() < 1.0
+  expect (content.x - expected).abs() < 1.0
+
+  wire = tab.bounding_box(css(".wire[data-hue='2']"))
+  expect wire.overlaps(response) and wire.overlaps(tab.bounding_box("Seat map waits for Seats"))
+}
