@@ -1,15 +1,17 @@
 import site
 import widgets/toasts
 import widgets/tooltips
+import ./commands
 import ./toolbar { Toolbar }
 import ./workspace { Workspace }
 
 const config = site.Config { base: "./" }
 
 view Page() {
-  <div class="app">
+  <div class="app" on.keydown={commands.press(event)}>
     <Toolbar/>
     <Workspace/>
+    <commands.Help/>
     <toasts.ToastList/>
     <tooltips.Tooltips/>
   </div>

@@ -1,5 +1,6 @@
 // The bar along the top of the page.
 import icons { Icon }
+import ./commands
 import ./screens { ScreenButtons }
 import ./state/document
 
@@ -27,6 +28,14 @@ pub view Toolbar() {
         on.click={document.step_forward()}
       >
         <Icon name={icons.redo_2}/>
+      </button>
+      <button
+        class="ghost icon"
+        aria-label="Help"
+        data-tip="How it works"
+        on.click={commands.open_help()}
+      >
+        <Icon name={icons.circle_question_mark}/>
       </button>
     </div>
   </header>
