@@ -1,20 +1,19 @@
 // Works out when each request is sent and answered, given how long each response takes.
 import ./design { Id, Ms, Request }
 import ./outcome { Outcome, Timeout, both }
+import ./promises
 
 // What became of one request. It's never sent if the one that it follows has failed.
 pub data Exchange { key request: Id, sent: Int?, outcome: Outcome }
 
-// A response can't be used before it has arrived, nor at all if it's late and that isn't allowed.
+// A response can be used from the moment that it arrives, unless it's late and that isn't allowed.
 pub spec fn is_honest(exchange: Exchange, request: Request, delay: Ms) -> Bool {
-  exchange.request == request.id
-    and if exchange.outcome.ready_at() is some(ready) {
-      exchange.sent is some(sent)
-        and sent + delay <= ready
-        and (delay <= request.timeout or request.allows_late)
-    } else {
-      true
-    }
+  if exchange.request != request.id { return false }
+  if exchange.sent is some(sent) and (delay <= request.timeout or request.allows_late) {
+    exchange.outcome.ready_at() is some(ready) and ready == sent + delay
+  } else {
+    exchange.outcome.ready_at() is none
+  }
 }
 
 // `delays` has a response time for each request.
@@ -22,6 +21,7 @@ pub fn exchange_all(requests: [Request], delays: [Ms]) -> List<Exchange> {
   require delays.size == requests.size
   claim result.size == requests.size
   claim every i in 0..requests.size { is_honest(result[i], requests[i], delays[i]) }
+  claim every i in 0..requests.size { promises.waits_its_turn(requests[i], result[i], result[..i]) }
   claim if every i in 0..requests.size { delays[i] <= requests[i].timeout } {
     every done in result { done.outcome is :on_time(_) }
   }

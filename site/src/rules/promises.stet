@@ -1,6 +1,6 @@
 // The rules of the brief. `replay.play` claims each of them, so they're proved for every design,
 // every set of response times and every moment.
-import ./design { Design, Ms }
+import ./design { Design, Ms, Request }
 import ./network { Exchange }
 import ./replay { Lane, Replay }
 
@@ -11,6 +11,16 @@ pub spec fn content_waits(design: Design, delays: [Ms], played: Replay, lane: La
       if lane.block.needs.has(design.requests[r].id) and lane.phase_at(time) == :content {
         played.exchanges[r].sent is some(sent) and sent + delays[r] <= time
       }
+    }
+  }
+}
+
+// A request isn't sent until the response that it follows can be used. That carries the rules about
+// content and timeouts along a whole chain of requests.
+pub spec fn waits_its_turn(request: Request, own: Exchange, earlier: [Exchange]) -> Bool {
+  every before in earlier {
+    if request.after == before.request and own.sent is some(sent) {
+      before.outcome.ready_at() is some(ready) and ready + request.pause <= sent
     }
   }
 }

@@ -18,6 +18,10 @@ pub fn play(design: Design, delays: [Ms]) -> Replay {
   require delays.size == design.requests.size
   claim result.exchanges.size == delays.size
   claim result.lanes.map(lane => lane.block) == design.blocks
+  claim every r, request in design.requests {
+    promises.waits_its_turn(request, result.exchanges[r], result.exchanges[..r])
+  }
+
   claim every lane in result.lanes { promises.content_waits(design, delays, result, lane) }
   claim every lane in result.lanes { promises.placeholder_stays(lane) }
   claim every lane in result.lanes { promises.error_stays(design, delays, lane) }
