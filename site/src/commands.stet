@@ -62,7 +62,7 @@ pub view Help() {
             "Each tile is a run with made-up delays. Click one to watch it, or take the fix beside a problem."
           </li>
         </ol>
-        <shortcuts.Sheet class="keys" commands={@commands}/>
+        <shortcuts.Sheet commands={@commands}/>
         <button class="primary" on.click={@shows_help = false}>"Got it"</button>
       </div>
     </dialog.Dialog>

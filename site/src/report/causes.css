@@ -1,4 +1,4 @@
-.causes { display: grid; gap: 2px; margin: 0; padding: 0 }
+.causes { display: grid; flex: none; gap: 2px; max-height: 16rem; overflow-y: auto; margin: -3px; padding: 3px }
 li { display: flex; align-items: center; gap: 6px }
 li :global(svg) { flex: none; color: var(--blink) }
 .shift :global(svg) { color: var(--shift) }

@@ -31,7 +31,7 @@ pub view Kiosk(run: Run, time: Int, shows_selection: Bool) {
           role="presentation"
           on.click={selection.select(:block(lane.block.id))}
         >
-          <Face block={lane.block} phase={phase}/>
+          <Face block={lane.block} phase={phase} time={time}/>
         </div>
       }
       if @lanes.is_empty() { <p class="bare">"Add a block to begin."</p> }
@@ -42,11 +42,11 @@ pub view Kiosk(run: Run, time: Int, shows_selection: Bool) {
   </div>
 }
 
-view Face(block: Block, phase: Phase) {
+view Face(block: Block, phase: Phase, time: Int) {
   match phase {
     :blank => {}
     :placeholder if block.placeholder?.style == :skeleton => <div class="bones"><i></i><i></i></div>
-    :placeholder => <div class="waiting"><i></i>"Loading…"</div>
+    :placeholder => <div class="waiting"><i style.--time={time}></i>"Loading…"</div>
     :error => <div class="failure">
       <Icon name={icons.triangle_alert}/>"Sorry, this didn't load"
     </div>

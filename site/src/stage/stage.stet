@@ -9,7 +9,7 @@ import ../words
 import ./kiosk { Kiosk }
 
 pub view Stage() {
-  <section class="stage dark" aria-label="Replays" style.--time={playback.time}>
+  <section class="stage dark" aria-label="Replays">
     <div class="versions">
       <Version id="fast" title="Fast" run={runs.fast}/>
       <Version id="own" title="Your run" run={runs.own}/>

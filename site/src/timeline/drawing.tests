@@ -1,4 +1,4 @@
-import test_tabs { css, open_tab }
+import test_tabs { browser_only, css, open_tab }
 import ../reading { drawn, hold_and_move }
 
 with test_tabs
@@ -29,4 +29,14 @@ test "a joint ties a block to a new request, and unties it" {
   expect drawn(tab, "[data-lane='1'] .spell") == "800 5000"
   tab.click("Choose your seat waits for Request")
   expect drawn(tab, "[data-lane='1'] .spell") == "0 5000"
+}
+
+test "of two responses that arrive together, the selected one's joint takes the click" {
+  browser_only()
+  tab = open_tab("/")
+  tab.click("Add request")
+  tab.click("Add request")
+  tab.click("Edit Request")
+  tab.click("Flight waits for Request")
+  expect drawn(tab, "[data-lane='2'] [data-phase='content']") == "800 5000"
 }

@@ -18,7 +18,7 @@ header { display: flex; flex-wrap: wrap; align-items: center; justify-content: s
 .legend b { color: var(--failure) }
 
 .scroller { overflow: hidden auto }
-.lines { position: relative }
+.lines { position: relative; overflow-x: clip }
 
 .ruler { display: grid; height: var(--row); padding-inline: var(--names) var(--end); position: sticky; top: 0; z-index: 4; border-block: 1px solid var(--border); background: var(--muted) }
 .tick { color: var(--muted-foreground); font-size: 0.6875rem; white-space: nowrap; translate: 5px -50% }

@@ -44,6 +44,7 @@ pub view Joints(block: Block) {
     is_tied = block.needs.has(request.id)
     <button
       class="plain moment joint"
+      class.front={selection.part == :request(request.id)}
       aria-label="{block.name} waits for {request.name}"
       aria-pressed={is_tied}
       data-tip={if is_tied { "Stop waiting for {request.name}" } else { "Wait for {request.name}" }}
