@@ -55,3 +55,24 @@ test "the arrow keys move each kind of handle" {
   expect drawn(tab, "[data-request='3'] .response") == "900"
   expect drawn(tab, ".tap") == "1970"
 }
+
+test "a finger drags a response, and a touch that's interrupted puts it back" {
+  tab = open_tab("/")
+  track = css("[data-request='3']")
+  second = tab.bounding_box(track).width / 5.0
+  tab.finger_down(track, 0.9 * second, 13.0)
+  tab.finger_move(track, 2.0 * second, 13.0)
+  expect drawn(tab, "[data-request='3'] .response") == "2000"
+  tab.cancel_touch()
+  expect drawn(tab, "[data-request='3'] .response") == "900" and tab.is_disabled("Undo")
+}
+
+test "a response stops at the end of its track, which grows once it's dropped" {
+  tab = open_tab("/")
+  hold_and_move(tab, "[data-request='3']", 900, 5060)
+  expect drawn(tab, "[data-request='3'] .response") == "5000" and tab.count(css(".tick")) == 10
+  tab.pointer_up()
+  expect tab.count(css(".tick")) == 11
+  tab.click("Undo")
+  expect drawn(tab, "[data-request='3'] .response") == "900" and tab.is_disabled("Undo")
+}
