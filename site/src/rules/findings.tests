@@ -46,6 +46,16 @@ test "a tap lands on whatever has taken the button's place" {
   expect not taps.all(replay.play(screen, [900]).lanes, screen.checks)[0].is_miss()
 }
 
+test "a block that shrinks is blamed for pulling the button up, and not one that holds still" {
+  heading = Block { id: 3, name: "Heading", kind: :heading, height: 44 }
+  var shrinking = copy screen
+  shrinking.requests[0].timeout = 1200
+  shrinking.blocks[0].placeholder = Placeholder { style: :skeleton, delay: 0, minimum: 0 }
+  shrinking.blocks.insert(0, heading)
+  found = find(replay.play(shrinking, [9000]), screen.checks)
+  expect found == [Finding { problem: :shift(2, 1), from: 1200, until: 1500, distance: -98 }]
+}
+
 // Watches one block at every millisecond, and gives each finding's from, until and distance.
 fn watch(lanes: [Lane], index: Size, checks: Checks) -> List<(Int, Int, Int)> {
   lane = lanes[index]

@@ -21,3 +21,14 @@ test "each version says when it settles and what goes wrong" {
     == ["Passenger blinks for 130 ms", "Continue moves 98 px, 200 ms before the tap"]
   expect verdict(tab, "slow") == ["Continue moves 84 px, 400 ms before the tap"]
 }
+
+test "a kiosk draws the skeleton, the spinner or the error that a block calls for" {
+  tab = open_tab("/")
+  tab.type("Playhead", "1000")
+  expect tab.count(css("#slow [data-block='2'] .bones")) == 1
+  expect style(tab, "#slow [data-block='3']").contains("--height: 56")
+  expect tab.texts(css("#slow [data-block='4']")) == ["Loading…"]
+  expect tab.count(css("#slow .content")) == 1
+  tab.type("Playhead", "4700")
+  expect tab.texts(css("#slow [data-block='4']")) == ["Sorry, this didn't load"]
+}

@@ -1,4 +1,4 @@
-import test_tabs { browser_only, css, open_tab }
+import test_tabs { css, open_tab }
 import ../reading { drawn, hold_and_move }
 
 with test_tabs
@@ -32,11 +32,13 @@ test "a joint ties a block to a new request, and unties it" {
 }
 
 test "of two responses that arrive together, the selected one's joint takes the click" {
-  browser_only()
   tab = open_tab("/")
   tab.click("Add request")
   tab.click("Add request")
+  tab.click("Flight waits for Request 2")
   tab.click("Edit Request")
-  tab.click("Flight waits for Request")
-  expect drawn(tab, "[data-lane='2'] [data-phase='content']") == "800 5000"
+  joint = "Flight waits for Request"
+  expect tab.bounding_box(joint).overlaps(tab.bounding_box("Flight waits for Request 2"))
+  tab.click(joint)
+  expect tab.attribute(joint, "aria-pressed") == "true"
 }

@@ -22,6 +22,8 @@ test "a response that's dragged past its timeout replaces the error only where t
   tab.pointer_up()
   expect tab.texts(css(".reading"))[1..]
     == ["3,120 ms, late and ignored", "3,500 ms, late but allowed"]
+  expect drawn(tab, "[data-request='2'] .bar") == "380 2880"
+  expect drawn(tab, "[data-request='2'] .overdue") == "2880 3500"
   tab.type("Playhead", "3000")
   expect phases(tab, "own") == "content content content error error content"
   tab.type("Playhead", "4000")
