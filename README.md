@@ -50,7 +50,7 @@ These smaller things are proved too.
 The rest is **only tested**. The moment at which an error appears, and the list of what goes wrong
 in a run, are compared on generated designs with plain models that watch every millisecond.
 Generated designs also try the fixes, and adding and removing parts. Examples and page tests cover
-where a tap lands, the batch's counts, saving, files, dragging and all that's drawn. A steady batch
+where a tap lands, the batch's counts, saving, files, dragging and what the page draws. A steady batch
 is a sample, and doesn't prove that a design is steady under every delay.
 
 ## Where the brief was silent
