@@ -10,7 +10,6 @@ test "no series of edits makes a design that can't be read back" (
   series: List<Edit>,
 ) {
   var screen = sketch.design()
-  for edit block in screen.blocks { block.needs.truncate(1) }
   for step in series {
     match step {
       :new_block(kind) => _ = add_block(edit screen, kind)

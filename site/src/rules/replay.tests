@@ -1,13 +1,14 @@
 // Compares `play` with a kiosk that's written the plain way. It lives through each millisecond in
 // turn, and knows nothing of the future.
+import ./design { Id }
 import ./samples { Sketch, horizon }
 
 data Call { sent: Int? = none, answered: Int? = none, has_timed_out: Bool = false }
 
-fn tick_calls(edit calls: List<Call>, design: Design, now: Int) {
-  for i, request in design.requests {
+fn tick_calls(edit calls: Map<Id, Call>, design: Design, now: Int) {
+  for request in design.requests {
     before = if request.after is some(id) { copy calls[id] } else { Call { answered: 0 } }
-    edit call = calls[i]
+    edit call = calls[request.id]
     if before.has_timed_out { call.has_timed_out = true }
     if before.answered == now - request.pause { call.sent = now }
 
@@ -20,7 +21,7 @@ fn tick_calls(edit calls: List<Call>, design: Design, now: Int) {
   }
 }
 
-fn tick_block(phase: Phase, block: Block, calls: [Call], now: Int) -> Phase {
+fn tick_block(phase: Phase, block: Block, calls: Map<Id, Call>, now: Int) -> Phase {
   is_held = block.placeholder is some(it) and now - it.delay < it.minimum
   if phase == :placeholder and is_held { return phase }
   if block.needs.all(id => calls[id].answered is not none) { return :content }
@@ -31,7 +32,7 @@ fn tick_block(phase: Phase, block: Block, calls: [Call], now: Int) -> Phase {
 test "a replay agrees at every millisecond with a kiosk that ticks" (sketch: Sketch) {
   screen = sketch.design()
   played = play(screen, sketch.delays())
-  var calls = List.filled(screen.requests.size, Call {})
+  var calls = Map.of(screen.requests, request => (request.id, Call {}))
   var phases = List.filled(screen.blocks.size, Phase.blank)
   var last_change = 0
 
@@ -46,5 +47,6 @@ test "a replay agrees at every millisecond with a kiosk that ticks" (sketch: Ske
     expect played.lanes.map(lane => lane.phase_at(now)) == phases
   }
 
+  expect played.exchanges.map(it => it.sent) == screen.requests.map(it => calls[it.id].sent)
   expect played.settles_at() == last_change
 }

@@ -1,11 +1,19 @@
 // Builds small designs from generated values. Their times are tiny, so that ties are common.
-import ./design { Block, Design, Ms, Placeholder, Request }
+import ./design { Block, Design, Id, Ms, Placeholder, Request }
 
 pub type Tiny = Int where 0 <= it <= 12
 
-pub data RequestSketch { follows: u8?, pause: Tiny, delay: Tiny, timeout: Tiny, allows_late: Bool }
+pub data RequestSketch {
+  id: u8,
+  follows: u8?,
+  pause: Tiny,
+  delay: Tiny,
+  timeout: Tiny,
+  allows_late: Bool,
+}
 
 pub data BlockSketch {
+  id: u8,
   needs: List<u8>,
   placeholder: (design.Style, Tiny, Tiny)?,
   height: design.Height,
@@ -18,13 +26,28 @@ pub data Sketch { requests: [RequestSketch; 3], blocks: [BlockSketch; 4] }
 // Nothing in a sketch can happen later than this.
 pub const horizon = 100
 
+// As after a designer has removed and reordered parts, the ids have gaps and are in any order. They
+// overlap the positions, so code that takes one for the other finds the wrong part.
+fn deal_ids(choices: [u8]) -> List<Id> {
+  var unused: List<Id> = [2, 0, 5, 1, 3], dealt = List<Id>()
+  for choice in choices { dealt.push(unused.remove(Int(choice) % unused.size)) }
+  dealt
+}
+
 pub fn Sketch.design(self) -> Design {
+  request_ids = deal_ids(@requests.map(it => it.id))
+  block_ids = deal_ids(@blocks.map(it => it.id))
   var built = Design { requests: [], blocks: [] }
-  for id, it in @requests {
+  for position, it in @requests {
+    id = request_ids[position]
     built.requests.push(Request {
       id,
       name: "Request {id}",
-      after: if it.follows is some(n) and id > 0 { Int(n) % id } else { none },
+      after: if it.follows is some(n) and position > 0 {
+        request_ids[Int(n) % position]
+      } else {
+        none
+      },
       pause: it.pause,
       delay: it.delay,
       fast: 0,
@@ -34,13 +57,15 @@ pub fn Sketch.design(self) -> Design {
     })
   }
 
-  for id, it in @blocks {
+  for position, it in @blocks {
+    id = block_ids[position]
     built.blocks.push(Block {
       id,
       name: "Block {id}",
       kind: :button,
       height: it.height,
-      needs: it.needs[..min(2, it.needs.size)].map(n => Size(n % 3)),
+      needs: Set.of(it.needs[..min(3, it.needs.size)].map(n => request_ids[n % 3]))
+        .map(need => need),
       placeholder: it.placeholder.map(((style, delay, minimum)) => Placeholder {
         style,
         delay,
