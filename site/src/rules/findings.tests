@@ -1,5 +1,4 @@
 import ./design { Block, Design, Ms, Placeholder, Request }
-import ./samples { Sketch, Tiny, horizon }
 
 // The button is there from the start, and is tapped at 1,500 ms.
 const screen = Design {
@@ -56,35 +55,32 @@ test "a block that shrinks is blamed for pulling the button up, and not one that
   expect found == [Finding { problem: :shift(2, 1), from: 1200, until: 1500, distance: -98 }]
 }
 
-// Watches one block at every millisecond, and gives each finding's from, until and distance.
-fn watch(lanes: [Lane], index: Size, checks: Checks) -> List<(Int, Int, Int)> {
-  lane = lanes[index]
-  var seen = List<(Int, Int, Int)>(), since = 0
-  for now in 0..horizon {
-    (was, phase) = (lane.phase_at(now - 1), lane.phase_at(now))
-    if was != phase {
-      if was != :blank and now - since < checks.blink { seen.push((since, now, 0)) }
-      since = now
-    } else if phase == :content and lane.block.tap_after is some(after) {
-      moved = layout.top_at(lanes, index, now) - layout.top_at(lanes, index, now - 1)
-      if moved != 0 and 0 <= since + after - now < checks.aim {
-        seen.push((now, since + after, moved))
-      }
-    }
-  }
-
-  seen
+test "of two blocks that change at once the bigger is blamed, or the upper if they tie" {
+  (height, blamed) = each((169, 1), (170, 7), (171, 7))
+  other = Block { ..screen.blocks[0], id: 7, height }
+  found = find(replay.play(Design { ..screen, blocks: [other] + screen.blocks }, [1200]), Checks {})
+  expect found
+    == [Finding { problem: :shift(2, blamed), from: 1200, until: 1500, distance: height + 26 }]
 }
 
-test "the findings are those of someone who watches every millisecond" (
-  sketch: Sketch,
-  blink: Tiny,
-  aim: Tiny,
-) {
-  played = replay.play(sketch.design(), sketch.delays())
-  checks = Checks { blink, aim }
-  for index, lane in played.lanes {
-    own = find(played, checks).filter(it => it.problem.block() == lane.block.id)
-    expect own.map(it => (it.from, it.until, it.distance)) == watch(played.lanes, index, checks)
+test "two changes that cancel out don't move the button" {
+  skeleton = Placeholder { style: :skeleton, delay: 0, minimum: 0 }
+  shrinks = Block { ..screen.blocks[0], id: 7, height: 156, placeholder: skeleton }
+  grows = Block { ..screen.blocks[0], placeholder: none }
+  balanced = Design {
+    requests: [Request { ..screen.requests[0], timeout: 1200 }],
+    blocks: [shrinks, grows, screen.blocks[1]],
   }
+
+  played = replay.play(balanced, [9000])
+  expect played.lanes[..2].all(lane => lane.schedule.error_at == 1200)
+  expect find(played, Checks {}) == []
+}
+
+test "a tap hits a block's first and last rows, and nothing in the gap below it" {
+  // The tap is 128 px down, and the seat map ends 16 px lower than it's tall.
+  (height, hit): (design.Height, Size?) = each((113, 0), (112, none), (101, none), (100, 1))
+  tall = Block { ..screen.blocks[0], height }
+  played = replay.play(Design { ..screen, blocks: [tall, screen.blocks[1]] }, [1200])
+  expect taps.all(played.lanes, Checks {}).map(tap => (tap.y, tap.hit)) == [(128, hit)]
 }

@@ -1,15 +1,18 @@
 // Compares `play` with a kiosk that's written the plain way. It lives through each millisecond in
 // turn, and knows nothing of the future.
+import random
 import ./design { Id }
+import ./outcome { Timeout }
 import ./samples { Sketch, horizon }
 
-data Call { sent: Int? = none, answered: Int? = none, has_timed_out: Bool = false }
+// `timeout` is the first of its own, or of a request that it follows.
+data Call { sent: Int? = none, answered: Int? = none, timeout: Timeout? = none }
 
 fn tick_calls(edit calls: Map<Id, Call>, design: Design, now: Int) {
   for request in design.requests {
     before = if request.after is some(id) { copy calls[id] } else { Call { answered: 0 } }
     edit call = calls[request.id]
-    if before.has_timed_out { call.has_timed_out = true }
+    if call.timeout is none { call.timeout = before.timeout }
     if before.answered == now - request.pause { call.sent = now }
 
     age = now - (call.sent else continue)
@@ -17,7 +20,9 @@ fn tick_calls(edit calls: Map<Id, Call>, design: Design, now: Int) {
       call.answered = now
     }
 
-    if age == request.timeout and call.answered is none { call.has_timed_out = true }
+    if age == request.timeout and call.answered is none and call.timeout is none {
+      call.timeout = Timeout { at: now, request: request.id }
+    }
   }
 }
 
@@ -25,11 +30,11 @@ fn tick_block(phase: Phase, block: Block, calls: Map<Id, Call>, now: Int) -> Pha
   is_held = block.placeholder is some(it) and now - it.delay < it.minimum
   if phase == :placeholder and is_held { return phase }
   if block.needs.all(id => calls[id].answered is not none) { return :content }
-  if block.needs.any(id => calls[id].has_timed_out) { return :error }
+  if block.needs.any(id => calls[id].timeout is not none) { return :error }
   if block.placeholder?.delay == now { :placeholder } else { phase }
 }
 
-test "a replay agrees at every millisecond with a kiosk that ticks" (sketch: Sketch) {
+fn expect_as_ticked(sketch: Sketch) {
   screen = sketch.design()
   played = play(screen, sketch.delays())
   var calls = Map.of(screen.requests, request => (request.id, Call {}))
@@ -49,4 +54,22 @@ test "a replay agrees at every millisecond with a kiosk that ticks" (sketch: Ske
 
   expect played.exchanges.map(it => it.sent) == screen.requests.map(it => calls[it.id].sent)
   expect played.settles_at() == last_change
+  for lane in played.lanes {
+    timeouts = screen.requests.filter_map(request => if lane.block.needs.has(request.id) {
+      calls[request.id].timeout
+    } else {
+      none
+    })
+
+    expect lane.wait.timeout() == timeouts.min_by(timeout => timeout.at)
+  }
+}
+
+test "a replay agrees at every millisecond with a kiosk that ticks" (sketch: Sketch) {
+  expect_as_ticked(sketch)
+}
+
+test "so does that of a busy screen" {
+  var rng = random.new(2)
+  for _ in 0..1000 { expect_as_ticked(samples.busy(edit rng)) }
 }

@@ -1,4 +1,5 @@
 // Builds small designs from generated values. Their times are tiny, so that ties are common.
+import random
 import ./design { Block, Design, Id, Ms, Placeholder, Request }
 
 pub type Tiny = Int where 0 <= it <= 12
@@ -80,3 +81,39 @@ pub fn Sketch.design(self) -> Design {
 }
 
 pub fn Sketch.delays(self) -> List<Ms> { @requests.map(it => Ms(it.delay)) }
+
+// A sketch in which most blocks wait and are tapped, and few keep their space.
+pub fn busy(edit rng: random.Rng) -> Sketch {
+  Sketch {
+    requests: [busy_request(edit rng), busy_request(edit rng), busy_request(edit rng)],
+    blocks: [
+      busy_block(edit rng),
+      busy_block(edit rng),
+      busy_block(edit rng),
+      busy_block(edit rng),
+    ],
+  }
+}
+
+fn busy_request(edit rng: random.Rng) -> RequestSketch {
+  RequestSketch {
+    id: u8(rng.below(60)),
+    follows: if rng.below(2) == 0 { u8(rng.below(2)) } else { none },
+    pause: rng.below(3),
+    delay: rng.below(13),
+    timeout: 3 + rng.below(10),
+    allows_late: rng.below(3) > 0,
+  }
+}
+
+fn busy_block(edit rng: random.Rng) -> BlockSketch {
+  style = design.Style.all[rng.below(2)]
+  BlockSketch {
+    id: u8(rng.below(60)),
+    needs: List.filled_by(rng.below(3), _ => u8(rng.below(3))),
+    placeholder: if rng.below(3) > 0 { (style, rng.below(8), rng.below(8)) } else { none },
+    height: [40, 57, 72, 73, 156, 170][rng.below(6)],
+    keeps_space: rng.below(6) == 0,
+    tap_after: if rng.below(6) > 0 { rng.below(13) } else { none },
+  }
+}

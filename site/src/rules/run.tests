@@ -1,0 +1,130 @@
+// Compares a run with what someone sees who films the kiosk at every millisecond. It takes only
+// each block's phase from the replay, and has its own layout, with the sizes that README.md gives.
+import random
+import ./design { Block, Checks }
+import ./findings { Problem }
+import ./replay { Lane }
+import ./samples { Sketch, Tiny, horizon }
+import ./schedule { Phase }
+
+// How one block looks in one frame of the film. `next_top` is where the block below it starts.
+data Slot { phase: Phase, top: Int, bottom: Int, next_top: Int }
+
+fn photograph(lanes: [Lane], now: Int) -> List<Slot> {
+  var slots = List<Slot>(), top = 16
+  for lane in lanes {
+    (block, phase) = (lane.block, lane.phase_at(now))
+    is_skeleton = phase == :placeholder and block.placeholder?.style == :skeleton
+    is_full = block.keeps_space or phase == :content or is_skeleton or block.height < 72
+    bottom = top + if is_full { block.height } else { 72 }
+    next_top = if phase == :blank and not block.keeps_space { top } else { bottom + 12 }
+    slots.push(Slot { phase, top, bottom, next_top })
+    top = next_top
+  }
+
+  slots
+}
+
+fn watch_tap(film: [List<Slot>], blocks: [Block], button: Size, aim: Int) -> Tap? {
+  appears = try film.find_where(frame => frame[button].phase == :content)
+  at = appears + (try blocks[button].tap_after)
+  var aimed_at = at
+  while aimed_at > appears and at - aimed_at < aim { aimed_at -= 1 }
+
+  target = film[aimed_at][button]
+  y = (target.top + target.bottom) / 2
+  hit = film[at].find_where(slot => slot.phase != :blank and slot.top <= y < slot.bottom)
+  Tap { button, aimed_at, at, y, hit: hit.map(index => Size(index)) }
+}
+
+fn watch_moves(film: [List<Slot>], blocks: [Block], tap: Tap) -> List<Finding> {
+  var seen = List<Finding>()
+  for now in tap.aimed_at + 1..=tap.at {
+    (before, after) = (film[now - 1], film[now])
+    distance = after[tap.button].top - before[tap.button].top
+    if distance == 0 { continue }
+
+    var pusher = 0, most = 0
+    for i in 0..tap.button {
+      change = (after[i].next_top - after[i].top - (before[i].next_top - before[i].top)).abs()
+      if change > most { (pusher, most) = (i, change) }
+    }
+
+    problem = Problem.shift(blocks[tap.button].id, blocks[pusher].id)
+    seen.push(Finding { problem, from: now, until: tap.at, distance })
+  }
+
+  seen
+}
+
+// Which request an error is blamed on is checked against the ticking kiosk, in replay.tests.
+fn watch_flicker(film: [List<Slot>], lane: Lane, index: Size, blink: Int) -> List<Finding> {
+  var seen = List<Finding>(), from = 0
+  for now in 1..film.size {
+    was = film[now - 1][index].phase
+    if was == film[now][index].phase { continue }
+    if was != :blank and now - from < blink {
+      problem: Problem = if was == :placeholder {
+        :blink(lane.block.id)
+      } else {
+        :error_flash(lane.block.id, lane.wait.timeout()?.request else panic("nothing timed out"))
+      }
+
+      seen.push(Finding { problem, from, until: now })
+    }
+
+    from = now
+  }
+
+  seen
+}
+
+fn expect_as_filmed(sketch: Sketch, checks: Checks) -> Run {
+  screen = Design { ..sketch.design(), checks }
+  run = Run(screen, sketch.delays())
+  film = List.filled_by(horizon, now => photograph(run.played.lanes, now))
+
+  var seen_taps = List<Tap>()
+  for index, lane in run.played.lanes {
+    var seen = watch_flicker(film, lane, index, checks.blink)
+    if watch_tap(film, screen.blocks, index, checks.aim) is some(tap) {
+      seen.append(watch_moves(film, screen.blocks, tap))
+      seen_taps.push(tap)
+    }
+
+    expect run.findings.filter(it => it.problem.block() == lane.block.id) == seen
+    for now in 0..horizon {
+      is_marked = seen.any(it => it.distance == 0 and it.from <= now < it.until)
+      expect run.flickers(lane.block.id, now) == is_marked
+    }
+  }
+
+  expect run.findings.all(it => screen.block(it.problem.block()) is not none)
+  expect run.findings.map(it => it.from) == run.findings.map(it => it.from).sorted()
+  expect run.taps == seen_taps
+  run
+}
+
+test "the findings and taps are those of someone who watches every millisecond" (
+  sketch: Sketch,
+  blink: Tiny,
+  aim: Tiny,
+) {
+  _ = expect_as_filmed(sketch, Checks { blink, aim })
+}
+
+// Few generated sketches move a button, so these are drawn to be busy, and counted.
+test "so are those of busy screens, where buttons move and taps miss" {
+  var rng = random.new(1), found = List<Finding>(), tapped = List<Tap>()
+  for _ in 0..1000 {
+    run = expect_as_filmed(samples.busy(edit rng), Checks { blink: 4, aim: 8 })
+    found.extend(run.findings)
+    tapped.extend(run.taps)
+  }
+
+  expect found.count(it => it.distance > 0) > 100 and found.count(it => it.distance < 0) > 10
+  expect found.count(it => it.problem is :blink(_)) > 100
+  expect found.count(it => it.problem is :error_flash(_, _)) > 100
+  expect tapped.count(tap => tap.hit is none) > 10
+  expect tapped.count(tap => tap.hit is some(hit) and hit != tap.button) > 100
+}
