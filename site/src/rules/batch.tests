@@ -16,7 +16,7 @@ test "the delays reach both ends of a request's range" {
 
 test "a request's delays depend on the seed, and not on the other requests" {
   offers = try_all(check_in, 1).map(trial => trial.delays[2])
-  alone = Design { requests: [check_in.requests[2]], blocks: [] }
+  alone = Design(requests: [check_in.requests[2]])
   expect try_all(alone, 1).map(trial => trial.delays[0]) == offers
   expect try_all(alone, 2).map(trial => trial.delays[0]) != offers
 }
@@ -33,7 +33,7 @@ test "a trial that has a problem twice counts once" {
 }
 
 test "a fix rules out its problem" (sketch: Sketch) {
-  screen = Design { ..sketch.design(), checks: Checks { blink: 5, aim: 8 } }
+  screen = sketch.design(checks: Checks { blink: 5, aim: 8 })
   for found in findings.find(replay.play(screen, sketch.delays()), screen.checks) {
     var mended = copy screen
     fix(edit mended, found.problem)

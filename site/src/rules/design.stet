@@ -1,5 +1,6 @@
 // What a designer makes: one screen's blocks, and the requests that they wait for.
 import json { Json }
+import extra/sortable/moves { Move }
 
 // Every edit replays the screen hundreds of times, so these keep a stray file from freezing the
 // page.
@@ -67,9 +68,51 @@ pub data Block {
 // before the tap.
 pub data Checks { blink: Ms = 300, aim: Ms = 500 }
 
-pub data Design { requests: List<Request>, blocks: List<Block>, checks: Checks = Checks {} }
+// A block that waited for a request that isn't there would show its content at once, so the ids
+// have to add up. Only this file can write the two lists, and a file that's opened is tested.
+pub type Design {
+  pub readonly requests: List<Request>,
+  pub readonly blocks: List<Block>,
+  pub checks: Checks = Checks {},
+}
+  claim @requests.size <= max_requests and @blocks.size <= max_blocks
+  claim every i, request in @requests { fits_below(request, @requests[..i]) }
+  // allow(slow-guard): the sizes are tested first.
+  claim every i, block in @blocks { not has_block(@blocks[..i], block.id) }
+  // allow(slow-guard): the sizes are tested first, and a repeated need ends the test.
+  claim every block in @blocks { can_wait(block.needs, @requests) }
 
 pub Design is Json { is_saved = true }
+
+fn has_request(requests: [Request], id: Id) -> Bool { requests.any(request => request.id == id) }
+
+fn has_block(blocks: [Block], id: Id) -> Bool { blocks.any(block => block.id == id) }
+
+// Whether its id is new, and any request that it follows is one of those above it.
+fn fits_below(request: Request, above: [Request]) -> Bool {
+  if has_request(above, request.id) { return false }
+  if request.after is some(id) { has_request(above, id) } else { true }
+}
+
+fn can_wait(needs: [Id], requests: [Request]) -> Bool {
+  claim result == (needs.all(id => has_request(requests, id)) and needs.all_distinct(id => id))
+
+  for i, id in needs {
+    if not has_request(requests, id) or needs[..i].has(id) { return false }
+  }
+
+  true
+}
+
+// For designs that are written in the source. It panics if their ids don't add up.
+pub fn Design.new(requests: [Request] = [], blocks: [Block] = []) -> Design {
+  require requests.size <= max_requests and blocks.size <= max_blocks
+  require every i, request in requests { fits_below(request, requests[..i]) }
+  require every i, block in blocks { not has_block(blocks[..i], block.id) }
+  require every block in blocks { can_wait(block.needs, requests) }
+
+  Design { requests, blocks }
+}
 
 pub fn Design.block(self, id: Id) -> read Block? { @blocks.first_where(block => block.id == id) }
 
@@ -81,13 +124,75 @@ pub fn Design.request(self, id: Id) -> read Request? {
 
 pub fn Design.request_name(self, id: Id) -> Str { @request(id)?.name else "" }
 
-// This and `change_block` do nothing if the id has gone, as it may have after an Undo.
+// This and `change_block` do nothing if the id has gone, as it may have after an Undo. No control
+// offers a change that would spoil the ids, so one that does is a bug, and panics.
 pub fn Design.change_request(edit self, id: Id, change: fn(edit Request)) {
-  if edit @requests.first_where(request => request.id == id) is some(found) { change(edit found) }
+  position = @requests.find_where(request => request.id == id) else return
+  var changed = copy @requests[position]
+  change(edit changed)
+  if changed.id != id or not fits_below(changed, @requests[..position]) {
+    panic("a request has to keep its id, and can follow only one that's above it")
+  }
+
+  @requests[position] = changed
 }
 
 pub fn Design.change_block(edit self, id: Id, change: fn(edit Block)) {
-  if edit @blocks.first_where(block => block.id == id) is some(found) { change(edit found) }
+  position = @blocks.find_where(block => block.id == id) else return
+  var changed = copy @blocks[position]
+  change(edit changed)
+  if changed.id != id or not can_wait(changed.needs, @requests) {
+    panic("a block has to keep its id, and can wait only for requests that are there, once each")
+  }
+
+  @blocks[position] = changed
+}
+
+pub fn Design.insert_block(edit self, position: Size, block: Block) {
+  proved require @blocks.size < max_blocks and block.needs.is_empty()
+  proved require not has_block(@blocks, block.id)
+
+  @blocks.insert(position, block)
+}
+
+pub fn Design.push_request(edit self, request: Request) {
+  proved require @requests.size < max_requests and request.after is none
+  proved require not has_request(@requests, request.id)
+
+  @requests.push(request)
+}
+
+pub fn Design.move_block(edit self, move: Move<Id>) {
+  claim is_permutation(@blocks, old @blocks)
+
+  move.apply(edit @blocks, block => block.id)
+}
+
+pub fn Design.remove_block(edit self, id: Id) { @blocks.retain(block => block.id != id) }
+
+// The requests that followed it now follow whatever it did.
+pub fn Design.remove_request(edit self, id: Id) {
+  // Nothing else is untied, which would let its content appear too soon.
+  claim @blocks.size == old @blocks.size
+  claim every i, block in old @blocks {
+    every need in block.needs { @blocks[i].needs.has(need) == (need != id) }
+  }
+
+  position = @requests.find_where(request => request.id == id) else return
+  removed = @requests.remove(position)
+  for edit request in @requests {
+    if request.after == id { request.after = removed.after }
+  }
+
+  prove every request in old @requests { request.id == id or has_request(@requests, request.id) }
+  for edit block in @blocks { block.needs = without(block.needs, id) }
+}
+
+fn without(needs: [Id], gone: Id) -> List<Id> {
+  claim every id: Id { result.has(id) == (needs.has(id) and id != gone) }
+  claim if needs.all_distinct(id => id) { result.all_distinct(id => id) }
+
+  needs.filter(need => need != gone)
 }
 
 // The nearest time that's a whole number of hundredths of a second.

@@ -1,4 +1,4 @@
-// Adds parts to a design and removes them, so that its ids always add up.
+// Makes up new parts for a design, and ties them together.
 import ./design {
   Block, Design, Id, Kind, Ms, Request, max_blocks, max_ms, max_requests, usual_tap,
 }
@@ -13,7 +13,7 @@ pub fn add_block(edit screen: Design, kind: Kind) -> Id? {
   // Content goes above the buttons that end the screen.
   last_content = screen.blocks.find_last_where(block => block.kind != :button) else -1
   position = if kind == :button { screen.blocks.size } else { last_content + 1 }
-  screen.blocks.insert(position, Block { id, name, kind, height: kind.height, tap_after })
+  screen.insert_block(position, Block { id, name, kind, height: kind.height, tap_after })
   id
 }
 
@@ -24,7 +24,7 @@ pub fn add_request(edit screen: Design, pause: Ms, delay: Ms) -> Id? {
   id = unused_id(screen.requests.map(request => request.id))
   name = unused_name("Request", screen.requests.map(request => request.name))
   slow = min(delay * 2, max_ms)
-  screen.requests.push(Request {
+  screen.push_request(Request {
     id,
     name,
     pause,
@@ -37,20 +37,11 @@ pub fn add_request(edit screen: Design, pause: Ms, delay: Ms) -> Id? {
   id
 }
 
-pub fn remove_block(edit screen: Design, id: Id) { screen.blocks.retain(block => block.id != id) }
-
-// The requests that followed it now follow whatever it did.
-pub fn remove_request(edit screen: Design, id: Id) {
-  before = screen.request(id)?.after
-  screen.requests.retain(request => request.id != id)
-  for edit request in screen.requests {
-    if request.after == id { request.after = before }
+pub fn toggle_need(edit block: Block, request: Id) {
+  claim every id: Id {
+    block.needs.has(id) == ((old block.needs).has(id) != (id == request))
   }
 
-  for edit block in screen.blocks { block.needs.retain(need => need != id) }
-}
-
-pub fn toggle_need(edit block: Block, request: Id) {
   if block.needs.has(request) {
     block.needs.retain(need => need != request)
   } else {

@@ -1,5 +1,6 @@
+import json
 import ./examples { check_in }
-import ./reader { is_sound }
+import ./reader { read_design }
 import ./samples { Sketch }
 
 type SmallId = Int where 0 <= it <= 5
@@ -14,11 +15,11 @@ test "no series of edits makes a design that can't be read back" (
     match step {
       :new_block(kind) => _ = add_block(edit screen, kind)
       :new_request(pause, delay) => _ = add_request(edit screen, pause, delay)
-      :drop_block(id) => remove_block(edit screen, id)
-      :drop_request(id) => remove_request(edit screen, id)
+      :drop_block(id) => screen.remove_block(id)
+      :drop_request(id) => screen.remove_request(id)
     }
 
-    expect is_sound(screen)
+    expect read_design(json.encode(screen)) == screen
   }
 }
 
@@ -28,12 +29,13 @@ test "a full screen takes no more" {
     _ = (add_block(edit screen, :notice), add_request(edit screen, 0, 500))
   }
 
-  expect (screen.blocks.size, screen.requests.size) == (24, 12) and is_sound(screen)
+  expect (screen.blocks.size, screen.requests.size) == (24, 12)
+  expect read_design(json.encode(screen)) == screen
 }
 
 test "removing a request from the middle of a chain joins its ends" {
   var screen = copy check_in
-  screen.requests[2].after = 2
-  remove_request(edit screen, 2)
+  screen.change_request(3, request => request.after = 2)
+  screen.remove_request(2)
   expect screen.requests[1].after == 1
 }

@@ -6,7 +6,7 @@ const seats = 2
 const offers = 3
 pub const seat_map = 4
 
-pub const check_in = Design {
+pub const check_in = Design(
   requests: [
     Request { id: booking, name: "Booking", delay: 380, fast: 80, slow: 1400, timeout: 3000 },
     Request {
@@ -58,14 +58,14 @@ pub const check_in = Design {
     Block { id: 5, name: "Upgrade", kind: :offer, height: 72, needs: [offers] },
     Block { id: 6, name: "Continue", kind: :button, height: 56, needs: [booking], tap_after: 1500 },
   ],
-}
+)
 
 const scale = 1
 const allowance = 2
 const belt = 3
 
 // Here a late notice puts Cancel where the passenger was about to press Print.
-pub const bag_drop = Design {
+pub const bag_drop = Design(
   requests: [
     Request { id: scale, name: "Scale", delay: 300, fast: 100, slow: 900, timeout: 2000 },
     Request {
@@ -109,6 +109,6 @@ pub const bag_drop = Design {
       tap_after: 1200,
     },
   ],
-}
+)
 
-pub const blank = Design { requests: [], blocks: [] }
+pub const blank = Design()

@@ -1,7 +1,7 @@
 import ./design { Block, Design, Ms, Placeholder, Request }
 
 // The button is there from the start, and is tapped at 1,500 ms.
-const screen = Design {
+const screen = Design(
   requests: [
     Request { id: 1, name: "Seats", delay: 0, fast: 0, slow: 0, timeout: 2000, allows_late: true },
   ],
@@ -16,6 +16,11 @@ const screen = Design {
     },
     Block { id: 2, name: "Continue", kind: :button, height: 56, tap_after: 1500 },
   ],
+)
+
+fn play_blocks(blocks: [Block], delay: Ms, timeout: Ms = 2000) -> Replay {
+  requests = [Request { ..screen.requests[0], timeout }]
+  replay.play(Design(requests: requests, blocks: blocks), [delay])
 }
 
 fn found_with(delay: Ms) -> List<Finding> { find(replay.play(screen, [delay]), screen.checks) }
@@ -47,18 +52,16 @@ test "a tap lands on whatever has taken the button's place" {
 
 test "a block that shrinks is blamed for pulling the button up, and not one that holds still" {
   heading = Block { id: 3, name: "Heading", kind: :heading, height: 44 }
-  var shrinking = copy screen
-  shrinking.requests[0].timeout = 1200
-  shrinking.blocks[0].placeholder = Placeholder { style: :skeleton, delay: 0, minimum: 0 }
-  shrinking.blocks.insert(0, heading)
-  found = find(replay.play(shrinking, [9000]), screen.checks)
+  skeleton = Placeholder { style: :skeleton, delay: 0, minimum: 0 }
+  shrinks = Block { ..screen.blocks[0], placeholder: skeleton }
+  found = find(play_blocks([heading, shrinks, screen.blocks[1]], 9000, timeout: 1200), Checks {})
   expect found == [Finding { problem: :shift(2, 1), from: 1200, until: 1500, distance: -98 }]
 }
 
 test "of two blocks that change at once the bigger is blamed, or the upper if they tie" {
   (height, blamed) = each((169, 1), (170, 7), (171, 7))
   other = Block { ..screen.blocks[0], id: 7, height }
-  found = find(replay.play(Design { ..screen, blocks: [other] + screen.blocks }, [1200]), Checks {})
+  found = find(play_blocks([other] + screen.blocks, 1200), Checks {})
   expect found
     == [Finding { problem: :shift(2, blamed), from: 1200, until: 1500, distance: height + 26 }]
 }
@@ -67,12 +70,7 @@ test "two changes that cancel out don't move the button" {
   skeleton = Placeholder { style: :skeleton, delay: 0, minimum: 0 }
   shrinks = Block { ..screen.blocks[0], id: 7, height: 156, placeholder: skeleton }
   grows = Block { ..screen.blocks[0], placeholder: none }
-  balanced = Design {
-    requests: [Request { ..screen.requests[0], timeout: 1200 }],
-    blocks: [shrinks, grows, screen.blocks[1]],
-  }
-
-  played = replay.play(balanced, [9000])
+  played = play_blocks([shrinks, grows, screen.blocks[1]], 9000, timeout: 1200)
   expect played.lanes[..2].all(lane => lane.schedule.error_at == 1200)
   expect find(played, Checks {}) == []
 }
@@ -81,6 +79,6 @@ test "a tap hits a block's first and last rows, and nothing in the gap below it"
   // The tap is 128 px down, and the seat map ends 16 px lower than it's tall.
   (height, hit): (design.Height, Size?) = each((113, 0), (112, none), (101, none), (100, 1))
   tall = Block { ..screen.blocks[0], height }
-  played = replay.play(Design { ..screen, blocks: [tall, screen.blocks[1]] }, [1200])
+  played = play_blocks([tall, screen.blocks[1]], 1200)
   expect taps.all(played.lanes, Checks {}).map(tap => (tap.y, tap.hit)) == [(128, hit)]
 }

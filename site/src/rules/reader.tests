@@ -1,4 +1,10 @@
+import json { Json }
+import ./design { Block, Request }
 import ./examples { check_in }
+
+// A design's fields, without its rules.
+data File { requests: List<Request>, blocks: List<Block> }
+File is Json
 
 test "a design reads back as it was written" {
   expect read_design(json.encode(check_in)) == check_in
@@ -10,6 +16,7 @@ test "a design that's been damaged is refused" {
     (`"needs":[2]`, `"needs":[2,2]`),
     (`"after":1`, `"after":2`),
     (`"after":1`, `"after":3`),
+    (`"after":1`, `"after":9`),
     (`"id":6`, `"id":5`),
     (`"fast":80`, `"fast":8000`),
     (`"delay":380`, `"delay":-1`),
@@ -20,3 +27,18 @@ test "a design that's been damaged is refused" {
 }
 
 expect read_design(`{"name": "some other file"}`) is none
+
+test "two requests can't share an id" {
+  text = json.encode(Design(requests: [check_in.requests[0], check_in.requests[2]]))
+  expect read_design(text) is not none and read_design(text.replace(`"id":3`, `"id":1`)) is none
+}
+
+test "a file may have 12 requests and 24 blocks, and no more" {
+  (requests, blocks, fits) = each((12, 24, true), (13, 24, false), (12, 25, false))
+  file = File {
+    requests: List.filled_by(requests, id => Request { ..check_in.requests[0], id }),
+    blocks: List.filled_by(blocks, id => Block { ..check_in.blocks[0], id }),
+  }
+
+  expect (read_design(json.encode(file)) is not none) == fits
+}

@@ -80,7 +80,7 @@ fn watch_flicker(film: [List<Slot>], lane: Lane, index: Size, blink: Int) -> Lis
 }
 
 fn expect_as_filmed(sketch: Sketch, checks: Checks) -> Run {
-  screen = Design { ..sketch.design(), checks }
+  screen = sketch.design(checks: checks)
   run = Run(screen, sketch.delays())
   film = List.filled_by(horizon, now => photograph(run.played.lanes, now))
 

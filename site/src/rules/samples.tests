@@ -1,6 +1,6 @@
 // Builds small designs from generated values. Their times are tiny, so that ties are common.
 import random
-import ./design { Block, Design, Id, Ms, Placeholder, Request }
+import ./design { Block, Checks, Design, Id, Ms, Placeholder, Request }
 
 pub type Tiny = Int where 0 <= it <= 12
 
@@ -35,13 +35,13 @@ fn deal_ids(choices: [u8]) -> List<Id> {
   dealt
 }
 
-pub fn Sketch.design(self) -> Design {
+pub fn Sketch.design(self, checks: Checks = Checks {}) -> Design {
   request_ids = deal_ids(@requests.map(it => it.id))
   block_ids = deal_ids(@blocks.map(it => it.id))
-  var built = Design { requests: [], blocks: [] }
+  var requests = List<Request>(), blocks = List<Block>()
   for position, it in @requests {
     id = request_ids[position]
-    built.requests.push(Request {
+    requests.push(Request {
       id,
       name: "Request {id}",
       after: if it.follows is some(n) and position > 0 {
@@ -60,7 +60,7 @@ pub fn Sketch.design(self) -> Design {
 
   for position, it in @blocks {
     id = block_ids[position]
-    built.blocks.push(Block {
+    blocks.push(Block {
       id,
       name: "Block {id}",
       kind: :button,
@@ -77,6 +77,8 @@ pub fn Sketch.design(self) -> Design {
     })
   }
 
+  var built = Design(requests: requests, blocks: blocks)
+  built.checks = checks
   built
 }
 

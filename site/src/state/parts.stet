@@ -21,7 +21,7 @@ pub fn add_request(pause: Ms, delay: Ms) {
 
 pub fn remove(part: Part) {
   document.change(it => match part {
-    :block(id) => edits.remove_block(edit it, id)
-    :request(id) => edits.remove_request(edit it, id)
+    :block(id) => it.remove_block(id)
+    :request(id) => it.remove_request(id)
   })
 }

@@ -14,7 +14,9 @@ pub fn make_up_more() { @seed += 1 }
 // Makes a trial the designer's own run, and plays it.
 pub fn replay(trial: Trial) {
   document.change(it => {
-    for i, delay in trial.delays { it.requests[i].delay = delay }
+    for i, delay in trial.delays {
+      it.change_request(it.requests[i].id, request => request.delay = delay)
+    }
   })
 
   playback.restart()

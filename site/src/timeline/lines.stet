@@ -42,7 +42,7 @@ pub view Blocks() {
     id={lane => lane.block.id}
     name={lane => lane.block.name}
     by_handle_only={true}
-    on.move={document.change(it => value.apply(edit it.blocks, block => block.id))}
+    on.move={document.change(it => it.move_block(value))}
   >
     view row(lane) {
       <Line part={:block(lane.block.id)} name={lane.block.name}>

@@ -1,0 +1,61 @@
+import extra/sortable/moves { Place }
+import ./knobs { Knob }
+import ./samples { Sketch }
+
+type SmallId = Int where 0 <= it <= 5
+
+test "a knob sets its own time in the part that has its id, and nothing else" (
+  sketch: Sketch,
+  id: SmallId,
+  value: Ms,
+) {
+  before = sketch.design()
+  for knob in [Knob.pause(id), :response(id), :timeout(id), :tap(id)] {
+    var after = copy before
+    knob.set(edit after, value)
+    expect after.requests == before.requests.map(it => Request {
+      ..it,
+      pause: if knob == :pause(it.id) { value } else { it.pause },
+      delay: if knob == :response(it.id) { value } else { it.delay },
+      timeout: if knob == :timeout(it.id) { value } else { it.timeout },
+    })
+
+    expect after.blocks == before.blocks.map(it => Block {
+      ..it,
+      tap_after: if knob == :tap(it.id) and it.tap_after is not none {
+        value
+      } else {
+        it.tap_after
+      },
+    })
+  }
+}
+
+test "a part is named and removed by its id, and the rest stay in order" (
+  sketch: Sketch,
+  id: SmallId,
+) {
+  before = sketch.design()
+  expect before.blocks.all(it => before.block_name(it.id) == it.name)
+  expect before.requests.all(it => before.request_name(it.id) == it.name)
+
+  var after = copy before
+  after.remove_block(id)
+  after.remove_request(id)
+  expect after.blocks == before.blocks
+    .filter(it => it.id != id)
+    .map(it => Block { ..it, needs: it.needs.filter(need => need != id) })
+
+  leader = before.requests.first_where(it => it.id == id)?.after
+  expect after.requests == before.requests
+    .filter(it => it.id != id)
+    .map(it => Request { ..it, after: if it.after == id { leader } else { it.after } })
+}
+
+test "a block is moved by its id" (sketch: Sketch) {
+  var screen = sketch.design()
+  [a, b, c, d] = copy screen.blocks else panic("a sketch has four blocks")
+  (from, to) = (Place { list: 0, index: 3 }, Place { list: 0, index: 1 })
+  screen.move_block(Move { id: d.id, from, to, before: b.id })
+  expect screen.blocks == [a, d, b, c]
+}
