@@ -89,7 +89,7 @@ fn has_request(requests: [Request], id: Id) -> Bool { requests.any(request => re
 fn has_block(blocks: [Block], id: Id) -> Bool { blocks.any(block => block.id == id) }
 
 // Whether its id is new, and any request that it follows is one of those above it.
-fn fits_below(request: Request, above: [Request]) -> Bool {
+pub fn fits_below(request: Request, above: [Request]) -> Bool {
   if has_request(above, request.id) { return false }
   if request.after is some(id) { has_request(above, id) } else { true }
 }

@@ -1,5 +1,6 @@
 // Works out when each request is sent and answered, given how long each response takes.
 import ./design { Id, Ms, Request }
+import ./due
 import ./outcome { Outcome, Timeout, both }
 import ./promises
 
@@ -16,10 +17,22 @@ pub spec fn is_honest(exchange: Exchange, request: Request, delay: Ms) -> Bool {
   }
 }
 
+// It's sent, answered and timed out just when that's due.
+pub spec fn is_punctual(exchange: Exchange, requests: [Request], delays: [Ms], r: Int) -> Bool {
+  require 0 <= r < requests.size == delays.size
+
+  exchange.request == requests[r].id
+    and exchange.sent == due.sent_at(requests, delays, r)
+    and exchange.outcome.ready_at() == due.ready_at(requests, delays, r)
+    and exchange.outcome.timeout()?.at == due.timeout_at(requests, delays, r)
+}
+
 // `delays` has a response time for each request.
 pub fn exchange_all(requests: [Request], delays: [Ms]) -> List<Exchange> {
   require delays.size == requests.size
+  proved require every i, request in requests { design.fits_below(request, requests[..i]) }
   claim result.size == requests.size
+  claim every i in 0..requests.size { is_punctual(result[i], requests, delays, i) }
   claim every i in 0..requests.size { is_honest(result[i], requests[i], delays[i]) }
   claim every i in 0..requests.size { promises.waits_its_turn(requests[i], result[i], result[..i]) }
   claim if every i in 0..requests.size { delays[i] <= requests[i].timeout } {
@@ -28,13 +41,26 @@ pub fn exchange_all(requests: [Request], delays: [Ms]) -> List<Exchange> {
 
   var exchanges = List<Exchange>()
   for i, request in requests {
+    invariant exchanges.size == i
+    invariant every r in 0..i { is_punctual(exchanges[r], requests, delays, r) }
+
     before: Outcome = if request.after is some(id) {
       wait_for([id], exchanges)
     } else {
       :on_time(0)
     }
 
-    exchanges.push(send(request, delays[i], before))
+    spec leader = due.leader(requests, i)
+    prove (leader is none) == (request.after is none)
+    prove if leader is some(r) {
+      every k in 0..i { (request.after == exchanges[k].request) == (k == r) }
+    }
+
+    prove if leader is some(r) { before.timeout() == exchanges[r].outcome.timeout() }
+    prove if leader is some(r) { before.ready_at() == exchanges[r].outcome.ready_at() }
+    exchange = send(request, delays[i], before)
+    prove is_punctual(exchange, requests, delays, i)
+    exchanges.push(exchange)
   }
 
   exchanges
@@ -70,6 +96,19 @@ pub fn wait_for(needs: [Id], exchanges: [Exchange]) -> Outcome {
 
   claim (result is :on_time(_)) == every done in exchanges {
     if needs.has(done.request) { done.outcome is :on_time(_) }
+  }
+
+  // The timeout is the earliest of theirs.
+  claim every done in exchanges {
+    if needs.has(done.request) and done.outcome.timeout() is some(own) {
+      result.timeout() is some(first) and first.at <= own.at
+    }
+  }
+
+  claim if result.timeout() is not none {
+    any done in exchanges {
+      needs.has(done.request) and done.outcome.timeout() == result.timeout()
+    }
   }
 
   var all: Outcome = :on_time(0)

@@ -1,6 +1,7 @@
 // The rules of the brief. `replay.play` claims each of them, so they're proved for every design,
 // every set of response times and every moment.
 import ./design { Design, Ms, Request }
+import ./due
 import ./network { Exchange }
 import ./replay { Lane, Replay }
 
@@ -22,6 +23,14 @@ pub spec fn waits_its_turn(request: Request, own: Exchange, earlier: [Exchange])
     if request.after == before.request and own.sent is some(sent) {
       before.outcome.ready_at() is some(ready) and ready + request.pause <= sent
     }
+  }
+}
+
+// Nor is it sent any later, whether it follows another request or the opening of the screen.
+pub spec fn sent_when_due(design: Design, delays: [Ms], played: Replay) -> Bool {
+  every r, exchange in played.exchanges {
+    exchange.request == design.requests[r].id
+      and exchange.sent == due.sent_at(design.requests, delays, r)
   }
 }
 

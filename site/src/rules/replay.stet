@@ -18,6 +18,7 @@ pub fn play(design: Design, delays: [Ms]) -> Replay {
   require delays.size == design.requests.size
   claim result.exchanges.size == delays.size
   claim result.lanes.map(lane => lane.block) == design.blocks
+  claim promises.sent_when_due(design, delays, result)
   claim every r, request in design.requests {
     promises.waits_its_turn(request, result.exchanges[r], result.exchanges[..r])
   }
