@@ -42,6 +42,7 @@ pub spec fn ready_at(requests: [Request], delays: [Ms], r: Int) -> Int? {
 pub spec fn timeout_at(requests: [Request], delays: [Ms], r: Int) -> Int? {
   require 0 <= r < requests.size == delays.size
   decreases r
+  claim if result is none { ready_at(requests, delays, r) is not none }
 
   if leader(requests, r) is some(before) and timeout_at(requests, delays, before) is some(at) {
     return at
@@ -49,4 +50,19 @@ pub spec fn timeout_at(requests: [Request], delays: [Ms], r: Int) -> Int? {
 
   if delays[r] <= requests[r].timeout { return none }
   (try sent_at(requests, delays, r)) + requests[r].timeout
+}
+
+// Whether every response along that chain beats its timeout, or ties with it.
+pub spec fn is_in_time(requests: [Request], delays: [Ms], r: Int) -> Bool {
+  require 0 <= r < requests.size == delays.size
+  decreases r
+  claim result == (timeout_at(requests, delays, r) is none)
+  claim if every k, request in requests { delays[k] <= request.timeout } { result }
+
+  delays[r] <= requests[r].timeout
+    and if leader(requests, r) is some(before) {
+      is_in_time(requests, delays, before)
+    } else {
+      true
+    }
 }

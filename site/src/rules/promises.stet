@@ -1,6 +1,7 @@
 // The rules of the brief. `replay.play` claims each of them, so they're proved for every design,
-// every set of response times and every moment.
-import ./design { Design, Ms, Request }
+// every set of response times and every moment. Between them they fix what a block shows at each
+// one.
+import ./design { Block, Design, Ms, Request }
 import ./due
 import ./network { Exchange }
 import ./replay { Lane, Replay }
@@ -47,7 +48,20 @@ pub spec fn placeholder_stays(lane: Lane) -> Bool {
   }
 }
 
+// A block that's still waiting at its placeholder's delay shows it, until the wait and the minimum
+// time are both over. No other block ever shows one.
+pub spec fn placeholder_shows(design: Design, delays: [Ms], lane: Lane) -> Bool {
+  every time: Size {
+    (lane.phase_at(time) == :placeholder)
+      == (lane.block.placeholder is some(chosen)
+        and is_waiting(design, delays, lane.block, chosen.delay)
+        and chosen.delay <= time
+        and (time < chosen.delay + chosen.minimum or is_waiting(design, delays, lane.block, time)))
+  }
+}
+
 // A response that arrives after its timeout never replaces the error screen, unless that's allowed.
+// The next promise says when that error comes.
 pub spec fn error_stays(design: Design, delays: [Ms], lane: Lane) -> Bool {
   every r, request in design.requests {
     if lane.block.needs.has(request.id)
@@ -61,28 +75,61 @@ pub spec fn error_stays(design: Design, delays: [Ms], lane: Lane) -> Bool {
   }
 }
 
-// A screen that showed nothing but errors would keep those rules, so the next two rule out that
-// harm. A passenger whose responses all come in time sees no error, and gets every block.
-pub spec fn no_false_alarm(design: Design, delays: [Ms], lane: Lane) -> Bool {
-  (any r, request in design.requests { delays[r] > request.timeout })
-    or (lane.schedule.content_at is not none and every time: Int { lane.phase_at(time) != :error })
-}
-
-// Once a block's responses can be used, only a placeholder's minimum time can keep it back.
-pub spec fn no_needless_wait(exchanges: [Exchange], lane: Lane) -> Bool {
+// The error shows from the first timeout until every response can be used, and at no other time.
+// Only a placeholder that's serving its minimum time can cover it.
+pub spec fn error_is_punctual(design: Design, delays: [Ms], lane: Lane) -> Bool {
   every time: Size {
-    if has_responses(exchanges, lane, time) and lane.phase_at(time) != :content {
-      lane.phase_at(time) == :placeholder
-        and lane.block.placeholder is some(chosen)
-        and time < chosen.delay + chosen.minimum
+    (lane.phase_at(time) == :error)
+      == (has_timed_out(design, delays, lane.block, time)
+        and not is_answered(design, delays, lane.block, time)
+        and not is_held(design, delays, lane.block, time))
+  }
+}
+
+// A screen that showed nothing but errors would keep the brief's rules, so the next two rule out
+// that harm. A block whose own responses come in time, as do any that those follow, shows no error
+// and gets its content, however late the rest of the screen is.
+pub spec fn no_false_alarm(design: Design, delays: [Ms], lane: Lane) -> Bool {
+  if every r, request in design.requests {
+    if lane.block.needs.has(request.id) { due.is_in_time(design.requests, delays, r) }
+  } {
+    lane.schedule.content_at is not none and every time: Int { lane.phase_at(time) != :error }
+  }
+}
+
+// Content shows just when all of its responses can be used, unless a placeholder's minimum time
+// keeps it back.
+pub spec fn no_needless_wait(design: Design, delays: [Ms], lane: Lane) -> Bool {
+  every time: Size {
+    (lane.phase_at(time) == :content)
+      == (is_answered(design, delays, lane.block, time)
+        and not is_held(design, delays, lane.block, time))
+  }
+}
+
+pub spec fn is_answered(design: Design, delays: [Ms], block: Block, time: Int) -> Bool {
+  every r, request in design.requests {
+    if block.needs.has(request.id) {
+      due.ready_at(design.requests, delays, r) is some(at) and at <= time
     }
   }
 }
 
-spec fn has_responses(exchanges: [Exchange], lane: Lane, time: Int) -> Bool {
-  every exchange in exchanges {
-    if lane.block.needs.has(exchange.request) {
-      exchange.outcome.ready_at() is some(at) and at <= time
-    }
+pub spec fn has_timed_out(design: Design, delays: [Ms], block: Block, time: Int) -> Bool {
+  any r, request in design.requests {
+    block.needs.has(request.id)
+      and due.timeout_at(design.requests, delays, r) is some(at)
+      and at <= time
   }
+}
+
+spec fn is_waiting(design: Design, delays: [Ms], block: Block, time: Int) -> Bool {
+  not is_answered(design, delays, block, time) and not has_timed_out(design, delays, block, time)
+}
+
+// Whether a placeholder has appeared, and hasn't yet had its minimum time.
+spec fn is_held(design: Design, delays: [Ms], block: Block, time: Int) -> Bool {
+  block.placeholder is some(chosen)
+    and is_waiting(design, delays, block, chosen.delay)
+    and chosen.delay <= time < chosen.delay + chosen.minimum
 }

@@ -25,9 +25,11 @@ pub fn play(design: Design, delays: [Ms]) -> Replay {
 
   claim every lane in result.lanes { promises.content_waits(design, delays, result, lane) }
   claim every lane in result.lanes { promises.placeholder_stays(lane) }
+  claim every lane in result.lanes { promises.placeholder_shows(design, delays, lane) }
   claim every lane in result.lanes { promises.error_stays(design, delays, lane) }
+  claim every lane in result.lanes { promises.error_is_punctual(design, delays, lane) }
   claim every lane in result.lanes { promises.no_false_alarm(design, delays, lane) }
-  claim every lane in result.lanes { promises.no_needless_wait(result.exchanges, lane) }
+  claim every lane in result.lanes { promises.no_needless_wait(design, delays, lane) }
 
   exchanges = network.exchange_all(design.requests, delays)
   lanes = design.blocks.map(block => play_block(block, exchanges))
@@ -35,8 +37,6 @@ pub fn play(design: Design, delays: [Ms]) -> Replay {
 }
 
 fn play_block(block: Block, exchanges: [Exchange]) -> Lane {
-  claim promises.no_needless_wait(exchanges, result)
-
   wait = network.wait_for(block.needs, exchanges)
   Lane { block, wait, schedule: Schedule(block.placeholder, wait) }
 }
