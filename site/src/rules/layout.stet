@@ -2,6 +2,7 @@
 import ./design { Block }
 import ./replay { Lane }
 import ./schedule { Phase }
+import ./sight
 
 const margin = 16
 const gap = 12
@@ -11,6 +12,7 @@ const least_screen_height = 580
 const stub_height = 72
 
 pub fn height_in(block: Block, phase: Phase) -> Size {
+  claim result == sight.height(block, phase)
   claim result <= block.height
 
   if block.keeps_space { return block.height }
@@ -24,12 +26,15 @@ pub fn height_in(block: Block, phase: Phase) -> Size {
 
 // How far a block pushes down the ones below it.
 pub fn room_at(lane: Lane, time: Int) -> Int {
+  claim result == sight.room(lane, time)
+
   height = height_in(lane.block, lane.phase_at(time))
   if height == 0 { 0 } else { height + gap }
 }
 
 pub fn top_at(lanes: [Lane], index: Size, time: Int) -> Int {
   require index < lanes.size
+  claim result == sight.top(lanes, index, time)
 
   // A block never moves if all of those above it keep their space.
   claim if lanes[..index].all(lane => lane.block.keeps_space) {
@@ -43,6 +48,9 @@ pub fn top_at(lanes: [Lane], index: Size, time: Int) -> Int {
 
 // The position of the block that shows something `y` from the top of the screen.
 pub fn find_at(lanes: [Lane], y: Int, time: Int) -> Size? {
+  claim if result is some(index) { index < lanes.size }
+  claim every index in 0..lanes.size { (result == index) == sight.covers(lanes, index, y, time) }
+
   for index, lane in lanes {
     (phase, top) = (lane.phase_at(time), top_at(lanes, index, time))
     if phase != :blank and top <= y < top + height_in(lane.block, phase) { return index }
@@ -54,4 +62,10 @@ pub fn find_at(lanes: [Lane], y: Int, time: Int) -> Size? {
 // The screen grows to hold its blocks, so that none is cut off.
 pub fn screen_height(blocks: [Block]) -> Int {
   max(least_screen_height, 2 * margin + blocks.sum(block => block.height + gap) - gap)
+}
+
+pub proof fn nothing_is_cut_off(lanes: [Lane], index: Size, time: Int) {
+  require index < lanes.size
+  claim sight.top(lanes, index, time) + lanes[index].block.height
+    < screen_height(lanes.map(lane => lane.block))
 }

@@ -25,6 +25,8 @@ pub fn Schedule.new(placeholder: Placeholder?, wait: Outcome) -> Schedule {
 }
 
 pub fn Schedule.phase_at(self, time: Int) -> Phase {
+  claim (result == :content) == (@content_at is some(at) and at <= time)
+
   if time < @placeholder_at { return :blank }
   if time < @error_at { return :placeholder }
   if @content_at is some(at) and at <= time { :content } else { :error }

@@ -3,6 +3,7 @@
 import ./design { Checks }
 import ./layout
 import ./replay { Lane }
+import ./sight
 
 // `button` and `hit` are positions among the lanes.
 pub data Tap { key button: Size, aimed_at: Int, at: Int, y: Int, hit: Size? }
@@ -10,6 +11,15 @@ pub data Tap { key button: Size, aimed_at: Int, at: Int, y: Int, hit: Size? }
 pub fn Tap.is_miss(self) -> Bool { @hit != @button }
 
 pub fn all(lanes: [Lane], checks: Checks) -> List<Tap> {
+  claim every tap in result { sight.is_true_tap(lanes, checks, tap) }
+  claim every button, lane in lanes {
+    if sight.is_tapped(lane) {
+      any tap in result { tap.button == button }
+    }
+  }
+
+  claim result.all_distinct(tap => tap.button)
+
   var found = List<Tap>()
   for button, lane in lanes {
     appears = lane.schedule.content_at else continue
