@@ -2,6 +2,7 @@
 import ./design { Checks, Id }
 import ./layout
 import ./replay { Lane, Replay }
+import ./sight
 import ./taps { Tap }
 
 pub type Problem =
@@ -29,9 +30,16 @@ pub fn Problem.is_shift(self) -> Bool { self is :shift(_, _) }
 
 // Everything that goes wrong, earliest first.
 pub fn find(played: Replay, checks: Checks) -> List<Finding> {
+  claim sight.has_every_shift(played.lanes, checks, result)
+  claim every finding in result {
+    if finding.problem is :shift(_, _) { sight.is_true_shift(played.lanes, checks, finding) }
+  }
+
+  claim every i in 1..result.size { result[i - 1].from <= result[i].from }
+
   var found = played.lanes.filter_map(lane => find_blink(lane, checks))
   found.append(played.lanes.filter_map(lane => find_error_flash(lane, checks)))
-  for tap in taps.all(played.lanes, checks) { found.append(find_shifts(played.lanes, tap)) }
+  found.append(find_all_shifts(played.lanes, checks))
   found.sort_by(finding => finding.from)
   found
 }
@@ -63,22 +71,75 @@ fn too_brief(problem: Problem, from: Int, until: Int, checks: Checks) -> Finding
   if 0 < until - from < checks.blink { Finding { problem, from, until } } else { none }
 }
 
+fn find_all_shifts(lanes: [Lane], checks: Checks) -> List<Finding> {
+  claim sight.has_every_shift(lanes, checks, result)
+  claim every found in result { sight.is_true_shift(lanes, checks, found) }
+
+  taps.all(lanes, checks).flat_map(tap => find_shifts(lanes, tap))
+}
+
 // Each move of the button between the passenger's aim and their touch.
 fn find_shifts(lanes: [Lane], tap: Tap) -> List<Finding> {
-  above = lanes[..tap.button]
-  var found = List<Finding>()
-  for time in Set.of(above.flat_map(lane => lane.schedule.spells().map(spell => spell.from))) {
-    if not (tap.aimed_at < time <= tap.at) { continue }
-    distance = above.sum(lane => growth(lane, time))
-    if distance == 0 { continue }
+  require tap.button < lanes.size
+  claim every found in result {
+    sight.is_move(lanes, tap.button, found) and tap.aimed_at < found.from <= found.until == tap.at
+  }
 
-    // If several blocks change at once, the one that changes most gets the blame.
-    pusher = above.max_by(lane => growth(lane, time).abs()) else panic("nothing moved the button")
-    problem = Problem.shift(lanes[tap.button].block.id, pusher.block.id)
-    found.push(Finding { problem, from: time, until: tap.at, distance })
+  claim every time: Int {
+    if tap.aimed_at < time <= tap.at and sight.movement(lanes, tap.button, time) != 0 {
+      any found in result { found.from == time }
+    }
+  }
+
+  times = turning_points(lanes[..tap.button])
+  prove every time: Int {
+    if tap.aimed_at < time and not times.has(time) { sight.movement(lanes, tap.button, time) == 0 }
+  }
+
+  var found = List<Finding>()
+  for time in times {
+    invariant every done in times {
+      if not _rest.has(done)
+          and tap.aimed_at < done <= tap.at
+          and sight.movement(lanes, tap.button, done) != 0 {
+        any shift in found { shift.from == done }
+      }
+    }
+
+    if find_shift(lanes, tap, time) is some(shift) { found.push(shift) }
   }
 
   found
+}
+
+// The only moments at which these blocks can change.
+fn turning_points(lanes: [Lane]) -> Set<Int> {
+  claim every time: Int {
+    if time > Int.min_value() and not result.has(time) {
+      every lane in lanes { lane.phase_at(time) == lane.phase_at(time - 1) }
+    }
+  }
+
+  Set.of(lanes.flat_map(lane => lane.schedule.spells().map(spell => spell.from)))
+}
+
+fn find_shift(lanes: [Lane], tap: Tap, time: Int) -> Finding? {
+  require tap.button < lanes.size
+  claim (result is not none)
+    == (tap.aimed_at < time <= tap.at and sight.movement(lanes, tap.button, time) != 0)
+  claim if result is some(found) {
+    found.from == time and found.until == tap.at and sight.is_move(lanes, tap.button, found)
+  }
+
+  if not (tap.aimed_at < time <= tap.at) { return none }
+  above = lanes[..tap.button]
+  distance = above.sum(lane => growth(lane, time))
+  if distance == 0 { return none }
+
+  // If several blocks change at once, the one that changes most gets the blame.
+  pusher = above.max_by(lane => growth(lane, time).abs()) else panic("nothing moved the button")
+  problem = Problem.shift(lanes[tap.button].block.id, pusher.block.id)
+  Finding { problem, from: time, until: tap.at, distance }
 }
 
 fn growth(lane: Lane, time: Int) -> Int {

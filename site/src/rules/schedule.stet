@@ -49,6 +49,12 @@ pub fn Schedule.spells(self) -> List<Spell> {
     @phase_at(time) == :blank or result.any(spell => spell.covers(time))
   }
 
+  claim every time: Int {
+    if time > Int.min_value() and @phase_at(time) != @phase_at(time - 1) {
+      any spell in result { spell.from == time }
+    }
+  }
+
   var spells = List<Spell>()
   if @placeholder_at < @error_at {
     spells.push(Spell { phase: :placeholder, from: @placeholder_at, until: @error_at })

@@ -2,6 +2,7 @@
 // findings are proved against this. It has its own copy of the sizes in README.md, and must not
 // call their code.
 import ./design { Block, Checks }
+import ./findings { Finding }
 import ./replay { Lane }
 import ./schedule { Phase }
 import ./taps { Tap }
@@ -47,4 +48,64 @@ pub spec fn is_true_tap(lanes: [Lane], checks: Checks, tap: Tap) -> Bool {
     and tap.y == top(lanes, tap.button, tap.aimed_at) + lanes[tap.button].block.height / 2
     and every index in 0..lanes.size { (tap.hit == index) == covers(lanes, index, tap.y, tap.at) }
     and if tap.hit is some(index) { index < lanes.size } else { true }
+}
+
+// Whether `time` is after the passenger has aimed at this button, and not after their tap.
+pub spec fn is_just_before_tap(lane: Lane, checks: Checks, time: Int) -> Bool {
+  lane.schedule.content_at is some(appears)
+    and lane.block.tap_after is some(after)
+    and appears < time
+    and 0 <= appears + after - time < checks.aim
+}
+
+// How far a block moves down the screen at this moment.
+pub spec fn movement(lanes: [Lane], index: Int, time: Int) -> Int {
+  require 0 <= index < lanes.size and time > Int.min_value()
+
+  top(lanes, index, time) - top(lanes, index, time - 1)
+}
+
+// How much the room that a block takes changes at this moment, either way.
+pub spec fn change(lane: Lane, time: Int) -> Int {
+  require time > Int.min_value()
+
+  (room(lane, time) - room(lane, time - 1)).abs()
+}
+
+// The button does move that far at that moment. The block that's blamed is above it, changes just
+// then, and changes as much as any other up there.
+pub spec fn is_move(lanes: [Lane], button: Int, found: Finding) -> Bool {
+  opaque
+
+  require 0 <= button < lanes.size
+
+  found.from > Int.min_value()
+    and found.distance == movement(lanes, button, found.from)
+    and found.distance != 0
+    and any pusher in lanes[..button] {
+      found.problem == :shift(lanes[button].block.id, pusher.block.id)
+        and change(pusher, found.from) > 0
+        and every other in lanes[..button] {
+          change(other, found.from) <= change(pusher, found.from)
+        }
+    }
+}
+
+pub spec fn is_true_shift(lanes: [Lane], checks: Checks, found: Finding) -> Bool {
+  any button, lane in lanes {
+    is_move(lanes, button, found)
+      and is_just_before_tap(lane, checks, found.from)
+      and found.until == (lane.schedule.content_at else 0) + (lane.block.tap_after else 0)
+  }
+}
+
+// Whenever a button moves just before its tap, that's among the findings.
+pub spec fn has_every_shift(lanes: [Lane], checks: Checks, all: [Finding]) -> Bool {
+  every button, lane in lanes {
+    every time: Int {
+      if is_just_before_tap(lane, checks, time) and movement(lanes, button, time) != 0 {
+        any found in all { found.from == time and is_move(lanes, button, found) }
+      }
+    }
+  }
 }
