@@ -2,6 +2,7 @@
 import ./design { Checks, Id }
 import ./layout
 import ./replay { Lane, Replay }
+import ./schedule { Phase }
 import ./sight
 import ./taps { Tap }
 
@@ -30,11 +31,7 @@ pub fn Problem.is_shift(self) -> Bool { self is :shift(_, _) }
 
 // Everything that goes wrong, earliest first.
 pub fn find(played: Replay, checks: Checks) -> List<Finding> {
-  claim sight.has_every_shift(played.lanes, checks, result)
-  claim every finding in result {
-    if finding.problem is :shift(_, _) { sight.is_true_shift(played.lanes, checks, finding) }
-  }
-
+  claim sight.is_true_report(played.lanes, checks, result)
   claim every i in 1..result.size { result[i - 1].from <= result[i].from }
 
   var found = played.lanes.filter_map(lane => find_blink(lane, checks))
@@ -51,20 +48,35 @@ fn find_blink(lane: Lane, checks: Checks) -> Finding? {
   }
 
   claim (result is not none) == (lane.phase_at(appears) == :placeholder and goes_soon)
+  claim is_flicker_of(result, lane, :placeholder, checks)
 
   prove lane.phase_at(lane.schedule.error_at) != :placeholder
   too_brief(:blink(lane.block.id), lane.schedule.placeholder_at, lane.schedule.error_at, checks)
 }
 
 fn find_error_flash(lane: Lane, checks: Checks) -> Finding? {
+  claim is_flicker_of(result, lane, :error, checks)
+
   timeout = try lane.wait.timeout()
   replaced_at = try lane.schedule.content_at
+  spec appears = lane.schedule.error_at
+  prove lane.phase_at(replaced_at) != :error
+  prove (lane.phase_at(appears) == :error) == (appears < replaced_at)
   too_brief(
     :error_flash(lane.block.id, timeout.request),
     lane.schedule.error_at,
     replaced_at,
     checks,
   )
+}
+
+spec fn is_flicker_of(found: Finding?, lane: Lane, phase: Phase, checks: Checks) -> Bool {
+  (if found is some(it) { sight.names_flicker(it, lane, phase) }) and every from: Int {
+    every until: Int {
+      sight.is_brief(lane, phase, from, until, checks)
+        == (found is some(it) and it.from == from and it.until == until)
+    }
+  }
 }
 
 fn too_brief(problem: Problem, from: Int, until: Int, checks: Checks) -> Finding? {

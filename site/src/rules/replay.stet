@@ -6,7 +6,13 @@ import ./promises
 import ./schedule { Phase, Schedule }
 
 // One block's part in a replay.
-pub data Lane { block: Block, wait: Outcome, schedule: Schedule }
+pub type Lane {
+  pub readonly block: Block,
+  pub readonly wait: Outcome,
+  pub readonly schedule: Schedule,
+}
+  // An error always has a timeout to blame.
+  claim @wait.timeout() is not none or @schedule.content_at == @schedule.error_at
 
 pub fn Lane.phase_at(self, time: Int) -> Phase { @schedule.phase_at(time) }
 

@@ -109,3 +109,55 @@ pub spec fn has_every_shift(lanes: [Lane], checks: Checks, all: [Finding]) -> Bo
     }
   }
 }
+
+// Whether the block is in this phase from `from` to `until` and no longer, which is too short.
+pub spec fn is_brief(lane: Lane, phase: Phase, from: Int, until: Int, checks: Checks) -> Bool {
+  from < until < from + checks.blink
+    and every time: Int { (lane.phase_at(time) == phase) == (from <= time < until) }
+}
+
+// Whether the finding says that this block flickers in this phase.
+pub spec fn names_flicker(found: Finding, lane: Lane, phase: Phase) -> Bool {
+  match found.problem {
+    :blink(block) => block == lane.block.id and phase == :placeholder
+    :error_flash(block, request) =>
+      block == lane.block.id and phase == :error and lane.wait.timeout()?.request == request
+    :shift(_, _) => false
+  }
+}
+
+pub spec fn is_true_flicker(lanes: [Lane], checks: Checks, found: Finding) -> Bool {
+  phase: Phase = if found.problem is :blink(_) { :placeholder } else { :error }
+  any lane in lanes {
+    names_flicker(found, lane, phase) and is_brief(lane, phase, found.from, found.until, checks)
+  }
+}
+
+// Whenever a block is in this phase too briefly, that's among the findings.
+pub spec fn has_every_flicker(lanes: [Lane], phase: Phase, checks: Checks, all: [Finding]) -> Bool {
+  every lane in lanes {
+    every from: Int {
+      every until: Int {
+        if is_brief(lane, phase, from, until, checks) {
+          any found in all {
+            names_flicker(found, lane, phase) and found.from == from and found.until == until
+          }
+        }
+      }
+    }
+  }
+}
+
+// Everything that goes wrong is listed, and nothing else.
+pub spec fn is_true_report(lanes: [Lane], checks: Checks, all: [Finding]) -> Bool {
+  has_every_shift(lanes, checks, all)
+    and has_every_flicker(lanes, :placeholder, checks, all)
+    and has_every_flicker(lanes, :error, checks, all)
+    and every found in all {
+      if found.problem is :shift(_, _) {
+        is_true_shift(lanes, checks, found)
+      } else {
+        is_true_flicker(lanes, checks, found)
+      }
+    }
+}
