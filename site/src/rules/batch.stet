@@ -13,6 +13,17 @@ pub fn Trial.has(self, problem: Problem) -> Bool { @findings.any(it => it.proble
 // A seed gives a request the same delays whatever else is edited, so that a fix is judged by the
 // very runs that it was meant to mend.
 pub fn try_all(screen: Design, seed: Int) -> List<Trial> {
+  claim result.size == size
+  claim every i, trial in result {
+    trial.number == i + 1
+      and trial.delays.size == screen.requests.size
+      and every r, request in screen.requests { request.fast <= trial.delays[r] <= request.slow }
+  }
+
+  claim every trial in result {
+    trial.findings == findings.find(replay.play(screen, trial.delays), screen.checks)
+  }
+
   columns = screen.requests.map(request => make_up_delays(request, seed))
   List.filled_by(size, row => {
     delays = columns.map(column => column[row])

@@ -1,19 +1,31 @@
 // One replay of a design, with all that the page has to say about it.
-import ./design { Design, Id, Ms }
+import ./design { Checks, Design, Id, Ms }
 import ./findings { Finding }
-import ./replay { Replay }
+import ./replay { Lane, Replay }
+import ./sight
 import ./taps { Tap }
 
 pub data Run { delays: List<Ms>, played: Replay, taps: List<Tap>, findings: List<Finding> }
 
 pub fn Run.new(design: Design, delays: [Ms]) -> Run {
-  played = replay.play(design, delays)
-  Run {
-    delays,
-    taps: taps.all(played.lanes, design.checks),
-    findings: findings.find(played, design.checks),
-    played,
+  claim result.delays == delays and result.played == replay.play(design, delays)
+  claim sight.is_true_report(result.played.lanes, design.checks, result.findings)
+  claim result.taps == taps.all(result.played.lanes, design.checks)
+
+  // The harm is a tap that misses its button in a run that's called steady.
+  claim every tap in result.taps {
+    tap.hit == tap.button or is_shifted(design.blocks[tap.button].id, result.findings)
   }
+
+  played = replay.play(design, delays)
+  (tapped, found) = (taps.all(played.lanes, design.checks), findings.find(played, design.checks))
+  prove every tap in tapped {
+    tap.hit == tap.button or is_shifted(played.lanes[tap.button].block.id, found)
+  } by {
+    miss_is_reported(played.lanes, design.checks, tap, found)
+  }
+
+  Run { delays, played, taps: tapped, findings: found }
 }
 
 // The last moment at which a block changes, a response arrives or a button is tapped.
@@ -44,4 +56,33 @@ pub fn Pace.run(self, design: Design) -> Run {
   })
 
   Run(design, delays)
+}
+
+spec fn is_shifted(button: Id, all: [Finding]) -> Bool {
+  any found in all { found.problem is :shift(moved, _) and moved == button }
+}
+
+proof fn miss_is_reported(lanes: [Lane], checks: Checks, tap: Tap, all: [Finding]) {
+  require sight.is_true_tap(lanes, checks, tap) and sight.has_every_shift(lanes, checks, all)
+  claim tap.hit == tap.button or is_shifted(lanes[tap.button].block.id, all)
+
+  if not is_shifted(lanes[tap.button].block.id, all) {
+    prove every time in tap.aimed_at + 1..=tap.at {
+      sight.movement(lanes, tap.button, time) == 0
+    } by {
+      prove sight.is_just_before_tap(lanes[tap.button], checks, time)
+    }
+
+    holds_still(lanes, tap.button, tap.aimed_at, tap.at)
+    prove sight.covers(lanes, tap.button, tap.y, tap.at)
+  }
+}
+
+proof fn holds_still(lanes: [Lane], index: Size, from: Int, until: Int) {
+  require index < lanes.size and Int.min_value() <= from <= until <= Int.max_value()
+  require every time in from + 1..=until { sight.movement(lanes, index, time) == 0 }
+  claim sight.top(lanes, index, from) == sight.top(lanes, index, until)
+  decreases until - from
+
+  if from < until { holds_still(lanes, index, from, until - 1) }
 }
