@@ -2,7 +2,13 @@
 import random
 import ./design { Design, Ms, Request, round_ms }
 import ./findings { Finding, Problem }
-import ./replay
+import ./network
+import ./promises
+import ./replay { Lane }
+import ./run { Run }
+import ./sight
+
+part proofs/batch
 
 pub const size = 200
 
@@ -62,6 +68,8 @@ pub fn causes(trials: [Trial]) -> List<Cause> {
 
 // Makes one change that rules a problem out.
 pub fn fix(edit screen: Design, problem: Problem) {
+  claim not leaves_open(screen, problem)
+
   long_enough = screen.checks.blink
   match problem {
     :blink(id) => screen.change_block(id, block => {
@@ -69,5 +77,36 @@ pub fn fix(edit screen: Design, problem: Problem) {
     })
     :error_flash(_, id) => screen.change_request(id, request => request.allows_late = false)
     :shift(_, id) => screen.change_block(id, block => block.keeps_space = true)
+  }
+}
+
+// Whether the design has the setting that lets this problem happen.
+pub spec fn leaves_open(screen: Design, problem: Problem) -> Bool {
+  match problem {
+    :blink(id) => any block in screen.blocks {
+      block.id == id and block.placeholder is some(shown) and shown.minimum < screen.checks.blink
+    }
+    :error_flash(_, id) => any request in screen.requests {
+      request.id == id and request.allows_late
+    }
+    :shift(_, id) => any block in screen.blocks { block.id == id and not block.keeps_space }
+  }
+}
+
+// Whatever a run finds was left open. So once a problem is fixed, no response times bring it back.
+pub proof fn only_open_problems_happen(screen: Design, delays: [Ms]) {
+  require delays.size == screen.requests.size
+  claim if Run(screen, delays) returns run {
+    every found in run.findings { leaves_open(screen, found.problem) }
+  }
+
+  if Run(screen, delays) returns run {
+    prove every found in run.findings { leaves_open(screen, found.problem) } by {
+      if found.problem is :shift(_, _) {
+        shift_was_open(screen, run.played.lanes, found)
+      } else {
+        flicker_was_open(screen, run.played.lanes, found)
+      }
+    }
   }
 }

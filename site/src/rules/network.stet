@@ -27,12 +27,20 @@ pub spec fn is_punctual(exchange: Exchange, requests: [Request], delays: [Ms], r
     and exchange.outcome.timeout()?.at == due.timeout_at(requests, delays, r)
 }
 
+// A wait that recovers from a timeout names a request whose late response is allowed.
+pub spec fn names_allowed_request(wait: Outcome, requests: [Request]) -> Bool {
+  if wait is :recovered(timeout, _) {
+    any request in requests { request.id == timeout.request and request.allows_late }
+  }
+}
+
 // `delays` has a response time for each request.
 pub fn exchange_all(requests: [Request], delays: [Ms]) -> List<Exchange> {
   require delays.size == requests.size
   proved require every i, request in requests { design.fits_below(request, requests[..i]) }
   claim result.size == requests.size
   claim every i in 0..requests.size { is_punctual(result[i], requests, delays, i) }
+  claim every done in result { names_allowed_request(done.outcome, requests) }
   claim every i in 0..requests.size { is_honest(result[i], requests[i], delays[i]) }
   claim every i in 0..requests.size { promises.waits_its_turn(requests[i], result[i], result[..i]) }
   claim if every i in 0..requests.size { delays[i] <= requests[i].timeout } {

@@ -11,7 +11,8 @@ pub type Lane {
   pub readonly wait: Outcome,
   pub readonly schedule: Schedule,
 }
-  // An error always has a timeout to blame.
+  // An error always has a timeout to blame, and only a response can replace it.
+  claim (@wait is :failed(_)) == (@schedule.content_at is none)
   claim @wait.timeout() is not none or @schedule.content_at == @schedule.error_at
 
 pub fn Lane.phase_at(self, time: Int) -> Phase { @schedule.phase_at(time) }
@@ -36,6 +37,7 @@ pub fn play(design: Design, delays: [Ms]) -> Replay {
   claim every lane in result.lanes { promises.error_is_punctual(design, delays, lane) }
   claim every lane in result.lanes { promises.no_false_alarm(design, delays, lane) }
   claim every lane in result.lanes { promises.no_needless_wait(design, delays, lane) }
+  claim every lane in result.lanes { network.names_allowed_request(lane.wait, design.requests) }
 
   exchanges = network.exchange_all(design.requests, delays)
   lanes = design.blocks.map(block => play_block(block, exchanges))

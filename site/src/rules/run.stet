@@ -5,6 +5,8 @@ import ./replay { Lane, Replay }
 import ./sight
 import ./taps { Tap }
 
+part proofs/run
+
 pub data Run { delays: List<Ms>, played: Replay, taps: List<Tap>, findings: List<Finding> }
 
 pub fn Run.new(design: Design, delays: [Ms]) -> Run {
@@ -60,29 +62,4 @@ pub fn Pace.run(self, design: Design) -> Run {
 
 spec fn is_shifted(button: Id, all: [Finding]) -> Bool {
   any found in all { found.problem is :shift(moved, _) and moved == button }
-}
-
-proof fn miss_is_reported(lanes: [Lane], checks: Checks, tap: Tap, all: [Finding]) {
-  require sight.is_true_tap(lanes, checks, tap) and sight.has_every_shift(lanes, checks, all)
-  claim tap.hit == tap.button or is_shifted(lanes[tap.button].block.id, all)
-
-  if not is_shifted(lanes[tap.button].block.id, all) {
-    prove every time in tap.aimed_at + 1..=tap.at {
-      sight.movement(lanes, tap.button, time) == 0
-    } by {
-      prove sight.is_just_before_tap(lanes[tap.button], checks, time)
-    }
-
-    holds_still(lanes, tap.button, tap.aimed_at, tap.at)
-    prove sight.covers(lanes, tap.button, tap.y, tap.at)
-  }
-}
-
-proof fn holds_still(lanes: [Lane], index: Size, from: Int, until: Int) {
-  require index < lanes.size and Int.min_value() <= from <= until <= Int.max_value()
-  require every time in from + 1..=until { sight.movement(lanes, index, time) == 0 }
-  claim sight.top(lanes, index, from) == sight.top(lanes, index, until)
-  decreases until - from
-
-  if from < until { holds_still(lanes, index, from, until - 1) }
 }
