@@ -1,6 +1,6 @@
 import ./design { Checks }
 import ./examples { check_in }
-import ./samples { Sketch }
+import ./samples { Sketch, SmallId }
 
 test "the passenger's spinner blinks in just the trials that were worked out by hand" {
   trials = try_all(check_in, 1)
@@ -40,4 +40,29 @@ test "a fix rules out its problem" (sketch: Sketch) {
     left = findings.find(replay.play(mended, sketch.delays()), screen.checks)
     expect left.all(it => it.problem != found.problem)
   }
+}
+
+test "a fix changes its one setting, and nothing else" (sketch: Sketch, id: SmallId) {
+  screen = sketch.design(checks: Checks { blink: 13 })
+  for problem in [Problem.blink(id), :error_flash(9, id), :shift(9, id)] {
+    var mended = copy screen
+    fix(edit mended, problem)
+    expect mended.checks == screen.checks
+    expect mended.requests == screen.requests.map(it => Request {
+      ..it,
+      allows_late: it.allows_late and problem != :error_flash(9, it.id),
+    })
+
+    for i, block in screen.blocks {
+      var wanted = copy block
+      if problem == :shift(9, block.id) { wanted.keeps_space = true }
+      if problem == :blink(block.id) and edit wanted.placeholder is some(it) { it.minimum = 13 }
+      expect mended.blocks[i] == wanted
+    }
+  }
+}
+
+test "two requests that are alike aren't slow in just the same trials" {
+  twins = Design(requests: [check_in.requests[0], Request { ..check_in.requests[0], id: 2 }])
+  expect try_all(twins, 1).count(trial => trial.delays[0] < 400 and trial.delays[1] > 800) > 10
 }

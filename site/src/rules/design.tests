@@ -1,8 +1,6 @@
 import extra/sortable/moves { Place }
 import ./knobs { Knob }
-import ./samples { Sketch }
-
-type SmallId = Int where 0 <= it <= 5
+import ./samples { Sketch, SmallId }
 
 test "a knob sets its own time in the part that has its id, and nothing else" (
   sketch: Sketch,

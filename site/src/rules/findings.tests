@@ -81,4 +81,5 @@ test "a tap hits a block's first and last rows, and nothing in the gap below it"
   tall = Block { ..screen.blocks[0], height }
   played = play_blocks([tall, screen.blocks[1]], 1200)
   expect taps.all(played.lanes, Checks {}).map(tap => (tap.y, tap.hit)) == [(128, hit)]
+  expect taps.all(played.lanes, Checks {})[0].is_miss() == (height != 100)
 }

@@ -102,6 +102,14 @@ fn expect_as_filmed(sketch: Sketch, checks: Checks) -> Run {
   expect run.findings.all(it => screen.block(it.problem.block()) is not none)
   expect run.findings.map(it => it.from) == run.findings.map(it => it.from).sorted()
   expect run.taps == seen_taps
+
+  var events = seen_taps.map(tap => tap.at)
+  for now in 1..horizon {
+    if film[now] != film[now - 1] { events.push(now) }
+  }
+
+  for i, it in run.played.exchanges { events.push((it.sent else continue) + sketch.delays()[i]) }
+  expect run.ends_at() == events.max()
   run
 }
 

@@ -4,6 +4,9 @@ import ./design { Block, Checks, Design, Id, Ms, Placeholder, Request }
 
 pub type Tiny = Int where 0 <= it <= 12
 
+// An id that a sketch may or may not have.
+pub type SmallId = Int where 0 <= it <= 5
+
 pub data RequestSketch {
   id: u8,
   follows: u8?,
