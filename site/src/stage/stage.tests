@@ -1,5 +1,5 @@
 import test_tabs { css, open_tab }
-import ../reading { phases, style, verdict }
+import ../reading { enter, phases, style, verdict }
 
 with test_tabs
 
@@ -31,4 +31,39 @@ test "a kiosk draws the skeleton, the spinner or the error that a block calls fo
   expect tab.count(css("#slow .content")) == 1
   tab.type("Playhead", "4700")
   expect tab.texts(css("#slow [data-block='4']")) == ["Sorry, this didn't load"]
+}
+
+test "a block that's still blank draws nothing" {
+  tab = open_tab("/")
+  tab.type("Playhead", "890")
+  expect tab.texts(css("#own [data-block='5']")) == [""]
+  tab.type("Playhead", "900")
+  expect tab.has_text(css("#own [data-block='5']"), "Buy £249")
+}
+
+test "the finger waits where the passenger aimed, and lands at the moment of the tap" {
+  tab = open_tab("/")
+  for (time, aiming, landed) in [("1370", 0, 0), ("1380", 1, 0), ("1870", 1, 0), ("1880", 1, 1)] {
+    tab.type("Playhead", time)
+    expect tab.count(css("#own .finger")) == aiming and tab.count(css("#own .landed")) == landed
+  }
+
+  // Continue was 98 px above where it ends up, at 506, and is 56 px tall.
+  expect style(tab, "#own .finger").contains("--top: 436")
+}
+
+test "a tap that falls between two blocks is a miss" {
+  tab = open_tab("/")
+  tab.type("Height", "106")
+  expect tab.texts(css("#own .finger.missed")) == ["Missed! Tapped nothing"]
+}
+
+test "an error that flashes and a button that's pulled up are put into words" {
+  tab = open_tab("/")
+  tab.click("Skeleton")
+  tab.click("Edit Seats")
+  enter(tab, "Times out after", "1200")
+  expect verdict(tab, "own")[1..] == ["Continue moves 98 px, 300 ms before the tap"]
+  tab.click("Let a late response replace the error")
+  expect verdict(tab, "own").has("Seat map flashes an error for 100 ms")
 }

@@ -1,5 +1,5 @@
 import test_tabs { css, open_tab }
-import ../reading { drawn, phases }
+import ../reading { clock, drawn, enter, phases }
 
 with test_tabs
 
@@ -29,4 +29,19 @@ test "the ruler moves the playhead" {
   expect phases(tab, "own") == "content placeholder content placeholder blank content"
   tab.type("Playhead", "500")
   expect phases(tab, "own") == "content content content placeholder blank content"
+}
+
+test "a response that ties with its timeout isn't drawn as late" {
+  tab = open_tab("/")
+  tab.click("Edit Seats")
+  (timeout, reading, overdue) =
+    each(("1300", "1,300 ms", 0), ("1299", "1,300 ms, late and ignored", 1))
+  enter(tab, "Times out after", timeout)
+  expect tab.texts(css(".reading"))[1] == reading and tab.count(css(".overdue")) == overdue
+}
+
+test "nudging a pause takes the playhead to when the request is sent" {
+  tab = open_tab("/")
+  for _ in 0..2 { tab.press_in("Pause before Seats", "shift+right") }
+  expect clock(tab) == 580 and drawn(tab, "[data-request='2'] .bar") == "580 1880"
 }
