@@ -40,3 +40,20 @@ test "a saved design that can't be read gives the example, and says so" {
   expect booking(tab) == "380 ms"
   expect tab.has_text(role(:alert), "couldn't be read")
 }
+
+test "a block can't be tied to a request that another tab removes meanwhile" {
+  (tab, other) = (open_tab("/"), open_tab("/"))
+  is_removed = each(false, true)
+  tab.type("Waits for", "off")
+  tab.press("down")
+  if is_removed {
+    other.click("Edit Offers")
+    other.click("Remove Offers")
+  }
+
+  tab.press_in("Waits for", "enter")
+  tab.reload()
+  expect tab.count(css("[data-request]")) == if is_removed { 2 } else { 3 }
+  expect tab.count(css("[data-lane='4'] .joint[aria-pressed='true']"))
+    == if is_removed { 1 } else { 2 }
+}
