@@ -22,6 +22,9 @@ pub fn all(lanes: [Lane], checks: Checks) -> List<Tap> {
 
   var found = List<Tap>()
   for button, lane in lanes {
+    // The taps so far are of buttons above this one.
+    invariant found.all_distinct(tap => tap.button) and every tap in found { tap.button < button }
+
     appears = lane.schedule.content_at else continue
     at = appears + (lane.block.tap_after else continue)
 
