@@ -110,14 +110,6 @@ fn find_shifts(lanes: [Lane], tap: Tap) -> List<Finding> {
 
   var found = List<Finding>()
   for time in times {
-    invariant every done in times {
-      if not _rest.has(done)
-          and tap.aimed_at < done <= tap.at
-          and sight.movement(lanes, tap.button, done) != 0 {
-        any shift in found { shift.from == done }
-      }
-    }
-
     if find_shift(lanes, tap, time) is some(shift) { found.push(shift) }
   }
 

@@ -5,8 +5,6 @@ proof fn shift_was_open(screen: Design, lanes: [Lane], found: Finding) {
   require lanes.map(lane => lane.block) == screen.blocks
   require sight.is_true_shift(lanes, screen.checks, found)
   claim leaves_open(screen, found.problem)
-
-  prove every lane in lanes { screen.blocks.has(lane.block) }
 }
 
 proof fn flicker_was_open(screen: Design, lanes: [Lane], found: Finding) {
@@ -33,6 +31,4 @@ proof fn flicker_was_open(screen: Design, lanes: [Lane], found: Finding) {
   } by {
     prove lane.phase_at(found.from) == :error and lane.phase_at(found.until) == :content
   }
-
-  prove every lane in lanes { screen.blocks.has(lane.block) }
 }

@@ -6,14 +6,7 @@ proof fn miss_is_reported(lanes: [Lane], checks: Checks, tap: Tap, all: [Finding
   claim tap.hit == tap.button or is_shifted(lanes[tap.button].block.id, all)
 
   if not is_shifted(lanes[tap.button].block.id, all) {
-    prove every time in tap.aimed_at + 1..=tap.at {
-      sight.movement(lanes, tap.button, time) == 0
-    } by {
-      prove sight.is_just_before_tap(lanes[tap.button], checks, time)
-    }
-
     holds_still(lanes, tap.button, tap.aimed_at, tap.at)
-    prove sight.covers(lanes, tap.button, tap.y, tap.at)
   }
 }
 
