@@ -28,30 +28,67 @@ until the page is reloaded or another tab changes the screen. Press `?` for the 
 
 ## The rules
 
-These are **proved** of the replay, for every design, set of response times and moment. They're
-stated in [promises.stet](site/src/rules/promises.stet).
+### Proved
 
-- Content never appears before all the responses it needs, and a request isn't sent before the
-  response that it follows.
-- A placeholder that has appeared stays for its minimum time, even if a timeout comes meanwhile.
+Of **the replay**, for every design, set of response times and moment.
+[promises.stet](site/src/rules/promises.stet) states them, and [due.stet](site/src/rules/due.stet)
+works out when things are due from the design and the delays alone.
+
+- Content never appears before all the responses it needs. Once they're in, and each is in time or
+  allowed, only a placeholder's minimum time keeps it back.
+- A block that's still waiting at its placeholder's delay shows it, and no other block does. It
+  stays until the wait is over, and for its minimum time even if a timeout comes meanwhile.
 - A response that arrives after its timeout never replaces the error screen, unless the designer
   has allowed that for its request.
-- If every response is in time, no error shows and every block gets its content.
-- Once a block's responses are in, and each is in time or allowed, only its placeholder's minimum
-  time keeps its content back.
+- The error appears at the first timeout among a block's requests and those that they follow. Only
+  a placeholder's minimum time can put it off.
+- If those requests are in time, the block shows no error and gets its content, however late the
+  rest of the screen is.
+- A request is sent exactly its pause after the screen opens, or after the response that it follows.
+  It's never sent if that response never comes, or is late and not allowed.
 
-These smaller things are proved too.
+Of **what's found in a run**, against [sight.stet](site/src/rules/sight.stet), which has its own copy
+of the layout.
 
-- A block never moves if all those above it keep their space.
-- The check on a placeholder finds a blink exactly when it shows for less than the limit.
+- Every move of a button between the aim and the tap is listed, with its moment and distance. The
+  block that's blamed is above the button, and changed at that moment as much as any other there.
+- Every placeholder or error that shows for less than the limit is listed. Nothing else is, and the
+  list is in order of time.
+- Each button that's set to be tapped, and appears, gets one tap. It lands where the button's middle
+  was at the aim, on whatever shows there by then. If it misses, a move of that button is listed.
+- Each block has the place and height that are described below, and fits on the kiosk. It never
+  moves if all those above it keep their space.
 - The stretches that are worked out for a block's track agree with the replay at every moment.
-- Each made-up delay is between its request's fastest and slowest times.
+- A batch has 200 runs, each judged in that way on its own delays, which are between each request's
+  fastest and slowest times.
+- After a fix, no response times bring that problem back. Another block may still move the button.
 
-The rest is **only tested**. The moment at which an error appears, and the list of what goes wrong
-in a run, are compared on generated designs with plain models that watch every millisecond.
-Generated designs also try the fixes, and adding and removing parts. Examples and page tests cover
-where a tap lands, the batch's counts, saving, files, dragging and what the page draws. A steady batch
-is a sample, and doesn't prove that a design is steady under every delay.
+Of **every design** that the page can hold, whether it was edited, saved or opened from a file.
+
+- Its ids are distinct, a block waits only for requests that are there, and a request follows only
+  one above it. It has at most 24 blocks and 12 requests.
+- Removing a request unties nothing else from a block, and moving a block loses none.
+
+### Checked as it runs
+
+Adding, removing and moving parts are proved to keep those rules. A change to one part is
+checked on every call instead, and stopped with an error if it would break one. A file or a saved
+screen is checked as it's read, and refused.
+
+### Only tested
+
+The proofs stop at the plain functions in rules/, and are about calls that return. They say nothing
+of what the page draws, or of which design and moment it passes to them.
+
+- Generated designs, whose ids aren't their positions, are compared with a kiosk that ticks through
+  every millisecond and a film of it that has its own layout. Only they and some examples check that
+  no finding is listed twice, which block is blamed in a tie, which of several late requests an
+  error is blamed on, and when a run ends.
+- Generated designs also check that an edit or a fix changes its own setting and nothing else.
+- Examples and page tests cover the fast and slow versions, the batch's counts and the spread of its
+  delays, saving, undo, files, dragging and what the page draws.
+
+A steady batch is a sample, and doesn't prove that a design is steady under every delay.
 
 ## Where the brief was silent
 
@@ -61,9 +98,13 @@ is a sample, and doesn't prove that a design is steady under every delay.
 - A request that follows a failed one is never sent, and its blocks show the error.
 - A placeholder or an error *blinks* if it shows for under 300 ms. The passenger aims at a button
   500 ms before tapping it, and any move in between is reported. You can change both limits.
-- A tap comes a set time after its button appears, and doesn't end the replay.
+- If several blocks change at once, the one that changes most is blamed for the move, or the
+  highest if they tie. Changes that cancel out aren't a move.
+- A tap comes a set time after its button appears, and doesn't end the replay. Nobody aims at a
+  button before it's there.
 - A waiting block takes no room, a spinner or an error up to 72 px, and a skeleton the block's full
   height. One that keeps its space always takes its full height. The kiosk grows to fit its blocks.
+- The first block starts 16 px down, and each that takes room has a gap of 12 px below it.
 - A screen has at most 24 blocks and 12 requests, and each time is at most 60 seconds.
 
 ## The code
