@@ -66,6 +66,16 @@ test "of two blocks that change at once the bigger is blamed, or the upper if th
     == [Finding { problem: :shift(2, blamed), from: 1200, until: 1500, distance: height + 26 }]
 }
 
+test "a block that pulls the button up isn't blamed when it moves down" {
+  // At the timeout, the skeleton gives up 98 px, and the other two take 84 px each.
+  skeleton = Placeholder { style: :skeleton, delay: 0, minimum: 0 }
+  shrinks = Block { ..screen.blocks[0], placeholder: skeleton }
+  grow = [7, 8].map(id => Block { ..screen.blocks[0], id, placeholder: none })
+  played = play_blocks([shrinks, grow[0], grow[1], screen.blocks[1]], 9000, timeout: 1200)
+  expect find(played, Checks {})
+    == [Finding { problem: :shift(2, 7), from: 1200, until: 1500, distance: 70 }]
+}
+
 test "two changes that cancel out don't move the button" {
   skeleton = Placeholder { style: :skeleton, delay: 0, minimum: 0 }
   shrinks = Block { ..screen.blocks[0], id: 7, height: 156, placeholder: skeleton }
