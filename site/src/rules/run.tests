@@ -4,7 +4,7 @@ import random
 import ./design { Block, Checks }
 import ./findings { Problem }
 import ./replay { Lane }
-import ./samples { Sketch, Tiny, horizon }
+import ./samples { BlockSketch, RequestSketch, Sketch, Tiny, horizon }
 import ./schedule { Phase }
 
 // How one block looks in one frame of the film. `next_top` is where the block below it starts.
@@ -46,8 +46,10 @@ fn watch_moves(film: [List<Slot>], blocks: [Block], tap: Tap) -> List<Finding> {
 
     var pusher = 0, most = 0
     for i in 0..tap.button {
-      change = (after[i].next_top - after[i].top - (before[i].next_top - before[i].top)).abs()
-      if change > most { (pusher, most) = (i, change) }
+      change = after[i].next_top - after[i].top - (before[i].next_top - before[i].top)
+      if (change > 0) == (distance > 0) and change.abs() > most {
+        (pusher, most) = (i, change.abs())
+      }
     }
 
     problem = Problem.shift(blocks[tap.button].id, blocks[pusher].id)
@@ -135,4 +137,29 @@ test "so are those of busy screens, where buttons move and taps miss" {
   expect found.count(it => it.problem is :error_flash(_, _)) > 100
   expect tapped.count(tap => tap.hit is none) > 10
   expect tapped.count(tap => tap.hit is some(hit) and hit != tap.button) > 100
+}
+
+test "so are those of a timeout that makes some blocks grow and others shrink" (
+  above: [(design.Height, Bool); 3],
+) {
+  late = RequestSketch { id: 0, follows: none, pause: 0, delay: 9, timeout: 5, allows_late: false }
+  button = BlockSketch {
+    id: 0,
+    needs: [],
+    placeholder: none,
+    height: 56,
+    keeps_space: false,
+    tap_after: 6,
+  }
+
+  waiting = above.map(((height, has_skeleton)) => BlockSketch {
+    ..button,
+    needs: [0],
+    placeholder: if has_skeleton { (:skeleton, 0, 0) } else { none },
+    height,
+    tap_after: none,
+  })
+
+  blocks = [waiting[0], waiting[1], waiting[2], button]
+  _ = expect_as_filmed(Sketch { requests: [late, late, late], blocks }, Checks { blink: 4, aim: 4 })
 }

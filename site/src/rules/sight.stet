@@ -65,15 +65,17 @@ pub spec fn movement(lanes: [Lane], index: Int, time: Int) -> Int {
   top(lanes, index, time) - top(lanes, index, time - 1)
 }
 
-// How much the room that a block takes changes at this moment, either way.
-pub spec fn change(lane: Lane, time: Int) -> Int {
-  require time > Int.min_value()
+// How far a block takes those below it in the direction of this move. It's negative if the block
+// works against the move.
+pub spec fn push(lane: Lane, move: Finding) -> Int {
+  require move.from > Int.min_value()
 
-  (room(lane, time) - room(lane, time - 1)).abs()
+  (before, after) = (room(lane, move.from - 1), room(lane, move.from))
+  if move.distance > 0 { after - before } else { before - after }
 }
 
-// The button does move that far at that moment. The block that's blamed is above it, changes just
-// then, and changes as much as any other up there.
+// The button does move that far at that moment. The block that's blamed is above it, and takes it
+// that way just then, as far as any other does.
 pub spec fn is_move(lanes: [Lane], button: Int, found: Finding) -> Bool {
   opaque
 
@@ -84,10 +86,8 @@ pub spec fn is_move(lanes: [Lane], button: Int, found: Finding) -> Bool {
     and found.distance != 0
     and any pusher in lanes[..button] {
       found.problem == :shift(lanes[button].block.id, pusher.block.id)
-        and change(pusher, found.from) > 0
-        and every other in lanes[..button] {
-          change(other, found.from) <= change(pusher, found.from)
-        }
+        and push(pusher, found) > 0
+        and every other in lanes[..button] { push(other, found) <= push(pusher, found) }
     }
 }
 
