@@ -51,7 +51,7 @@ Of **what's found in a run**, against [sight.stet](site/src/rules/sight.stet), w
 of the layout.
 
 - Every move of a button between the aim and the tap is listed, with its moment and distance. The
-  block that's blamed is above the button, and changed at that moment as much as any other there.
+  block that's blamed is above the button, and took it that way as far as any other did.
 - Every placeholder or error that shows for less than the limit is listed. Nothing else is, and the
   list is in order of time.
 - Each button that's set to be tapped, and appears, gets one tap. It lands where the button's middle
@@ -98,8 +98,9 @@ A steady batch is a sample, and doesn't prove that a design is steady under ever
 - A request that follows a failed one is never sent, and its blocks show the error.
 - A placeholder or an error *blinks* if it shows for under 300 ms. The passenger aims at a button
   500 ms before tapping it, and any move in between is reported. You can change both limits.
-- If several blocks change at once, the one that changes most is blamed for the move, or the
-  highest if they tie. Changes that cancel out aren't a move.
+- If several blocks change at once, the one that takes the button furthest in the direction of its
+  move is blamed, or the highest if they tie. Changes that cancel out aren't a move. So where blocks
+  pull both ways, keeping one's space can uncover a move the other way, which has its own fix.
 - A tap comes a set time after its button appears, and doesn't end the replay. Nobody aims at a
   button before it's there.
 - A waiting block takes no room, a spinner or an error up to 72 px, and a skeleton the block's full

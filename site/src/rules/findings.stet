@@ -140,8 +140,10 @@ fn find_shift(lanes: [Lane], tap: Tap, time: Int) -> Finding? {
   distance = above.sum(lane => growth(lane, time))
   if distance == 0 { return none }
 
-  // If several blocks change at once, the one that changes most gets the blame.
-  pusher = above.max_by(lane => growth(lane, time).abs()) else panic("nothing moved the button")
+  // If several blocks change at once, the one that takes the button furthest that way is blamed.
+  direction = if distance > 0 { 1 } else { -1 }
+  pusher =
+    above.max_by(lane => direction * growth(lane, time)) else panic("nothing moved the button")
   problem = Problem.shift(lanes[tap.button].block.id, pusher.block.id)
   Finding { problem, from: time, until: tap.at, distance }
 }
