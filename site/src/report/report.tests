@@ -1,5 +1,5 @@
-import test_tabs { BrowserTab, css, open_tab }
-import ../reading { verdict }
+import test_tabs { BrowserTab, css, open_tab, role }
+import ../reading { enter, verdict }
 import ../rules/design
 import ../rules/examples { check_in }
 
@@ -54,6 +54,26 @@ test "taking each fix in turn makes every run steady" {
 
   expect score(tab) == "All 200 runs are steady"
   expect tab.is_checked("Keep its space while it waits") and tab.value("Stays at least") == "300"
+}
+
+test "a steady batch doesn't clear a screen whose own run misses a tap" {
+  tab = open_tab("/")
+  tab.click("New")
+  tab.click("Blank screen")
+  for kind in ["Seat map", "Button"] {
+    tab.click("Add block")
+    tab.click(role(:menuitem, kind))
+  }
+
+  enter(tab, "Time from appearing to tap", "2500")
+  tab.click("Add request")
+  tab.click("Seat map waits for Request")
+  expect tab.is_visible("Cleared for takeoff")
+
+  // That's slower than the request's slowest, so no run of the batch comes near it.
+  enter(tab, "In your run", "2200")
+  expect tab.texts(css("#own .finger")) == ["Missed! Tapped Seat map"]
+  expect score(tab) == "All 200 runs are steady" and not tab.is_visible("Cleared for takeoff")
 }
 
 test "a double click takes just one fix" {
