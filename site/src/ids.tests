@@ -1,8 +1,7 @@
 // In the examples, a part's id is one more than its position. Here the check-in has other ids, as
 // it may after parts have been removed and reordered, and has to read and work just the same.
-import json
-import test_tabs { BrowserTab, css, open_blank_tab, role }
-import ./reading { drawn, style, verdict }
+import test_tabs { css, role }
+import ./reading { drawn, open_with, style, verdict }
 import ./rules/batch
 import ./rules/design { Block, Design, Id, Request }
 import ./rules/examples { check_in }
@@ -28,15 +27,8 @@ const renumbered = Design(
   }),
 )
 
-fn open_renumbered() -> BrowserTab {
-  tab = open_blank_tab()
-  tab.store(:local, "design", json.encode(renumbered))
-  tab.visit("/")
-  tab
-}
-
 test "the kiosk marks, names and selects the right blocks" {
-  tab = open_renumbered()
+  tab = open_with(renumbered)
   expect verdict(tab, "own")
     == ["Passenger blinks for 130 ms", "Continue moves 98 px, 200 ms before the tap"]
   expect tab.texts(css("#own .finger")) == ["Missed! Tapped Upgrade"]
@@ -48,7 +40,7 @@ test "the kiosk marks, names and selects the right blocks" {
 }
 
 test "each track, wire and joint is at its own request's times" {
-  tab = open_renumbered()
+  tab = open_with(renumbered)
   tab.click("Edit Seat map")
   for row, (id, bar) in [(2, "0 380"), (0, "380 1680"), (1, "0 900")] {
     arrives = bar.cut(' ').1 else ""
@@ -63,7 +55,7 @@ test "each track, wire and joint is at its own request's times" {
 }
 
 test "a joint, a handle and the inspector edit the right parts" {
-  tab = open_renumbered()
+  tab = open_with(renumbered)
   tab.click("Edit Offers")
   expect tab.texts(css(".inspector option")) == ["Screen opens", "Booking", "Seats"]
   tab.click("Passenger waits for Offers")
@@ -82,7 +74,7 @@ test "the batch names the right parts, and replays and fixes them" {
   pushed = batch.try_all(renumbered, 1).filter(trial => 1000 < trial.delays[1] <= 1500)
   delays = pushed[0].delays.map(delay => delay.with_commas())
 
-  tab = open_renumbered()
+  tab = open_with(renumbered)
   tab.click("Seat map moves Continue {pushed.size} runs")
   expect tab.texts(css(".delays span"))[..3]
     == ["Booking {delays[0]}", "Seats {delays[1]}", "Offers {delays[2]}"]

@@ -1,5 +1,15 @@
 // Ways for the page tests to work the page and read it back.
-import test_tabs { BrowserTab, css, wait }
+import json
+import test_tabs { BrowserTab, css, open_blank_tab, wait }
+import ./rules/design { Design }
+
+// Opens the page in a browser that has this screen saved.
+pub fn open_with(screen: Design) -> BrowserTab {
+  tab = open_blank_tab()
+  tab.store(:local, "design", json.encode(screen))
+  tab.visit("/")
+  tab
+}
 
 // `kiosk` is "fast", "own" or "slow".
 pub fn verdict(tab: BrowserTab, kiosk: Str) -> List<Text> { tab.texts(css("#{kiosk} .verdict li")) }

@@ -1,6 +1,6 @@
 import test_tabs { BrowserTab, css, open_tab, role }
-import ../reading { enter, verdict }
-import ../rules/design
+import ../reading { enter, open_with, verdict }
+import ../rules/design { Block, Checks, Design, Request }
 import ../rules/examples { check_in }
 
 with test_tabs
@@ -74,6 +74,30 @@ test "a steady batch doesn't clear a screen whose own run misses a tap" {
   enter(tab, "In your run", "2200")
   expect tab.texts(css("#own .finger")) == ["Missed! Tapped Seat map"]
   expect score(tab) == "All 200 runs are steady" and not tab.is_visible("Cleared for takeoff")
+}
+
+test "a screen is cleared just when the batch and all three kiosks are steady" {
+  goes_wrong = [each(false, true), each(false, true), each(false, true), each(false, true)]
+
+  // These are the fast, own and slow delays, and the one that all the batch's are rounded to. Each
+  // has a button that only it can move just before the tap.
+  delays: [design.Ms; 4] = [106, 108, 112, 110]
+  request = Request { id: 1, name: "Seats", fast: 106, delay: 108, slow: 112, timeout: 200 }
+  var blocks: List<Block> = [Block { id: 9, name: "Map", kind: :seat_map, height: 90, needs: [1] }]
+  for id, delay in delays {
+    if not goes_wrong[id] { continue }
+    blocks.push(Block { id, name: "Button", kind: :button, height: 56, tap_after: delay })
+  }
+
+  var screen = Design(requests: [request], blocks: blocks)
+  screen.checks = Checks { aim: 1 }
+  tab = open_with(screen)
+  for i, kiosk in ["fast", "own", "slow"] {
+    expect (verdict(tab, kiosk) != ["Steady"]) == goes_wrong[i]
+  }
+
+  expect (score(tab) != "All 200 runs are steady") == goes_wrong[3]
+  expect tab.is_visible("Cleared for takeoff") == not goes_wrong.has(true)
 }
 
 test "a double click takes just one fix" {
