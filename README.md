@@ -21,7 +21,8 @@ been tried only in Chromium.
 3. **Drag a response,** or a timeout, a bar or a tap. The middle kiosk follows, and replays when you
    let go, between a fast version and a slow one. The arrow keys move them too, and Escape cancels.
 4. **Clear the batch.** After every edit, 200 sets of made-up delays are tried, and those that go
-   wrong are listed. Click one to replay it, or take the fix beside a problem.
+   wrong are listed. Click one to replay it, or take the fix beside a problem. The screen is cleared
+   once the batch and all three kiosks are steady.
 
 The screen is saved in the browser, and Export and Open keep it in a file. Every edit can be undone
 until the page is reloaded or another tab changes the screen. Press `?` for the shortcuts.

@@ -12,6 +12,7 @@ h2 { margin: 0; font-size: 1.25rem }
 .key li { display: flex; align-items: center; gap: 5px }
 .key i { width: 9px; height: 9px; border-radius: 2px }
 
-.all-clear { display: grid; justify-items: center; gap: 6px; margin: 32px 20px; color: var(--muted-foreground); text-align: center }
-.all-clear :global(svg) { width: 44px; height: 44px; color: var(--steady) }
-.all-clear b { color: var(--foreground); font-size: 1.1rem }
+.clearance { display: grid; justify-items: center; gap: 6px; margin: 32px 20px; color: var(--muted-foreground); text-align: center }
+.clearance :global(svg) { width: 44px; height: 44px; color: var(--steady) }
+.clearance b { color: var(--foreground); font-size: 1.1rem }
+.clearance.withheld :global(svg) { color: var(--blink) }

@@ -24,15 +24,21 @@ pub view Report() {
   <section class="report" aria-label="Batch" tabindex="-1">
     <Score/>
     <Tiles/>
-    if trials.failing.is_empty() {
-      <p class="all-clear">
+    if not trials.failing.is_empty() {
+      <Causes only={@only} on.choose={@chosen = value}/>
+      <Failures key={@only} only={@only}/>
+    } else if runs.are_steady {
+      <p class="clearance">
         <Icon name={icons.plane_takeoff}/>
         <b>"Cleared for takeoff"</b>
         "Nothing blinked in this batch, and no button moved before a tap. Try a new one to be surer."
       </p>
     } else {
-      <Causes only={@only} on.choose={@chosen = value}/>
-      <Failures key={@only} only={@only}/>
+      <p class="clearance withheld">
+        <Icon name={icons.triangle_alert}/>
+        <b>"Not cleared yet"</b>
+        "One of the kiosks shows a problem that this batch missed. A batch is only a sample, between each request's fastest and slowest times."
+      </p>
     }
   </section>
 }

@@ -98,6 +98,7 @@ test "a screen is cleared just when the batch and all three kiosks are steady" {
 
   expect (score(tab) != "All 200 runs are steady") == goes_wrong[3]
   expect tab.is_visible("Cleared for takeoff") == not goes_wrong.has(true)
+  expect tab.is_visible("Not cleared yet") == (goes_wrong.has(true) and not goes_wrong[3])
 }
 
 test "a double click takes just one fix" {
