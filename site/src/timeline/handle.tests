@@ -1,5 +1,5 @@
 import test_tabs { css, open_tab }
-import ../reading { clock, drawn, hold_and_move, phases, verdict }
+import ../reading { clock, drawn, enter, hold_and_move, phases, verdict }
 
 with test_tabs
 
@@ -77,4 +77,24 @@ test "a response stops at the end of its track, which grows once it's dropped" {
   expect tab.count(css(".tick")) == 11
   tab.click("Undo")
   expect drawn(tab, "[data-request='3'] .response") == "900" and tab.is_disabled("Undo")
+}
+
+test "a timeout that's nudged past the end of its track can be nudged back" {
+  tab = open_tab("/")
+  tab.focus("Booking timeout")
+  for _ in 0..25 { tab.press("shift+right") }
+  for _ in 0..10 { tab.press("shift+left") }
+  expect tab.count(css("[data-request='1'] .deadline")) == 1
+  expect drawn(tab, "[data-request='1'] .deadline") == "4500"
+}
+
+test "a timeout that's dragged to the end of its track can be dragged back" {
+  tab = open_tab("/")
+  tab.click("Edit Booking")
+  enter(tab, "In your run", "385")
+  hold_and_move(tab, "[data-request='2']", 2885, 5060)
+  tab.pointer_up()
+  expect tab.count(css("[data-request='2'] .deadline")) == 1
+  hold_and_move(tab, "[data-request='2']", 4995, 3992)
+  expect drawn(tab, "[data-request='2'] .deadline") == "3995"
 }
