@@ -33,11 +33,16 @@ pub fn clock(tab: BrowserTab) -> Int {
   tab.texts(css(".clock"))[0].replace(",", "").replace(" ms", "").to_int() else panic("not a time")
 }
 
+// The number that an element's style gives to a custom property, such as "--at".
+pub fn number_in(tab: BrowserTab, selector: Str, property: Str) -> Int {
+  rest = style(tab, selector).cut_text("{property}: ").1 else panic("it has no such property")
+  rest.cut(';').0.to_int() else panic("not a number")
+}
+
 // Where something is drawn on its track, as in "380" for a moment or "0 380" for a stretch.
 pub fn drawn(tab: BrowserTab, selector: Str) -> Text {
-  declared = style(tab, selector)
-  names = if declared.contains("--from") { ["--from: ", "--until: "][..] } else { ["--at: "][..] }
-  names.map(name => Text((declared.cut_text(name).1 else "?").cut(';').0)).join(" ")
+  if not style(tab, selector).contains("--from") { return "{number_in(tab, selector, "--at")}" }
+  "{number_in(tab, selector, "--from")} {number_in(tab, selector, "--until")}"
 }
 
 // Puts the pointer on a track at a moment, while the timeline is 5 seconds long.

@@ -1,5 +1,6 @@
 import test_tabs { css, open_tab }
-import ../reading { clock, drawn, enter, hold_and_move, phases, verdict }
+import ../reading { clock, drawn, enter, hold_and_move, number_in, open_with, phases, verdict }
+import ../rules/examples { check_in }
 
 with test_tabs
 
@@ -97,4 +98,26 @@ test "a timeout that's dragged to the end of its track can be dragged back" {
   expect tab.count(css("[data-request='2'] .deadline")) == 1
   hold_and_move(tab, "[data-request='2']", 4995, 3992)
   expect drawn(tab, "[data-request='2'] .deadline") == "3995"
+}
+
+test "whatever its time, every kind of handle is on its track and goes on taking the keys" {
+  (knob, label) = each(
+    (Knob.pause(2), "Pause before Seats"),
+    (Knob.response(2), "Seats response"),
+    (Knob.timeout(2), "Seats timeout"),
+    (Knob.tap(6), "Tap on Continue"),
+  )
+
+  // Seats is sent, and Continue appears, 4,620 ms before the end of the example's timeline.
+  time: Ms = each(0, 4620, 4630, 59_900)
+  var screen = copy check_in
+  knob.set(edit screen, time)
+  tab = open_with(screen)
+  tab.focus(label)
+  for (key, moved) in [("shift+right", time + 100), ("shift+left", time)] {
+    tab.press(key)
+    expect tab.attribute(label, "aria-valuenow") == "{moved}"
+    at = number_in(tab, "[aria-label='{label}']", "--at")
+    expect 0 <= at <= number_in(tab, ".timeline", "--span")
+  }
 }
