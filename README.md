@@ -20,6 +20,7 @@ been tried only in Chromium.
    blocks that wait. A request can follow another that's above it.
 3. **Drag a response,** or a timeout, a bar or a tap. The middle kiosk follows, and replays when you
    let go, between a fast version and a slow one. The arrow keys move them too, and Escape cancels.
+   A timeout that's beyond the end of the timeline is drawn faintly at that end.
 4. **Clear the batch.** After every edit, 200 sets of made-up delays are tried, and those that go
    wrong are listed. Click one to replay it, or take the fix beside a problem. The screen is cleared
    once the batch and all three kiosks are steady.

@@ -65,6 +65,10 @@ task cancel_at_escape {
 }
 
 pub view Handle(knob: Knob, label: Str, origin: Int, value: Ms, children: view(), ...div) {
+  // The timeline doesn't grow to hold a distant timeout. So a handle that's beyond its end waits
+  // there, and is dragged from there.
+  live at = min(origin + value, runs.scale.span)
+
   fn nudge(key: KeyEvent) {
     direction = match key.key {
       "ArrowRight" | "ArrowUp" => 1
@@ -87,9 +91,10 @@ pub view Handle(knob: Knob, label: Str, origin: Int, value: Ms, children: view()
     aria-valuenow={value}
     aria-valuetext={words.ms(value)}
     data-tip={if @held is none { "{label}: {words.ms(value)}" } else { none }}
-    style.--at={origin + value}
+    class.beyond={@at < origin + value}
+    style.--at={@at}
     on.pointerdown={@drag.begin(
-      Grip { knob, origin, value, pressed_x: event.client_x },
+      Grip { knob, origin, value: max(0, @at - origin), pressed_x: event.client_x },
       event.handle,
       on_handle: true,
     )}

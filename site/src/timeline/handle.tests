@@ -121,3 +121,15 @@ test "whatever its time, every kind of handle is on its track and goes on taking
     expect 0 <= at <= number_in(tab, ".timeline", "--span")
   }
 }
+
+test "a distant timeout waits faintly at the end of its track, and is dragged from there" {
+  tab = open_tab("/")
+  tab.click("Edit Seats")
+  enter(tab, "Times out after", "30000")
+  expect drawn(tab, ".deadline.beyond") == "5000"
+  tab.click("Seats timeout")
+  expect tab.value("Times out after") == "30000"
+  hold_and_move(tab, "[data-request='2']", 4995, 3995)
+  tab.pointer_up()
+  expect tab.value("Times out after") == "3620" and tab.count(css(".beyond")) == 0
+}

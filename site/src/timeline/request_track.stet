@@ -46,15 +46,13 @@ view Trip(request: Request, sent: Int) {
   if @arrives > @deadline {
     <i class="stretch overdue" style.--from={@deadline} style.--until={@arrives}></i>
   }
-  if @deadline <= runs.scale.span {
-    <Handle
-      class="moment deadline"
-      knob={:timeout(request.id)}
-      label="{request.name} timeout"
-      origin={sent}
-      value={request.timeout}
-    />
-  }
+  <Handle
+    class="moment deadline"
+    knob={:timeout(request.id)}
+    label="{request.name} timeout"
+    origin={sent}
+    value={request.timeout}
+  />
   <Handle
     class="moment response"
     knob={:response(request.id)}
