@@ -101,6 +101,17 @@ test "a screen is cleared just when the batch and all three kiosks are steady" {
   expect tab.is_visible("Not cleared yet") == (goes_wrong.has(true) and not goes_wrong[3])
 }
 
+test "a fix takes its problem off the list, though another request flashes the same block" {
+  offers = check_in.requests[2]
+  tab = open_with(Design(requests: [offers, Request { ..offers, id: 4, name: "Prices" }], blocks: [
+    Block { ..check_in.blocks[4], needs: [3, 4] },
+  ]))
+
+  taken = tab.name_of(css(".causes li:first-child .fix"))
+  tab.click(css(".causes li:first-child .fix"))
+  expect tab.count(css(".fix")) == 1 and tab.name_of(css(".fix")) != taken
+}
+
 test "a double click takes just one fix" {
   tab = open_tab("/")
   tab.double_click(css(".causes li:first-child .fix"))
