@@ -63,7 +63,8 @@ of the layout.
 - The stretches that are worked out for a block's track agree with the replay at every moment.
 - A batch has 200 runs, each judged in that way on its own delays, which are between each request's
   fastest and slowest times.
-- After a fix, no response times bring that problem back. Another block may still move the button.
+- After a fix, no response times bring that problem back. Another block may still move the button,
+  or another request flash the error, and that's listed as a problem of its own.
 
 Of **every design** that the page can hold, whether it was edited, saved or opened from a file.
 

@@ -81,7 +81,7 @@ test "the batch names the right parts, and replays and fixes them" {
   tab.click("Replay run {pushed[0].number}")
   expect tab.texts(css(".reading")).map(it => Text(it.cut(' ').0)) == delays
 
-  expect tab.attribute("Keep error: Upgrade flashes an error", "data-tip")
+  expect tab.attribute("Keep error: Upgrade flashes an error when Offers is late", "data-tip")
     == "A late response to Offers will be ignored."
   tab.click("Keep space: Seat map moves Continue")
   tab.click("Edit Seat map")

@@ -18,7 +18,7 @@ pub fn cause(design: Design, problem: Problem) -> Text {
   name = design.block_name(problem.block())
   match problem {
     :blink(_) => "{name} blinks"
-    :error_flash(_, _) => "{name} flashes an error"
+    :error_flash(_, late) => "{name} flashes an error when {design.request_name(late)} is late"
     :shift(_, pusher) => "{design.block_name(pusher)} moves {name}"
   }
 }
