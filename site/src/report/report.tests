@@ -112,6 +112,16 @@ test "a fix takes its problem off the list, though another request flashes the s
   expect tab.count(css(".fix")) == 1 and tab.name_of(css(".fix")) != taken
 }
 
+test "the keyboard can replay a steady run, which the table doesn't list" {
+  first = batch.try_all(check_in, 1)[0]
+  expect first.findings.is_empty()
+
+  tab = open_tab("/")
+  tab.focus("What counts")
+  for key in ["tab", "enter"] { tab.press(key) }
+  expect tab.texts(css(".reading"))[0] == "{first.delays[0].with_commas()} ms"
+}
+
 test "a double click takes just one fix" {
   tab = open_tab("/")
   tab.double_click(css(".causes li:first-child .fix"))
