@@ -122,6 +122,24 @@ test "the keyboard can replay a steady run, which the table doesn't list" {
   expect tab.texts(css(".reading"))[0] == "{first.delays[0].with_commas()} ms"
 }
 
+fn tile(number: Int) -> Text { css(".tiles [data-tip='Replay run {number}']") }
+
+test "the arrows reach every tile, and Enter replays the run that a click would" {
+  tab = open_tab("/")
+  tab.focus("What counts")
+  tab.press("tab")
+  for trial in batch.try_all(check_in, 1) {
+    expect tab.is_focused(tile(trial.number))
+    if trial.number % 40 == 0 {
+      tab.press("enter")
+      expect tab.texts(css(".reading")).map(it => Text(it.cut(' ').0))
+        == trial.delays.map(delay => delay.with_commas())
+    }
+
+    tab.press("right")
+  }
+}
+
 test "a double click takes just one fix" {
   tab = open_tab("/")
   tab.double_click(css(".causes li:first-child .fix"))
