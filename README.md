@@ -117,7 +117,8 @@ In site/src, rules/ has the plain functions and their claims, and state/ has the
 history and the clock. stage/, timeline/, inspector/ and report/ are the four panels.
 
 It uses Stet's look, icons, data table, sortable list and its dragging, panes, undo, MultiSelect,
-menus, dialog, toasts, tooltips, shortcuts and file button. Three parts that might have fitted are
+menus, dialog, toasts, tooltips, shortcuts and file button. Four parts that might have fitted are
 left out. Tabs would hide the batch, which should be seen changing as you edit. The range slider
 has two thumbs on one scale, where a track's handles can cross and count from a moving start.
 Zoomable scales a whole picture and pans on a drag, where the timeline fits itself to its runs.
+The list keys move along one row or column, where the batch's tiles are a grid.

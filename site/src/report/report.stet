@@ -1,19 +1,13 @@
 // What the batch found: a tile for each run, the problems, and the runs that have them.
 import icons { Icon }
-import ../rules/batch { Trial }
+import ../rules/batch
 import ../rules/findings { Problem }
 import ../state/runs
 import ../state/trials
 import ./causes { Causes }
 import ./failures { Failures }
 import ./limits { Limits }
-
-type Verdict = steady | flicker | shift
-
-fn verdict_of(trial: Trial) -> Verdict {
-  if trial.findings.is_empty() { return :steady }
-  if trial.findings.any(found => found.problem.is_shift()) { :shift } else { :flicker }
-}
+import ./tiles { Tiles }
 
 pub view Report() {
   var chosen: Problem? = none
@@ -62,31 +56,4 @@ view Score() {
     </button>
     <Limits/>
   </header>
-}
-
-// These are a shortcut for the pointer. The table has the same runs for the keyboard.
-view Tiles() {
-  <div class="tiles" aria-hidden="true">
-    for trial in trials.all {
-      <i
-        data-verdict={verdict_of(trial)}
-        data-tip="Replay run {trial.number}"
-        class.current={trial.delays == runs.own.delays}
-        role="presentation"
-        on.click={trials.replay(trial)}
-      ></i>
-    }
-  </div>
-  <ul class="key">
-    <Count verdict={:steady} label="steady"/>
-    <Count verdict={:flicker} label="only flicker"/>
-    <Count verdict={:shift} label="move a button"/>
-  </ul>
-}
-
-view Count(verdict: Verdict, label: Str) {
-  <li>
-    <i data-verdict={verdict}></i>
-    "{trials.all.count(trial => verdict_of(trial) == verdict)} {label}"
-  </li>
 }

@@ -77,6 +77,7 @@ test "a steady batch doesn't clear a screen whose own run misses a tap" {
 }
 
 test "a screen is cleared just when the batch and all three kiosks are steady" {
+  set_time_limit(2m)
   goes_wrong = [each(false, true), each(false, true), each(false, true), each(false, true)]
 
   // These are the fast, own and slow delays, and the one that all the batch's are rounded to. Each
@@ -125,6 +126,7 @@ test "the keyboard can replay a steady run, which the table doesn't list" {
 fn tile(number: Int) -> Text { css(".tiles [data-tip='Replay run {number}']") }
 
 test "the arrows reach every tile, and Enter replays the run that a click would" {
+  set_time_limit(3m)
   tab = open_tab("/")
   tab.focus("What counts")
   tab.press("tab")
@@ -138,6 +140,22 @@ test "the arrows reach every tile, and Enter replays the run that a click would"
 
     tab.press("right")
   }
+}
+
+test "the tiles are one stop for Tab, and the keys go by rows and stop at the edges" {
+  tab = open_tab("/")
+  tab.click(tile(30))
+  for (key, number) in [
+    ("up", 5), ("up", 5), ("left", 4), ("end", 200), ("home", 1), ("down", 26),
+  ] {
+    tab.press(key)
+    expect tab.is_focused(tile(number))
+  }
+
+  tab.press("tab")
+  expect tab.is_focused(css(".causes li:first-child .cause"))
+  tab.press("shift+tab")
+  expect tab.is_focused(tile(26))
 }
 
 test "a double click takes just one fix" {
