@@ -45,10 +45,11 @@ pub fn drawn(tab: BrowserTab, selector: Str) -> Text {
   "{number_in(tab, selector, "--from")} {number_in(tab, selector, "--until")}"
 }
 
-// Puts the pointer on a track at a moment, while the timeline is 5 seconds long.
+// Puts the pointer on a track at a moment.
 fn point_at_time(tab: BrowserTab, track: Str, time: Int) {
   width = tab.bounding_box(css(track)).width
-  tab.point_at(css(track), width * F64(time) / 5000.0, 13.0)
+  span = number_in(tab, ".timeline", "--span")
+  tab.point_at(css(track), width * F64(time) / F64(span), 13.0)
 }
 
 pub fn enter(tab: BrowserTab, field: Str, text: Str) {

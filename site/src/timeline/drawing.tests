@@ -1,5 +1,6 @@
 import test_tabs { css, open_tab }
-import ../reading { drawn, hold_and_move }
+import ../reading { drawn, hold_and_move, open_with }
+import ../rules/design { Design, Request }
 
 with test_tabs
 
@@ -11,6 +12,18 @@ test "a drag in either direction draws a request" {
   tab.pointer_up()
   expect drawn(tab, "[data-request='4'] .bar") == "500 1200"
   expect tab.value("Name") == "Request"
+}
+
+// Its timeline is 96 seconds long.
+const long_wait = Design(requests: [
+  Request { id: 1, name: "Visa", pause: 30_000, delay: 0, fast: 0, slow: 60_000, timeout: 0 },
+])
+
+test "a request can be drawn across the end of the first minute" {
+  tab = open_with(long_wait)
+  hold_and_move(tab, "#drawing", 55_000, 70_000)
+  tab.pointer_up()
+  expect (tab.value("And a pause of"), tab.value("In your run")) == ("55000", "15000")
 }
 
 test "a click, or a drag that's canceled, draws nothing" {
