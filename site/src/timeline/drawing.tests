@@ -26,6 +26,23 @@ test "a request can be drawn across the end of the first minute" {
   expect (tab.value("And a pause of"), tab.value("In your run")) == ("55000", "15000")
 }
 
+test "a drag anywhere, either way, draws what it covers, as far as a pause and a delay can go" {
+  (left, right, times) = each(
+    (10_000, 50_000, (10_000, 40_000)),
+    (40_000, 90_000, (40_000, 50_000)),
+    (10_000, 90_000, (10_000, 60_000)),
+    (70_000, 90_000, (60_000, 30_000)),
+  )
+
+  (from, to) = each((left, right), (right, left))
+  tab = open_with(long_wait)
+  hold_and_move(tab, "#drawing", from, to)
+  shown = drawn(tab, ".stroke")
+  tab.pointer_up()
+  expect shown == "{times.0} {times.0 + times.1}"
+  expect (tab.value("And a pause of"), tab.value("In your run")) == ("{times.0}", "{times.1}")
+}
+
 test "a click, or a drag that's canceled, draws nothing" {
   tab = open_tab("/")
   tab.click(css("#drawing"))
