@@ -6,27 +6,33 @@ import ../state/runs
 import ../words
 import ./handle { time_at }
 
-// Where the drag began and where it has got to.
-var stroke: (Ms, Ms)? = none
+// The moment at which the drag began, and the request that it would make if it ended now.
+data Stroke { start: F64, pause: Ms, delay: Ms }
 
-live drag = dragging.drag<Ms>(
+var stroke: Stroke? = none
+
+live drag = dragging.drag<F64>(
   on.lift: reach(value),
   on.follow: follow(),
   on.drop: finish(),
   on.cancel: @stroke = none,
 )
 
-fn moment_at(client_x: F64) -> Ms { round_ms(min(time_at(client_x), F64(runs.scale.span))) }
+fn moment_at(client_x: F64) -> F64 { min(time_at(client_x), F64(runs.scale.span)) }
 
-fn reach(start: Ms) { @stroke = (start, moment_at(@drag.pointer.x)) }
+fn reach(start: F64) {
+  end = moment_at(@drag.pointer.x)
+  pause = round_ms(min(start, end))
+  @stroke = Stroke { start, pause, delay: round_ms(max(start, end) - F64(pause)) }
+}
 
 fn follow() {
-  if @stroke is some((start, _)) { reach(start) }
+  if @stroke is some(stroke) { reach(stroke.start) }
 }
 
 fn finish() {
-  (start, end) = replace(edit @stroke, none) else return
-  if start != end { parts.add_request(min(start, end), (end - start).abs()) }
+  drawn = replace(edit @stroke, none) else return
+  if drawn.delay > 0 { parts.add_request(drawn.pause, drawn.delay) }
 }
 
 task cancel_at_escape {
@@ -43,9 +49,13 @@ pub view DrawingTrack() {
     id="drawing"
     on.pointerdown={@drag.begin(moment_at(event.client_x), event.handle, on_handle: true)}
   >
-    if @stroke is some((start, end)) {
-      <span class="stretch stroke" style.--from={min(start, end)} style.--until={max(start, end)}>
-        {words.ms((end - start).abs())}
+    if @stroke is some(stroke) {
+      <span
+        class="stretch stroke"
+        style.--from={stroke.pause}
+        style.--until={stroke.pause + stroke.delay}
+      >
+        {words.ms(stroke.delay)}
       </span>
     } else {
       <span class="hint">"Drag along this line to draw a request"</span>
