@@ -12,6 +12,24 @@ been tried only in Chromium.
     stet prove          # proves the claims
     stet release        # writes the site to site/dist
 
+## Open questions for the owner
+
+The brief doesn't settle these, and each could cost a designer something.
+
+1. **Should a replaced screen outlast a reload?** New and Open replace the only saved screen. Undo
+   brings it back, but after a reload or an edit in another tab it's gone, unless it was exported.
+   The page could ask first, or keep earlier screens.
+2. **Should errors count against a screen?** Only blinks and moves do. So a screen whose timeout is
+   shorter than its fastest response, where every run ends in errors and no button ever appears, is
+   "Cleared for takeoff". The batch could count those runs too.
+3. **Should the batch look for narrow problems?** Its delays are random, and mostly quick. A spinner
+   that blinks only in the last 200 ms of a 10 s range is missed by about one batch in seven. It
+   could also try the delays around each placeholder, timeout and tap.
+4. **Should your run widen a request's range?** A response can be dragged beyond its slowest time.
+   The slow kiosk is then the quicker of the two, and the batch tries nothing that late.
+5. **Should a file with an unknown field be refused?** It's ignored, so a file from a later version
+   would open. But so does one with `needs` misspelled by hand, and its blocks wait for nothing.
+
 ## Using it
 
 1. **Lay out the blocks.** Add them at the foot of the timeline, and reorder them by their grips.
@@ -25,8 +43,9 @@ been tried only in Chromium.
    wrong are listed. Click one to replay it, or take the fix beside a problem. The screen is cleared
    once the batch and all three kiosks are steady.
 
-The screen is saved in the browser, and Export and Open keep it in a file. Every edit can be undone
-until the page is reloaded or another tab changes the screen. Press `?` for the shortcuts.
+The screen is saved in the browser, and Export and Open keep it in a file. Replaying a run is an
+edit, which gives your run its delays. The last 1,000 edits can be undone until the page is reloaded
+or another tab changes the screen. Press `?` for the shortcuts.
 
 ## The rules
 
@@ -54,8 +73,8 @@ of the layout.
 
 - Every move of a button between the aim and the tap is listed, with its moment and distance. The
   block that's blamed is above the button, and took it that way as far as any other did.
-- Every placeholder or error that shows for less than the limit is listed. Nothing else is, and the
-  list is in order of time.
+- Every placeholder or error that shows for less than the limit is listed. The list has only these
+  and the moves, in order of time.
 - Each button that's set to be tapped, and appears, gets one tap. It lands where the button's middle
   was at the aim, on whatever shows there by then. If it misses, a move of that button is listed.
 - Each block has the place and height that are described below, and fits on the kiosk. It never
@@ -89,7 +108,7 @@ of what the page draws, or of which design and moment it passes to them.
   error is blamed on, and when a run ends.
 - Generated designs also check that an edit or a fix changes its own setting and nothing else.
 - Examples and page tests cover the fast and slow versions, the batch's counts and the spread of its
-  delays, saving, undo, files, dragging and what the page draws.
+  delays, when a screen is cleared, saving, undo, files, dragging, the keys and what the page draws.
 
 A steady batch is a sample, and doesn't prove that a design is steady under every delay.
 
