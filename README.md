@@ -22,12 +22,7 @@ The brief doesn't settle these, and each could cost a designer something.
 2. **Should errors count against a screen?** Only blinks and moves do. So a screen whose timeout is
    shorter than its fastest response, where every run ends in errors and no button ever appears, is
    "Cleared for takeoff". The batch could count those runs too.
-3. **Should the batch look for narrow problems?** Its delays are random, and mostly quick. A spinner
-   that blinks only in the last 200 ms of a 10 s range is missed by about one batch in seven. It
-   could also try the delays around each placeholder, timeout and tap.
-4. **Should your run widen a request's range?** A response can be dragged beyond its slowest time.
-   The slow kiosk is then the quicker of the two, and the batch tries nothing that late.
-5. **Should a file with an unknown field be refused?** It's ignored, so a file from a later version
+3. **Should a file with an unknown field be refused?** It's ignored, so a file from a later version
    would open. But so does one with `needs` misspelled by hand, and its blocks wait for nothing.
 
 ## Using it
@@ -110,7 +105,13 @@ of what the page draws, or of which design and moment it passes to them.
 - Examples and page tests cover the fast and slow versions, the batch's counts and the spread of its
   delays, when a screen is cleared, saving, undo, files, dragging, the keys and what the page draws.
 
-A steady batch is a sample, and doesn't prove that a design is steady under every delay.
+## Limits
+
+- The batch is a random sample, whose delays are mostly quick, so it can miss a narrow problem. A
+  spinner that blinks only in the last 200 ms of a 10 s range is missed by about one batch in seven.
+- Your run doesn't widen a request's range. If a response is dragged beyond its slowest time, the
+  slow kiosk is the quicker of the two, and the batch tries nothing that late.
+- A screen has at most 24 blocks and 12 requests, and each time is at most 60 seconds.
 
 ## Where the brief was silent
 
@@ -128,7 +129,6 @@ A steady batch is a sample, and doesn't prove that a design is steady under ever
 - A waiting block takes no room, a spinner or an error up to 72 px, and a skeleton the block's full
   height. One that keeps its space always takes its full height. The kiosk grows to fit its blocks.
 - The first block starts 16 px down, and each that takes room has a gap of 12 px below it.
-- A screen has at most 24 blocks and 12 requests, and each time is at most 60 seconds.
 
 ## The code
 
