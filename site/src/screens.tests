@@ -13,6 +13,26 @@ fn choose_file(tab: BrowserTab, contents: [u8]) {
   tab.type(css("input[type=file]"), "screen.json")
 }
 
+// The names of the earlier screens that the New menu lists.
+fn listed(tab: BrowserTab) -> List<Text> {
+  tab.click("New")
+  names = tab.texts(css(".earlier span"))
+  tab.press("escape")
+  names
+}
+
+fn go_back_to(tab: BrowserTab, name: Str) {
+  tab.click("New")
+  tab.click(css(".earlier span", text: name))
+}
+
+fn block_names(tab: BrowserTab) -> List<Text> { tab.texts(css(".blocks .name")) }
+
+fn rename_heading(tab: BrowserTab, name: Str) {
+  tab.click("Edit {block_names(tab)[0]}")
+  enter(tab, "Name", name)
+}
+
 test "the bag drop opens on its own missed tap" {
   tab = open_tab("/")
   tab.click("Play")
@@ -43,4 +63,16 @@ test "a file that isn't a screen is refused, and changes nothing" {
   tab = open_tab("/")
   choose_file(tab, `{"blocks": 3}`)
   expect tab.has_text(css(".toast"), "That file isn't a screen") and tab.is_disabled("Undo")
+}
+
+test "a replaced screen outlasts a reload, and the one that it replaces is kept in turn" {
+  tab = open_tab("/")
+  enter(tab, "Name", "Cabin")
+  for choice in ["Bag drop example", "Blank screen", "Check-in example"] { start(tab, choice) }
+  tab.reload()
+  expect listed(tab) == ["Choose your seat"]
+
+  rename_heading(tab, "Second")
+  go_back_to(tab, "Choose your seat")
+  expect block_names(tab)[3] == "Cabin" and listed(tab) == ["Second"]
 }
