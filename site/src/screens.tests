@@ -1,5 +1,7 @@
-import test_tabs { BrowserTab, css, open_tab }
+import random
+import test_tabs { BrowserTab, css, open_tab, wait }
 import ./reading { enter, phases, verdict }
+import ./rules/design { Block }
 
 with test_tabs
 
@@ -75,4 +77,68 @@ test "a replaced screen outlasts a reload, and the one that it replaces is kept 
   rename_heading(tab, "Second")
   go_back_to(tab, "Choose your seat")
   expect block_names(tab)[3] == "Cabin" and listed(tab) == ["Second"]
+}
+
+fn titled(name: Str) -> Design {
+  Design(blocks: [Block { id: 1, name, kind: :heading, height: 44 }])
+}
+
+// The screen that should be open, and those that should be listed, in the ticket's words.
+data Model { open: Design, earlier: List<Design> = [], pushed_off: Int = 0 }
+
+fn Model.replace_with(edit self, next: Design) {
+  if @open != next and @open != examples.check_in and @open != examples.blank {
+    @earlier.retain(screen => screen != @open)
+    @earlier.insert(0, @open)
+  }
+
+  if @earlier.size > 10 {
+    _ = @earlier.pop()
+    @pushed_off += 1
+  }
+
+  @open = next
+}
+
+test "whatever two tabs edit, start, open and choose, the last ten replaced screens are listed" {
+  set_time_limit(4m)
+  tabs = [open_tab("/"), open_tab("/")]
+  var rng = random.new(1), model = Model { open: examples.check_in }
+  for _ in 0..100 {
+    // There are few enough names for a screen to come round again.
+    (tab, name) = (tabs[rng.below(2)], "S{rng.below(16)}")
+    match rng.below(10) {
+      0 => {
+        start(tab, "Check-in example")
+        model.replace_with(examples.check_in)
+      }
+      1 => {
+        start(tab, "Blank screen")
+        model.replace_with(examples.blank)
+      }
+      2 | 3 if not model.earlier.is_empty() => {
+        position = rng.below(model.earlier.size)
+        tab.click("New")
+        tab.click(css(".earlier:nth-of-type({position + 1})"))
+        chosen = model.earlier.remove(position)
+        model.replace_with(chosen)
+      }
+      4 if not model.open.blocks.is_empty() => {
+        rename_heading(tab, name)
+        model.open.change_block(1, heading => heading.name = name)
+      }
+      5 => tab.reload()
+      else => {
+        choose_file(tab, json.encode(titled(name)))
+        model.replace_with(titled(name))
+      }
+    }
+
+    wait(1s)
+    reader = tabs[rng.below(2)]
+    expect block_names(reader) == model.open.blocks.map(block => block.name)
+    expect listed(reader) == model.earlier.map(screen => screen.blocks[0].name)
+  }
+
+  expect model.pushed_off > 3
 }
