@@ -16,13 +16,10 @@ been tried only in Chromium.
 
 The brief doesn't settle these, and each could cost a designer something.
 
-1. **Should a replaced screen outlast a reload?** New and Open replace the only saved screen. Undo
-   brings it back, but after a reload or an edit in another tab it's gone, unless it was exported.
-   The page could ask first, or keep earlier screens.
-2. **Should errors count against a screen?** Only blinks and moves do. So a screen whose timeout is
+1. **Should errors count against a screen?** Only blinks and moves do. So a screen whose timeout is
    shorter than its fastest response, where every run ends in errors and no button ever appears, is
    "Cleared for takeoff". The batch could count those runs too.
-3. **Should a file with an unknown field be refused?** It's ignored, so a file from a later version
+2. **Should a file with an unknown field be refused?** It's ignored, so a file from a later version
    would open. But so does one with `needs` misspelled by hand, and its blocks wait for nothing.
 
 ## Using it
@@ -41,6 +38,11 @@ The brief doesn't settle these, and each could cost a designer something.
 The screen is saved in the browser, and Export and Open keep it in a file. Replaying a run is an
 edit, which gives your run its delays. The last 1,000 edits can be undone until the page is reloaded
 or another tab changes the screen. Press `?` for the shortcuts.
+
+The browser also keeps the last ten screens that New or Open replaced, and every tab lists them
+under New, newest first. Choosing one takes it off the list, and keeps the screen that it replaces.
+An unchanged example or blank screen isn't kept, and one that's already listed moves to the top. If
+the browser can't keep a screen, the page asks before replacing it.
 
 ## The rules
 
@@ -86,6 +88,12 @@ Of **every design** that the page can hold, whether it was edited, saved or open
   one above it. It has at most 24 blocks and 12 requests.
 - Removing a request unties nothing else from a block, and moving a block loses none.
 
+Of **the list of earlier screens.**
+
+- Keeping a screen puts it first, once, and leaves the rest in order. It drops none of the newest
+  nine, and none at all if another is being chosen. Taking one off removes no other. That New and
+  Open keep the right screen, or else ask, is only tested.
+
 ### Checked as it runs
 
 Adding, removing and moving parts are proved to keep those rules. A change to one part is
@@ -102,11 +110,15 @@ of what the page draws, or of which design and moment it passes to them.
   no finding is listed twice, which block is blamed in a tie, which of several late requests an
   error is blamed on, and when a run ends.
 - Generated designs also check that an edit or a fix changes its own setting and nothing else.
+- A drawn series of edits, New, Open and reloads in two tabs is compared with a model of the list of
+  earlier screens. Examples cover full storage.
 - Examples and page tests cover the fast and slow versions, the batch's counts and the spread of its
   delays, when a screen is cleared, saving, undo, files, dragging, the keys and what the page draws.
 
 ## Limits
 
+- A browser has no lock on its storage, so if two tabs replace screens within a few milliseconds of
+  each other, one may not be kept.
 - The batch is a random sample, whose delays are mostly quick, so it can miss a narrow problem. A
   spinner that blinks only in the last 200 ms of a 10 s range is missed by about one batch in seven.
 - Your run doesn't widen a request's range. If a response is dragged beyond its slowest time, the
@@ -128,12 +140,14 @@ of what the page draws, or of which design and moment it passes to them.
   button before it's there.
 - A waiting block takes no room, a spinner or an error up to 72 px, and a skeleton the block's full
   height. One that keeps its space always takes its full height. The kiosk grows to fit its blocks.
+- Opening the screen that's already open replaces nothing, so nothing is kept. A chosen screen
+  stays listed if the browser can't save it as the open one.
 - The first block starts 16 px down, and each that takes room has a gap of 12 px below it.
 
 ## The code
 
 In site/src, rules/ has the plain functions and their claims, and state/ has the design, its
-history and the clock. stage/, timeline/, inspector/ and report/ are the four panels.
+history, the earlier screens and the clock. stage/, timeline/, inspector/ and report/ are the four panels.
 
 It uses Stet's look, icons, data table, sortable list and its dragging, panes, undo, MultiSelect,
 menus, dialog, toasts, tooltips, shortcuts and file button. Four parts that might have fitted are

@@ -1,20 +1,47 @@
-// Starts another screen, opens one from a file, or saves this one to a file.
+// Starts another screen, opens an earlier one or a file, or saves this one to a file.
 import browser
 import icons { Icon }
 import json
+import locale
 import uploads
+import widgets/dialog
 import widgets/menus
 import widgets/toasts
 import ./rules/design { Design }
 import ./rules/examples
 import ./rules/reader { read_design }
 import ./state/document
+import ./state/earlier
 import ./state/playback
 
-fn start_from(screen: Design) {
+action start_from(screen: Design, is_listed: Bool = false) {
+  queue if running
+
+  // Another tab may edit the screen while the question is open, and the answer wasn't about that.
+  var given_up: Design? = none
+  loop {
+    current = document.latest()
+    if current == screen or given_up == current { break }
+    if earlier.keep(current, chosen: if is_listed { copy screen } else { none }) { break }
+    if not await agrees_to_lose_screen() { return }
+    given_up = current
+  }
+
   if screen != document.saved { toasts.show("Undo brings back the screen that you had.") }
   document.change(it => it = screen)
   playback.show_poster()
+
+  // Until it's saved as the open screen, the list has the only lasting copy.
+  if is_listed and not document.is_unsaved { earlier.take_off(screen) }
+}
+
+fn agrees_to_lose_screen() -> Bool {
+  await dialog.confirm(
+    "Replace this screen without keeping it?",
+    detail: "This browser can't keep it, perhaps because its storage is full. To keep it in a file, cancel and choose Export.",
+    accept: "Replace",
+    is_destructive: true,
+  )
 }
 
 action open_file(file: File) {
@@ -37,6 +64,7 @@ pub view ScreenButtons() {
     <menus.MenuItem on.click={start_from(examples.blank)}>"Blank screen"</menus.MenuItem>
     <menus.MenuItem on.click={start_from(examples.check_in)}>"Check-in example"</menus.MenuItem>
     <menus.MenuItem on.click={start_from(examples.bag_drop)}>"Bag drop example"</menus.MenuItem>
+    if not earlier.listed.is_empty() { <EarlierScreens/> }
   </menus.Menu>
   <uploads.FileButton
     class="ghost"
@@ -47,4 +75,16 @@ pub view ScreenButtons() {
     <Icon name={icons.folder_open}/>"Open"
   </uploads.FileButton>
   <button class="ghost" on.click={download()}><Icon name={icons.download}/>"Export"</button>
+}
+
+view EarlierScreens() {
+  <div class="shelf" role="group" aria-label="Earlier screens">
+    <small aria-hidden="true">"Earlier screens, and when they were replaced"</small>
+    for i, kept in earlier.listed key i {
+      <menus.MenuItem class="earlier" on.click={start_from(kept.screen, is_listed: true)}>
+        <span>{kept.screen.blocks.first()?.name else "Screen with no blocks"}</span>
+        <small>{locale.date_time(kept.replaced_at, time_style: :medium)}</small>
+      </menus.MenuItem>
+    }
+  </div>
 }

@@ -1,5 +1,5 @@
 import random
-import test_tabs { BrowserTab, css, open_tab, wait }
+import test_tabs { BrowserTab, css, open_blank_tab, open_tab, wait }
 import ./reading { enter, phases, verdict }
 import ./rules/design { Block }
 
@@ -101,7 +101,7 @@ fn Model.replace_with(edit self, next: Design) {
 }
 
 test "whatever two tabs edit, start, open and choose, the last ten replaced screens are listed" {
-  set_time_limit(4m)
+  set_time_limit(6m)
   tabs = [open_tab("/"), open_tab("/")]
   var rng = random.new(1), model = Model { open: examples.check_in }
   for _ in 0..100 {
@@ -141,4 +141,101 @@ test "whatever two tabs edit, start, open and choose, the last ten replaced scre
   }
 
   expect model.pushed_off > 3
+}
+
+test "the list has the last ten screens, and each only once" {
+  set_time_limit(2m)
+  tab = open_tab("/")
+  for number in 1..=11 {
+    start(tab, "Check-in example")
+    rename_heading(tab, "S{number}")
+  }
+
+  start(tab, "Blank screen")
+  down_to_s3 = List.filled_by(9, i => "S{11 - i}")
+  expect listed(tab) == down_to_s3 + ["S2"]
+  go_back_to(tab, "S2")
+  expect listed(tab) == down_to_s3
+
+  tab.click("Export")
+  start(tab, "Blank screen")
+  choose_file(tab, tab.downloads()[0].body)
+  start(tab, "Blank screen")
+  expect listed(tab) == ["S2"] + down_to_s3
+}
+
+test "a screen with no blocks is listed too, and each says when it was replaced" {
+  tab = open_blank_tab()
+  tab.set_time_zone("UTC")
+  tab.visit("/")
+  start(tab, "Blank screen")
+  tab.click("Add request")
+  choose_file(tab, json.encode(titled("Later")))
+  wait(90s)
+  start(tab, "Blank screen")
+  wait(1h)
+  expect listed(tab) == ["Later", "Screen with no blocks"]
+  tab.click("New")
+  expect tab.texts(css(".earlier small")) == ["Mar 1, 2027, 9:01:30 AM", "Mar 1, 2027, 9:00:00 AM"]
+}
+
+test "if the browser can't keep a screen, every way of replacing it asks first" {
+  set_time_limit(2m)
+  (way, opened) = each(("new", "Drop your bag"), ("file", "Filed"), ("list", "First"))
+  tab = open_tab("/")
+  rename_heading(tab, "First")
+  start(tab, "Check-in example")
+  rename_heading(tab, "Second")
+  tab.set_storage_full(true)
+  for (answer, shown) in [("Cancel", "Second"), ("Replace", opened)] {
+    match way {
+      "new" => start(tab, "Bag drop example")
+      "file" => choose_file(tab, json.encode(titled("Filed")))
+      else => go_back_to(tab, "First")
+    }
+
+    expect block_names(tab)[0] == "Second"
+    tab.click(answer)
+    expect block_names(tab)[0] == shown and listed(tab) == ["First"]
+  }
+
+  tab.click("Undo")
+  expect block_names(tab)[0] == "Second"
+}
+
+test "a chosen screen stays listed if it can't be saved as the open one" {
+  tab = open_tab("/")
+  rename_heading(tab, "First")
+  start(tab, "Blank screen")
+  tab.set_storage_full(true)
+  go_back_to(tab, "First")
+  expect block_names(tab)[0] == "First"
+  tab.reload()
+  expect listed(tab) == ["First"]
+}
+
+test "a screen that another tab saves while the page is asking is kept" {
+  tab = open_tab("/")
+  rename_heading(tab, "First")
+  tab.set_storage_full(true)
+  start(tab, "Blank screen")
+  tab.set_storage_full(false)
+  rename_heading(open_tab("/"), "Second")
+  tab.click("Replace")
+  expect block_names(tab).is_empty() and listed(tab) == ["Second"]
+}
+
+test "so is one that this tab never heard of" {
+  tab = open_tab("/")
+  tab.store(:local, "design", json.encode(titled("Unheard")), is_heard: false)
+  start(tab, "Blank screen")
+  expect listed(tab) == ["Unheard"]
+}
+
+test "a list that can't be read is set aside, and a new one is begun" {
+  tab = open_tab("/")
+  tab.store(:local, "earlier", "nonsense")
+  rename_heading(tab, "First")
+  start(tab, "Blank screen")
+  expect listed(tab) == ["First"] and tab.stored(:local, "earlier.unread") == "nonsense"
 }

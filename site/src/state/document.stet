@@ -25,6 +25,7 @@ var preview: (Knob, Ms)? = none
 pub live saved = @store.value
 pub live design = with_preview(@saved, @preview)
 pub live is_unreadable = @store.is_unreadable
+pub live is_unsaved = @store.has_failed
 pub live can_undo = @history.can_undo()
 pub live can_redo = @history.can_redo()
 
@@ -44,6 +45,12 @@ pub fn change(make_change: fn(edit Design), source: Text? = none) {
   if source is none or source != @last_source { @history.record(@saved) }
   remember_source(source)
   @store.set(next)
+}
+
+// The saved screen, even if another tab has changed it without this one hearing.
+pub fn latest() -> Design {
+  @store.read_again()
+  @saved
 }
 
 action remember_source(source: Text?) {

@@ -1,0 +1,42 @@
+// The earlier screens, which are saved in the browser for all of its tabs.
+import json
+import storage
+import ../rules/design { Design }
+import ../rules/examples
+import ../rules/shelf { Shelf }
+
+const storage_key = "earlier"
+
+// This only reads. A slot goes on showing a change that it couldn't save, but a screen mustn't be
+// listed unless it's safe.
+live store = storage.slot(storage_key, Shelf())
+
+pub live listed = @store.value.kept
+
+// Returns false, and leaves the list as it was, if the browser can't keep the screen.
+pub fn keep(screen: Design, chosen: Design? = none) -> Bool {
+  if screen == examples.blank or screen == examples.check_in or screen == examples.bag_drop {
+    return true
+  }
+
+  now = Clock.now()
+  change(it => it.keep(screen, now, chosen))
+}
+
+// If this can't be saved the screen stays listed, which loses nothing.
+pub fn take_off(screen: Design) { _ = change(it => it.remove(screen)) }
+
+fn change(make_change: fn(edit Shelf)) -> Bool {
+  var latest = Shelf()
+  if Storage.get(:local, storage_key) is some(text) {
+    if json.try_decode<Shelf>(text) is some(saved) {
+      latest = saved
+    } else if not Storage.set(:local, "{storage_key}.unread", text) {
+      // A list that can't be read is set aside, as a slot would do, or else left alone.
+      return false
+    }
+  }
+
+  make_change(edit latest)
+  Storage.set(:local, storage_key, json.encode(latest))
+}
