@@ -239,3 +239,26 @@ test "a list that can't be read is set aside, and a new one is begun" {
   start(tab, "Blank screen")
   expect listed(tab) == ["First"] and tab.stored(:local, "earlier.unread") == "nonsense"
 }
+
+test "a chosen screen isn't lost if the choice is undone" {
+  tab = open_tab("/")
+  rename_heading(tab, "First")
+  start(tab, "Blank screen")
+  go_back_to(tab, "First")
+  tab.click("Undo")
+  start(tab, "Bag drop example")
+  expect tab.is_disabled("Redo") and listed(tab) == ["First"]
+}
+
+test "nor if it was open already, and an older step is then undone or redone" {
+  tab = open_tab("/")
+  rename_heading(tab, "First")
+  start(tab, "Blank screen")
+  tab.click("Undo")
+  go_back_to(tab, "First")
+  expect listed(tab).is_empty()
+  key = each("ctrl+z", "ctrl+shift+z")
+  for _ in 0..2 { tab.press(key) }
+  tab.reload()
+  expect block_names(tab).has("First") or listed(tab) == ["First"]
+}
