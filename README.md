@@ -141,7 +141,8 @@ of what the page draws, or of which design and moment it passes to them.
 - A waiting block takes no room, a spinner or an error up to 72 px, and a skeleton the block's full
   height. One that keeps its space always takes its full height. The kiosk grows to fit its blocks.
 - Opening the screen that's already open replaces nothing, so nothing is kept. A chosen screen
-  stays listed if the browser can't save it as the open one.
+  stays listed if the browser can't save it as the open one, and goes back on the list if its
+  choice is undone.
 - The first block starts 16 px down, and each that takes room has a gap of 12 px below it.
 
 ## The code

@@ -28,11 +28,12 @@ action start_from(screen: Design, is_listed: Bool = false) {
   }
 
   if screen != document.saved { toasts.show("Undo brings back the screen that you had.") }
-  document.change(it => it = screen)
   playback.show_poster()
+  if screen == document.saved and not is_listed { return }
 
   // Until it's saved as the open screen, the list has the only lasting copy.
-  if is_listed and not document.is_unsaved { earlier.take_off(screen) }
+  is_saved = document.open(screen)
+  if is_listed and is_saved { earlier.take_off(screen) }
 }
 
 fn agrees_to_lose_screen() -> Bool {

@@ -262,3 +262,15 @@ test "nor if it was open already, and an older step is then undone or redone" {
   tab.reload()
   expect block_names(tab).has("First") or listed(tab) == ["First"]
 }
+
+test "Undo says so if the browser can't put a chosen screen back" {
+  tab = open_tab("/")
+  rename_heading(tab, "First")
+  start(tab, "Blank screen")
+  go_back_to(tab, "First")
+  tab.set_storage_full(true)
+  tab.click("Undo")
+  expect tab.is_visible("This browser couldn't keep that screen. Redo brings it back.")
+  tab.click("Redo")
+  expect block_names(tab)[0] == "First"
+}

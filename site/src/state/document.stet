@@ -5,6 +5,7 @@ import ../rules/design { Design, Ms }
 import ../rules/examples
 import ../rules/knobs { Knob }
 import ../rules/reader { read_design }
+import ./earlier
 
 // Undo mustn't erase what another tab has done, so a change from there clears the history.
 live store = storage.slot(
@@ -25,7 +26,6 @@ var preview: (Knob, Ms)? = none
 pub live saved = @store.value
 pub live design = with_preview(@saved, @preview)
 pub live is_unreadable = @store.is_unreadable
-pub live is_unsaved = @store.has_failed
 pub live can_undo = @history.can_undo()
 pub live can_redo = @history.can_redo()
 
@@ -53,6 +53,14 @@ pub fn latest() -> Design {
   @saved
 }
 
+// Opens a screen as a step of its own, and returns whether the browser has saved it.
+pub fn open(screen: Design) -> Bool {
+  @history.record(@saved)
+  @last_source = none
+  @store.set(screen)
+  not @store.has_failed
+}
+
 action remember_source(source: Text?) {
   restart if running
 
@@ -62,8 +70,13 @@ action remember_source(source: Text?) {
 }
 
 pub fn step_back() {
-  var earlier = copy @saved
-  if @history.undo(edit earlier) { @store.set(earlier) }
+  undone = copy @saved
+  var before = copy @saved
+  if @history.undo(edit before) {
+    @store.set(before)
+    earlier.put_back(undone)
+  }
+
   @last_source = none
 }
 

@@ -1,6 +1,7 @@
 // The earlier screens, which are saved in the browser for all of its tabs.
 import json
 import storage
+import widgets/toasts
 import ../rules/design { Design }
 import ../rules/examples
 import ../rules/shelf { Shelf }
@@ -10,6 +11,9 @@ const storage_key = "earlier"
 // This only reads. A slot goes on showing a change that it couldn't save, but a screen mustn't be
 // listed unless it's safe.
 live store = storage.slot(storage_key, Shelf())
+
+// The screens that this tab has taken off the list.
+var taken = List<Design>()
 
 pub live listed = @store.value.kept
 
@@ -24,7 +28,16 @@ pub fn keep(screen: Design, chosen: Design? = none) -> Bool {
 }
 
 // If this can't be saved the screen stays listed, which loses nothing.
-pub fn take_off(screen: Design) { _ = change(it => it.remove(screen)) }
+pub fn take_off(screen: Design) {
+  if change(it => it.remove(screen)) { @taken.push(screen) }
+}
+
+// Once its choice is undone, a screen would be neither open nor listed.
+pub fn put_back(undone: Design) {
+  if @taken.has(undone) and not keep(undone) {
+    toasts.show("This browser couldn't keep that screen. Redo brings it back.", kind: :warning)
+  }
+}
 
 fn change(make_change: fn(edit Shelf)) -> Bool {
   var latest = Shelf()
