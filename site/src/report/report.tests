@@ -181,3 +181,17 @@ test "the pages list every run that goes wrong, and no other" {
     expect tab.texts(css(".row-link")) == part.map(trial => "▸ {trial.number}")
   }
 }
+
+fn break_booking(tab: BrowserTab) {
+  tab.click("Edit Booking")
+  enter(tab, "Times out after", "50")
+  tab.click("Edit Offers")
+  tab.click("Let a late response replace the error")
+}
+
+test "a screen whose button never appears isn't cleared" {
+  tab = open_tab("/")
+  break_booking(tab)
+  expect score(tab) == "All 200 runs are steady"
+  expect tab.is_visible("Not cleared yet") and not tab.is_visible("Cleared for takeoff")
+}
