@@ -195,3 +195,30 @@ test "a screen whose button never appears isn't cleared" {
   expect score(tab) == "All 200 runs are steady"
   expect tab.is_visible("Not cleared yet") and not tab.is_visible("Cleared for takeoff")
 }
+
+test "a steady screen is cleared just when at most a quarter of its runs leave an error showing" {
+  set_time_limit(3m)
+  late_runs = each(0, 50, 51, 200)
+
+  // The block waits for the late request, for one that follows it, for both or for neither.
+  needs: List<design.Id> = each([1], [2], [2, 1], [])
+  allows_late = each(false, true)
+
+  var slow = Request { id: 1, name: "Seats", fast: 10, delay: 10, slow: 60_000, timeout: 0 }
+  delays = batch.try_all(Design(requests: [slow]), 1).map(trial => trial.delays[0]).sorted()
+  slow.timeout = if late_runs == 200 { 0 } else { delays[199 - late_runs] }
+  slow.allows_late = allows_late
+  expect delays.count(delay => delay > slow.timeout) == late_runs
+
+  quick = Request { id: 2, name: "Prices", after: 1, fast: 0, delay: 0, slow: 0, timeout: 0 }
+  var screen = Design(requests: [slow, quick], blocks: [
+    Block { id: 1, name: "Title", kind: :heading, height: 44 },
+    Block { id: 2, name: "Map", kind: :seat_map, height: 90, needs },
+  ])
+
+  screen.checks.blink = 0
+  tab = open_with(screen)
+  is_over = late_runs > 50 and not needs.is_empty() and not allows_late
+  expect tab.is_visible("Cleared for takeoff") == not is_over
+  expect tab.is_visible("Not cleared yet") == is_over
+}
