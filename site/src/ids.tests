@@ -32,6 +32,7 @@ test "the kiosk marks, names and selects the right blocks" {
   expect verdict(tab, "own")
     == ["Passenger blinks for 130 ms", "Continue moves 98 px, 200 ms before the tap"]
   expect tab.texts(css("#own .finger")) == ["Missed! Tapped Upgrade"]
+  expect tab.texts(css("#slow .errors")) == ["Seat map ends in an error"]
   tab.click("Passenger blinks for 130 ms")
   expect tab.attribute(css("#own .flickers"), "data-block") == "0"
   tab.click(css("#own [data-block='5']"))

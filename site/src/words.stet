@@ -1,5 +1,5 @@
 // How the page words times and findings.
-import ./rules/design { Design }
+import ./rules/design { Design, Id }
 import ./rules/findings { Finding, Problem }
 
 pub fn ms(time: Int) -> Text { "{time.with_commas()} ms" }
@@ -21,4 +21,9 @@ pub fn cause(design: Design, problem: Problem) -> Text {
     :error_flash(_, late) => "{name} flashes an error when {design.request_name(late)} is late"
     :shift(_, pusher) => "{design.block_name(pusher)} moves {name}"
   }
+}
+
+pub fn lasting_errors(design: Design, blocks: [Id]) -> Text {
+  names = blocks.map(id => Text(design.block_name(id))).join(", ")
+  if blocks.size == 1 { "{names} ends in an error" } else { "{names} end in an error" }
 }

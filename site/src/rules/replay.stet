@@ -1,5 +1,5 @@
 // Plays a design once, under one set of response times.
-import ./design { Block, Design, Ms }
+import ./design { Block, Design, Id, Ms }
 import ./network { Exchange }
 import ./outcome { Outcome }
 import ./promises
@@ -52,4 +52,12 @@ fn play_block(block: Block, exchanges: [Exchange]) -> Lane {
 // The moment after which nothing on the screen changes.
 pub fn Replay.settles_at(self) -> Int {
   @lanes.map(lane => lane.schedule.content_at else lane.schedule.error_at).max() else 0
+}
+
+// The blocks that end in an error, from the top down.
+pub fn Replay.lasting_errors(self) -> List<Id> {
+  claim result
+    == @lanes.filter(lane => lane.phase_at(@settles_at()) == :error).map(lane => lane.block.id)
+
+  @lanes.filter(lane => lane.wait is :failed(_)).map(lane => lane.block.id)
 }

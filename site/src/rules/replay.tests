@@ -54,6 +54,12 @@ fn expect_as_ticked(sketch: Sketch) {
 
   expect played.exchanges.map(it => it.sent) == screen.requests.map(it => calls[it.id].sent)
   expect played.settles_at() == last_change
+  var errors = List<Id>()
+  for i, block in screen.blocks {
+    if phases[i] == :error { errors.push(block.id) }
+  }
+
+  expect played.lasting_errors() == errors
   for lane in played.lanes {
     timeouts = screen.requests.filter_map(request => if lane.block.needs.has(request.id) {
       calls[request.id].timeout

@@ -14,7 +14,9 @@
 h2 { margin: 0; font-size: 0.9rem; text-align: center }
 h2 small { margin-inline-start: 0.3em; color: #a5b3cf; font-size: 0.75rem; font-weight: 400 }
 
-.verdict { margin: 0; padding: 0; overflow-y: auto; list-style: none; font-size: 0.75rem; line-height: 1.35; text-align: center }
+.verdict { overflow-y: auto; font-size: 0.75rem; line-height: 1.35; text-align: center }
+.verdict ul { margin: 0; padding: 0; list-style: none }
+.verdict .errors { margin: 0; color: var(--failure); overflow-wrap: anywhere }
 .verdict li { color: var(--blink) }
 .verdict .shift { color: var(--shift) }
 .verdict .steady { color: var(--steady) }

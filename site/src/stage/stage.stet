@@ -22,16 +22,24 @@ view Version(id: HtmlName, title: Str, run: Run) {
   <div class="version" id={id}>
     <h2>"{title} " <small>"settles at {words.ms(run.played.settles_at())}"</small></h2>
     <Kiosk run={run} time={playback.time} shows_selection={id == "own"}/>
-    <ul class="verdict">
-      for i, found in run.findings key i {
-        <li class.shift={found.problem.is_shift()}>
-          <button class="plain" on.click={playback.seek(found.moment())}>
-            <ProblemIcon problem={found.problem}/>
-            {words.finding(document.design, found)}
-          </button>
-        </li>
+    <div class="verdict">
+      errors = run.played.lasting_errors()
+      if not errors.is_empty() {
+        <p class="errors">
+          <Icon name={icons.circle_x}/>{words.lasting_errors(document.design, errors)}
+        </p>
       }
-      if run.findings.is_empty() { <li class="steady"><Icon name={icons.check}/>"Steady"</li> }
-    </ul>
+      <ul>
+        for i, found in run.findings key i {
+          <li class.shift={found.problem.is_shift()}>
+            <button class="plain" on.click={playback.seek(found.moment())}>
+              <ProblemIcon problem={found.problem}/>
+              {words.finding(document.design, found)}
+            </button>
+          </li>
+        }
+        if run.findings.is_empty() { <li class="steady"><Icon name={icons.check}/>"Steady"</li> }
+      </ul>
+    </div>
   </div>
 }

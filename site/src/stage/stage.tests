@@ -67,3 +67,14 @@ test "an error that flashes and a button that's pulled up are put into words" {
   tab.click("Let a late response replace the error")
   expect verdict(tab, "own").has("Seat map flashes an error for 100 ms")
 }
+
+test "each kiosk names its blocks that end in an error, but not one that a late response mends" {
+  tab = open_tab("/")
+  expect tab.texts(css("#slow .errors")) == ["Seat map ends in an error"]
+  expect tab.count(css(".verdict .errors")) == 1
+
+  tab.click("Edit Booking")
+  enter(tab, "Times out after", "100")
+  expect tab.texts(css("#own .errors")) == ["Flight, Passenger, Seat map, Continue end in an error"]
+  expect tab.count(css("#fast .errors")) == 0
+}
