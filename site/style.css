@@ -39,3 +39,11 @@
 .spell[data-phase="error"] { background: var(--failure) }
 .spell[data-phase="placeholder"] { background: repeating-linear-gradient(120deg, #f6c453 0 4px, #fbe3a6 0 8px) }
 
+/* A cross marks a run that ends in an error, whatever its tile's color. */
+.error-mark {
+  --stroke: transparent 41%, var(--foreground) 43% 57%, transparent 59%;
+  background-image: linear-gradient(45deg, var(--stroke)), linear-gradient(-45deg, var(--stroke));
+  background-position: center;
+  background-repeat: no-repeat;
+  background-size: 64% 64%;
+}

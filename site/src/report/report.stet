@@ -5,6 +5,7 @@ import ../rules/findings { Problem }
 import ../state/runs
 import ../state/trials
 import ./causes { Causes }
+import ./errors { Errors }
 import ./failures { Failures }
 import ./limits { Limits }
 import ./tiles { Tiles }
@@ -18,6 +19,7 @@ pub view Report() {
   <section class="report" aria-label="Batch" tabindex="-1">
     <Score/>
     <Tiles/>
+    <Errors/>
     if not trials.failing.is_empty() {
       <Causes only={@only} on.choose={@chosen = value}/>
       <Failures key={@only} only={@only}/>

@@ -222,3 +222,26 @@ test "a steady screen is cleared just when at most a quarter of its runs leave a
   expect tab.is_visible("Cleared for takeoff") == not is_over
   expect tab.is_visible("Not cleared yet") == is_over
 }
+
+// How many runs end in an error, and then each block's count.
+fn errors(tab: BrowserTab) -> List<Text> { tab.texts(css(".report .errors b, .report .errors li")) }
+
+test "the batch counts and marks the runs that end in an error, apart from those that go wrong" {
+  late_seats = batch.try_all(check_in, 1).filter(trial => trial.delays[1] > 2500)
+  tab = open_tab("/")
+  expect score(tab) == "100 of 200 runs go wrong"
+  expect errors(tab) == ["25 runs end in an error", "Seat map: 25 runs"]
+  expect tab.count(css(".tiles .error-mark")) == 25 and late_seats.size == 25
+  for trial in late_seats {
+    expect tab.name_of(css("#tile-{trial.number}.error-mark")).ends_with("ends in an error")
+  }
+}
+
+test "a run counts once, however many of its blocks end in an error" {
+  tab = open_tab("/")
+  break_booking(tab)
+  expect errors(tab) == [
+    "200 runs end in an error", "Flight: 200 runs", "Passenger: 200 runs", "Seat map: 200 runs",
+    "Upgrade: 23 runs", "Continue: 200 runs",
+  ]
+}

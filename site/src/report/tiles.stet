@@ -43,13 +43,15 @@ pub view Tiles() {
     on.keydown={move_focus(event)}
   >
     for trial in trials.all {
+      ending = if trial.errors.is_empty() { "" } else { ", and ends in an error" }
       <button
         class="plain"
         id="tile-{trial.number}"
         tabindex={if trial.number == @tab_stop { 0 } else { -1 }}
-        aria-label="Run {trial.number}: {verdict_of(trial).name}"
+        aria-label="Run {trial.number}: {verdict_of(trial).name}{ending}"
         data-verdict={verdict_of(trial)}
         data-tip="Replay run {trial.number}"
+        class.error-mark={not trial.errors.is_empty()}
         class.current={trial.delays == runs.own.delays}
         on.focus={@tab_stop = trial.number}
         on.click={trials.replay(trial)}

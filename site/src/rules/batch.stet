@@ -1,6 +1,6 @@
 // Tries a design under many made-up response times.
 import random
-import ./design { Design, Ms, Request, round_ms }
+import ./design { Design, Id, Ms, Request, round_ms }
 import ./findings { Finding, Problem }
 import ./network
 import ./promises
@@ -12,7 +12,8 @@ part proofs/batch
 
 pub const size = 200
 
-pub data Trial { key number: Int, delays: List<Ms>, findings: List<Finding> }
+// `errors` has the blocks that end in an error.
+pub data Trial { key number: Int, delays: List<Ms>, findings: List<Finding>, errors: List<Id> }
 
 pub fn Trial.has(self, problem: Problem) -> Bool { @findings.any(it => it.problem == problem) }
 
@@ -30,11 +31,16 @@ pub fn try_all(screen: Design, seed: Int) -> List<Trial> {
     trial.findings == findings.find(replay.play(screen, trial.delays), screen.checks)
   }
 
+  claim every trial in result {
+    trial.errors == replay.play(screen, trial.delays).lasting_errors()
+  }
+
   columns = screen.requests.map(request => make_up_delays(request, seed))
   List.filled_by(size, row => {
     delays = columns.map(column => column[row])
-    found = findings.find(replay.play(screen, delays), screen.checks)
-    Trial { number: row + 1, delays, findings: found }
+    played = replay.play(screen, delays)
+    found = findings.find(played, screen.checks)
+    Trial { number: row + 1, delays, findings: found, errors: played.lasting_errors() }
   })
 }
 
@@ -52,6 +58,9 @@ fn make_up_delays(request: Request, seed: Int) -> List<Ms> {
 
   delays
 }
+
+// How many of the trials end in an error.
+pub fn count_errors(trials: [Trial]) -> Int { trials.count(trial => not trial.errors.is_empty()) }
 
 // A problem, and how many trials have it.
 pub data Cause { key problem: Problem, trials: Int }

@@ -8,6 +8,7 @@ var seed = 1
 pub live all = batch.try_all(document.saved, @seed)
 pub live failing = @all.filter(trial => not trial.findings.is_empty())
 pub live causes = batch.causes(@failing)
+pub live ending_in_error = batch.count_errors(@all)
 
 pub fn make_up_more() { @seed += 1 }
 
