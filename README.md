@@ -16,10 +16,7 @@ been tried only in Chromium.
 
 The brief doesn't settle these, and each could cost a designer something.
 
-1. **Should errors count against a screen?** Only blinks and moves do. So a screen whose timeout is
-   shorter than its fastest response, where every run ends in errors and no button ever appears, is
-   "Cleared for takeoff". The batch could count those runs too.
-2. **Should a file with an unknown field be refused?** It's ignored, so a file from a later version
+1. **Should a file with an unknown field be refused?** It's ignored, so a file from a later version
    would open. But so does one with `needs` misspelled by hand, and its blocks wait for nothing.
 
 ## Using it
@@ -33,7 +30,12 @@ The brief doesn't settle these, and each could cost a designer something.
    A timeout that's beyond the end of the timeline is drawn faintly at that end.
 4. **Clear the batch.** After every edit, 200 sets of made-up delays are tried, and those that go
    wrong are listed. Click one to replay it, or take the fix beside a problem. The screen is cleared
-   once the batch and all three kiosks are steady.
+   once the batch and all three kiosks are steady, and few enough runs end in an error.
+
+A run *goes wrong* if something blinks or a button moves. It *ends in an error* if a block still
+shows its error once the screen has settled. The batch counts those runs, in all and for each block,
+and puts a cross on their tiles. "What counts" limits their share, which starts at 25%. Each kiosk
+names its blocks that end in an error, but that doesn't withhold the all-clear.
 
 The screen is saved in the browser, and Export and Open keep it in a file. Replaying a run is an
 edit, which gives your run its delays. The last 1,000 edits can be undone until the page is reloaded
@@ -82,6 +84,14 @@ of the layout.
 - After a fix, no response times bring that problem back. Another block may still move the button,
   or another request flash the error, and that's listed as a problem of its own.
 
+Of **the all-clear,** in [clearance.stet](site/src/rules/clearance.stet).
+
+- A run's blocks that end in an error are just those that show one when the screen settles.
+- A screen is cleared just when the kiosks are steady, no run of the batch goes wrong, and the share
+  that ends in an error is within the limit.
+- So in a cleared screen's batch, at most that share leaves a block waiting for a response that can
+  never be used.
+
 Of **every design** that the page can hold, whether it was edited, saved or opened from a file.
 
 - Its ids are distinct, a block waits only for requests that are there, and a request follows only
@@ -113,7 +123,7 @@ of what the page draws, or of which design and moment it passes to them.
 - A drawn series of edits, New, Open and reloads in two tabs is compared with a model of the list of
   earlier screens. Examples cover full storage.
 - Examples and page tests cover the fast and slow versions, the batch's counts and the spread of its
-  delays, when a screen is cleared, saving, undo, files, dragging, the keys and what the page draws.
+  delays, when the page shows the all-clear, saving, undo, files, dragging, the keys and what the page draws.
 
 ## Limits
 

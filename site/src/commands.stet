@@ -59,7 +59,7 @@ pub view Help() {
           </li>
           <li>
             <b>"Clear the batch. "</b>
-            "Each tile is a run with made-up delays. Click one to watch it, or take the fix beside a problem."
+            "Each tile is a run with made-up delays. Click one to watch it, or take the fix beside a problem. A cross marks a run that ends in an error."
           </li>
         </ol>
         <shortcuts.Sheet commands={@commands}/>

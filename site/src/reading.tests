@@ -57,6 +57,12 @@ pub fn enter(tab: BrowserTab, field: Str, text: Str) {
   tab.press("enter")
 }
 
+pub fn set_error_limit(tab: BrowserTab, percent: Int) {
+  tab.click("What counts")
+  tab.type("Runs that may end in an error", "{percent}")
+  tab.press("escape")
+}
+
 pub fn hold_and_move(tab: BrowserTab, track: Str, from: Int, to: Int) {
   point_at_time(tab, track, from)
   tab.pointer_down()

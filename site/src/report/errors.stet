@@ -1,9 +1,13 @@
 // How many of the batch's runs end in an error, in all and for each block.
+import ../rules/batch
 import ../state/document
 import ../state/trials
 
 pub view Errors() {
-  <div class="errors">
+  live percent = F64(trials.ending_in_error * 100) / F64(batch.size)
+  live side = if trials.has_too_many_errors { "over" } else { "within" }
+
+  <div class="errors" class.over={trials.has_too_many_errors}>
     <p>
       <i class="error-mark"></i>
       <b>
@@ -13,6 +17,8 @@ pub view Errors() {
           else => "{trials.ending_in_error} runs end in an error"
         }
       </b>
+      " "
+      <small>"{@percent}%, {@side} the {document.saved.checks.error_percent}% limit"</small>
     </p>
     if trials.ending_in_error > 0 {
       <ul aria-label="Blocks that end in an error">

@@ -27,6 +27,7 @@ pub view Limits() {
       <small class="muted">
         "A passenger picks a spot before touching it, and the button has to hold still in between."
       </small>
+      <ErrorLimit/>
     </div>
   </menus.Popover>
 }
@@ -43,6 +44,22 @@ view Limit(label: Str, time: Ms, on.slide: Ms) {
       step="10"
       value={time}
       on.input={on.slide(value)}
+    />
+  </label>
+}
+
+view ErrorLimit() {
+  live percent = document.saved.checks.error_percent
+
+  <label>
+    "Runs that may end in an error: {@percent}%"
+    <input
+      type="range"
+      aria-label="Runs that may end in an error"
+      min="0"
+      max="100"
+      value={@percent}
+      on.input={document.change(it => it.checks.error_percent = value, source: "errors")}
     />
   </label>
 }

@@ -1,5 +1,5 @@
 import test_tabs { css, open_tab }
-import ../reading { verdict }
+import ../reading { set_error_limit, verdict }
 
 with test_tabs
 
@@ -19,4 +19,14 @@ test "an entry is kept when a click elsewhere closes the panel" {
   tab.type("Time from aim to tap", "200")
   tab.click(css("h1"))
   expect verdict(tab, "own") == ["Passenger blinks for 130 ms"]
+}
+
+test "the limit on errors is exported and undone, and a batch that's over it says so" {
+  tab = open_tab("/")
+  set_error_limit(tab, 12)
+  expect tab.texts(css(".errors small")) == ["12.5%, over the 12% limit"]
+  tab.click("Export")
+  expect tab.downloads()[0].text().contains(`"error_percent":12`)
+  tab.click("Undo")
+  expect tab.texts(css(".errors small")) == ["12.5%, within the 25% limit"]
 }

@@ -2,6 +2,7 @@
 import icons { Icon }
 import ../rules/batch
 import ../rules/findings { Problem }
+import ../state/document
 import ../state/runs
 import ../state/trials
 import ./causes { Causes }
@@ -23,7 +24,7 @@ pub view Report() {
     if not trials.failing.is_empty() {
       <Causes only={@only} on.choose={@chosen = value}/>
       <Failures key={@only} only={@only}/>
-    } else if runs.are_steady {
+    } else if trials.is_cleared {
       <p class="clearance">
         <Icon name={icons.plane_takeoff}/>
         <b>"Cleared for takeoff"</b>
@@ -33,7 +34,16 @@ pub view Report() {
       <p class="clearance withheld">
         <Icon name={icons.triangle_alert}/>
         <b>"Not cleared yet"</b>
-        "One of the kiosks shows a problem that this batch missed. A batch is only a sample, between each request's fastest and slowest times."
+        if trials.has_too_many_errors {
+          <span>
+            "More runs end in an error than the limit of {document.saved.checks.error_percent}% allows. Try longer timeouts, or let late responses replace their errors."
+          </span>
+        }
+        if not runs.are_steady {
+          <span>
+            "One of the kiosks shows a problem that this batch missed. A batch is only a sample, between each request's fastest and slowest times."
+          </span>
+        }
       </p>
     }
   </section>

@@ -1,5 +1,5 @@
 import test_tabs { BrowserTab, css, open_tab, role }
-import ../reading { enter, open_with, verdict }
+import ../reading { enter, open_with, set_error_limit, verdict }
 import ../rules/design { Block, Checks, Design, Request }
 import ../rules/examples { check_in }
 
@@ -74,6 +74,8 @@ test "a steady batch doesn't clear a screen whose own run misses a tap" {
   enter(tab, "In your run", "2200")
   expect tab.texts(css("#own .finger")) == ["Missed! Tapped Seat map"]
   expect score(tab) == "All 200 runs are steady" and not tab.is_visible("Cleared for takeoff")
+  expect tab.has_text(css(".clearance"), "One of the kiosks")
+  expect not tab.has_text(css(".clearance"), "More runs end in an error")
 }
 
 test "a screen is cleared just when the batch and all three kiosks are steady" {
@@ -194,6 +196,12 @@ test "a screen whose button never appears isn't cleared" {
   break_booking(tab)
   expect score(tab) == "All 200 runs are steady"
   expect tab.is_visible("Not cleared yet") and not tab.is_visible("Cleared for takeoff")
+  expect tab.has_text(css(".clearance"), "More runs end in an error than the limit of 25% allows.")
+  expect not tab.has_text(css(".clearance"), "One of the kiosks")
+  for (limit, is_cleared) in [(99, false), (100, true)] {
+    set_error_limit(tab, limit)
+    expect tab.is_visible("Cleared for takeoff") == is_cleared
+  }
 }
 
 test "a steady screen is cleared just when at most a quarter of its runs leave an error showing" {
@@ -244,4 +252,33 @@ test "a run counts once, however many of its blocks end in an error" {
     "200 runs end in an error", "Flight: 200 runs", "Passenger: 200 runs", "Seat map: 200 runs",
     "Upgrade: 23 runs", "Continue: 200 runs",
   ]
+}
+
+test "the mended check-in is cleared just when its errors are within the limit" {
+  set_time_limit(2m)
+  tab = open_tab("/")
+  for _ in 0..5 { tab.click(css(".causes li:first-child .fix")) }
+  expect score(tab) == "All 200 runs are steady"
+  expect errors(tab) == ["43 runs end in an error", "Seat map: 25 runs", "Upgrade: 23 runs"]
+
+  // The slow kiosk's errors don't withhold it.
+  expect tab.texts(css("#slow .errors")) == ["Seat map, Upgrade end in an error"]
+  expect tab.is_visible("Cleared for takeoff")
+  for (limit, side) in [(22, "within"), (21, "over")] {
+    set_error_limit(tab, limit)
+    for _ in 0..2 {
+      expect tab.texts(css(".errors small")) == ["21.5%, {side} the {limit}% limit"]
+      expect tab.is_visible("Cleared for takeoff") == (side == "within")
+      tab.reload()
+    }
+  }
+
+  for (request, timeout) in [("Seats", "3200"), ("Offers", "3000")] {
+    tab.click("Edit {request}")
+    enter(tab, "Times out after", timeout)
+  }
+
+  set_error_limit(tab, 0)
+  expect errors(tab) == ["No run ends in an error"] and tab.is_visible("Cleared for takeoff")
+  expect tab.texts(css(".errors small")) == ["0%, within the 0% limit"]
 }

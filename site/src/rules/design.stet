@@ -14,6 +14,7 @@ pub const usual_tap = 1500
 
 pub type Id = Size
 pub type Ms = Int where 0 <= it <= max_ms, "must be from 0 to 60,000 ms"
+pub type Percent = Int where 0 <= it <= 100, "must be from 0 to 100"
 pub type Height = Int where min_height <= it <= max_height, "must be from 40 to 400 px"
 
 pub data Request {
@@ -65,8 +66,8 @@ pub data Block {
 } where tap_after is none or kind == :button
 
 // Whatever shows for less than `blink` has blinked, and a passenger picks the spot to touch `aim`
-// before the tap.
-pub data Checks { blink: Ms = 300, aim: Ms = 500 }
+// before the tap. At most `error_percent` of a batch's runs may end in an error.
+pub data Checks { blink: Ms = 300, aim: Ms = 500, error_percent: Percent = 25 }
 
 // A block that waited for a request that isn't there would show its content at once, so the ids
 // have to add up. Only this file can write the two lists, and a file that's opened is tested.

@@ -20,6 +20,9 @@ test "a design that's been damaged is refused" {
     (`"id":6`, `"id":5`),
     (`"fast":80`, `"fast":8000`),
     (`"delay":380`, `"delay":-1`),
+    (`"error_percent":25`, `"error_percent":101`),
+    (`"error_percent":25`, `"error_percent":-1`),
+    (`"error_percent":25`, `"error_percent":2.5`),
     (`"kind":"button"`, `"kind":"offer"`),
   )
 

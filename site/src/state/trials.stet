@@ -1,7 +1,9 @@
 // The batch, which is tried again after every edit.
 import ../rules/batch { Trial }
+import ../rules/clearance
 import ./document
 import ./playback
+import ./runs
 
 var seed = 1
 
@@ -9,6 +11,8 @@ pub live all = batch.try_all(document.saved, @seed)
 pub live failing = @all.filter(trial => not trial.findings.is_empty())
 pub live causes = batch.causes(@failing)
 pub live ending_in_error = batch.count_errors(@all)
+pub live has_too_many_errors = clearance.has_too_many_errors(@all, document.saved.checks)
+pub live is_cleared = clearance.is_cleared(@all, document.saved.checks, runs.are_steady)
 
 pub fn make_up_more() { @seed += 1 }
 
