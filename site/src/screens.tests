@@ -274,3 +274,9 @@ test "Undo says so if the browser can't put a chosen screen back" {
   tab.click("Redo")
   expect block_names(tab)[0] == "First"
 }
+
+test "a file with a misspelled field is refused, and the field is named" {
+  tab = open_tab("/")
+  choose_file(tab, json.encode(examples.check_in).replace(`"needs":[2]`, `"need":[2]`))
+  expect tab.is_disabled("Undo") and tab.has_text(css(".toast"), `"blocks[3].need"`)
+}
