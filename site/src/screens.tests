@@ -280,3 +280,28 @@ test "a file with a misspelled field is refused, and the field is named" {
   choose_file(tab, json.encode(examples.check_in).replace(`"needs":[2]`, `"need":[2]`))
   expect tab.is_disabled("Undo") and tab.has_text(css(".toast"), `"blocks[3].need"`)
 }
+
+test "a field that's added to any object in a file is named, and the refusal changes nothing" {
+  set_time_limit(2m)
+  tab = open_tab("/")
+  rename_heading(tab, "First")
+  start(tab, "Bag drop example")
+  rename_heading(tab, "Second")
+  saved = (tab.stored(:local, "design"), tab.stored(:local, "earlier"))
+
+  // That's the top, the limits, and every request, block and placeholder.
+  file = json.encode(examples.check_in)
+  expect file.bytes.count(byte => byte == '{') == 14
+  for at, byte in file.bytes {
+    if byte != '{' { continue }
+    wait(10s)
+    expect tab.count(css(".toast")) == 0
+    choose_file(tab, file[..at + 1] + `"colour":"red",` + file[at + 1..])
+    expect tab.has_text(css(".toast"), `colour"`)
+    expect (tab.stored(:local, "design"), tab.stored(:local, "earlier")) == saved
+  }
+
+  expect block_names(tab)[0] == "Second" and listed(tab) == ["First"]
+  tab.click("Undo")
+  expect block_names(tab)[0] == "Drop your bag"
+}
