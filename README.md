@@ -12,13 +12,6 @@ been tried only in Chromium.
     stet prove          # proves the claims
     stet release        # writes the site to site/dist
 
-## Open questions for the owner
-
-The brief doesn't settle these, and each could cost a designer something.
-
-1. **Should a file with an unknown field be refused?** It's ignored, so a file from a later version
-   would open. But so does one with `needs` misspelled by hand, and its blocks wait for nothing.
-
 ## Using it
 
 1. **Lay out the blocks.** Add them at the foot of the timeline, and reorder them by their grips.
@@ -108,7 +101,9 @@ Of **the list of earlier screens.**
 
 Adding, removing and moving parts are proved to keep those rules. A change to one part is
 checked on every call instead, and stopped with an error if it would break one. A file or a saved
-screen is checked as it's read, and refused.
+screen is checked as it's read, and refused. A file is also refused for an unknown field at any
+depth, or a null in place of a list or a switch, and the message names the field. A refused file
+changes nothing, which is only tested.
 
 ### Only tested
 

@@ -9,7 +9,7 @@ import widgets/menus
 import widgets/toasts
 import ./rules/design { Design }
 import ./rules/examples
-import ./rules/reader { read_design }
+import ./rules/reader { read_file }
 import ./state/document
 import ./state/earlier
 import ./state/playback
@@ -48,11 +48,17 @@ fn agrees_to_lose_screen() -> Bool {
 action open_file(file: File) {
   queue if running
 
-  if await Files.read_text(file) is some(text) and read_design(text) is some(screen) {
-    start_from(screen)
-  } else {
-    toasts.show("That file isn't a screen saved from this page.", kind: :error)
+  text = await Files.read_text(file) else return refuse("It can't be read as text")
+  screen = read_file(text) catch e {
+    // The error's own text is for logs, and leaves out a name that came from the file.
+    return refuse(if e.path.is_empty() { "It {e.reason}" } else { "At \"{e.path}\": {e.reason}" })
   }
+
+  start_from(screen)
+}
+
+fn refuse(reason: Str) {
+  toasts.show("That file isn't a screen saved from this page. {reason}", kind: :error, duration: 8s)
 }
 
 fn download() {

@@ -1,6 +1,7 @@
 import json { Json }
 import ./design { Block, Request }
 import ./examples { check_in }
+import ./samples { Sketch }
 
 // A design's fields, without its rules.
 data File { requests: List<Request>, blocks: List<Block> }
@@ -8,6 +9,7 @@ File is Json
 
 test "a design reads back as it was written" {
   expect read_design(json.encode(check_in)) == check_in
+  expect read_file(json.encode(check_in)) == check_in
 }
 
 test "a design that's been damaged is refused" {
@@ -27,6 +29,7 @@ test "a design that's been damaged is refused" {
   )
 
   expect read_design(json.encode(check_in).replace(from, to)) is none
+  expect read_file(json.encode(check_in).replace(from, to)) fails json.Error { .. }
 }
 
 expect read_design(`{"name": "some other file"}`) is none
@@ -44,4 +47,20 @@ test "a file may have 12 requests and 24 blocks, and no more" {
   }
 
   expect (read_design(json.encode(file)) is not none) == fits
+  if not fits { expect read_file(json.encode(file)) fails json.Error { .. } }
+}
+
+test "every export opens again" (sketch: Sketch, checks: design.Checks) {
+  screen = sketch.design(checks: checks)
+  expect read_file(json.encode(screen)) == screen
+}
+
+test "a screen from before there was a limit on errors opens with 25%, from a file or the browser" {
+  text = json.encode(check_in).replace(`,"error_percent":25`, "")
+  expect text.ends_with(`"checks":{"blink":300,"aim":500}}`)
+  expect read_file(text) == check_in and read_design(text) == check_in
+}
+
+test "a screen that's saved in the browser still opens if it has an unknown field" {
+  expect read_design(json.encode(check_in).replace(`"aim"`, `"colour":1,"aim"`)) == check_in
 }
