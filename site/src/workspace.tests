@@ -19,3 +19,14 @@ test "the page fits its window, and the tracks line up with the ruler" {
   wire = tab.bounding_box(css(".wire[data-hue='2']"))
   expect wire.overlaps(response) and wire.overlaps(tab.bounding_box("Seat map waits for Seats"))
 }
+
+test "turning a tablet keeps a name that's being typed" {
+  tab = open_tab("/")
+  tab.resize(1194, 834)
+  tab.type("Name", "Cabin")
+  tab.resize(834, 1194)
+  wait(50ms)
+  expect tab.value("Name") == "Cabin"
+  tab.click(css("h1"))
+  expect tab.is_visible("Edit Cabin")
+}
