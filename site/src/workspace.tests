@@ -30,3 +30,31 @@ test "turning a tablet keeps a name that's being typed" {
   tab.click(css("h1"))
   expect tab.is_visible("Edit Cabin")
 }
+
+test "an unfinished entry in any field outlasts any change of layout" {
+  set_time_limit(3m)
+  (part, fields): (Str, List<Str>) = each(
+    ("Seat map", ["Appears after", "Stays at least"]),
+    ("Continue", ["Time from appearing to tap"]),
+    ("Seats", ["And a pause of", "Fastest", "In your run", "Slowest", "Times out after"]),
+  )
+
+  tab = open_tab("/")
+  tab.click("Edit {part}")
+  expect tab.count(css(".inspector [inputmode]")) == fields.size
+
+  // Each of these sizes has the other layout, by its width or by its height.
+  var number = 450
+  for field in fields + ["Name"] {
+    for (width, height) in [(834, 1194), (1194, 834), (1194, 500), (1194, 834)] {
+      number += 1
+      tab.type(field, "{number}")
+      tab.resize(width, height)
+      wait(50ms)
+      expect tab.count(css(if height == 834 { ".large" } else { ".compact" })) == 1
+      expect tab.value(field) == "{number}"
+      tab.click(css("h1"))
+      expect (tab.stored(:local, "design") else "").contains("{number}")
+    }
+  }
+}
