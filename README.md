@@ -148,6 +148,8 @@ of what the page draws, or of which design and moment it passes to them.
 - Opening the screen that's already open replaces nothing, so nothing is kept. A chosen screen
   stays listed if the browser can't save it as the open one, and goes back on the list if its
   choice is undone.
+- If the window changes between the page's two layouts, an unfinished entry is taken as it would be
+  on leaving its field.
 - The first block starts 16 px down, and each that takes room has a gap of 12 px below it.
 
 ## The code

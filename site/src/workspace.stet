@@ -1,4 +1,5 @@
 // Arranges the page's four panels: in panes on a large window, and otherwise down the page.
+import browser
 import extra/panes { Pane, Panes }
 import ./inspector/inspector { Inspector }
 import ./report/report { Report }
@@ -17,6 +18,14 @@ var is_large = Window.matches_media(large_window)
 task follow_window {
   loop {
     await Window.wait_for(["resize"])
+    if @is_large == Window.matches_media(large_window) { continue }
+
+    // The other layout has fields of its own, and one that's removed never reports its entry.
+    if document.query_selector("main input:focus")?.as<HTMLElement>() is some(field) {
+      field.blur()
+    }
+
+    await next_draw()
     @is_large = Window.matches_media(large_window)
   }
 }

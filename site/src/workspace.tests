@@ -58,3 +58,11 @@ test "an unfinished entry in any field outlasts any change of layout" {
     }
   }
 }
+
+test "a resize that keeps the layout leaves an entry unfinished" {
+  tab = open_tab("/")
+  tab.type("Name", "Cab")
+  tab.resize(1194, 834)
+  wait(50ms)
+  expect tab.is_focused("Name") and tab.value("Name") == "Cab" and tab.is_disabled("Undo")
+}
