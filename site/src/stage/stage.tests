@@ -1,5 +1,6 @@
 import test_tabs { css, open_tab }
-import ../reading { enter, phases, style, verdict }
+import ../reading { enter, open_with, phases, style, verdict }
+import ../rules/examples
 
 with test_tabs
 
@@ -77,4 +78,10 @@ test "each kiosk names its blocks that end in an error, but not one that a late 
   enter(tab, "Times out after", "100")
   expect tab.texts(css("#own .errors")) == ["Flight, Passenger, Seat map, Continue end in an error"]
   expect tab.count(css("#fast .errors")) == 0
+}
+
+test "the note of a tap on Print tag doesn't hide Cancel" {
+  tab = open_with(examples.bag_drop)
+  note = tab.bounding_box(css("#fast .finger span", text: "Tapped Print tag"))
+  expect not note.overlaps(tab.bounding_box(css("#fast .content b", text: "Cancel")))
 }
