@@ -1,5 +1,6 @@
-import test_tabs { css, open_tab }
+import test_tabs { css, open_tab, wait }
 import ../reading { enter, open_with, phases, style, verdict }
+import ../rules/design { Block, Design }
 import ../rules/examples
 
 with test_tabs
@@ -84,4 +85,28 @@ test "the note of a tap on Print tag doesn't hide Cancel" {
   tab = open_with(examples.bag_drop)
   note = tab.bounding_box(css("#fast .finger span", text: "Tapped Print tag"))
   expect not note.overlaps(tab.bounding_box(css("#fast .content b", text: "Cancel")))
+}
+
+// The smallest buttons, with the longest names, which are all tapped at once.
+fn buttons(count: Int) -> Design {
+  button = Block { id: 0, name: "W".repeat(40), kind: :button, height: 40, tap_after: 1500 }
+  Design(blocks: List.filled_by(count, id => Block { ..button, id }))
+}
+
+test "a tap's note covers no block, no other note and none of the stage's words" {
+  set_time_limit(2m)
+  tab = open_with(each(examples.check_in, examples.bag_drop, buttons(2), buttons(24)))
+  tab.type("Playhead", "1880")
+  for (width, height) in [(390, 800), (834, 1194), (1194, 834), (1920, 1080)] {
+    tab.resize(width, height)
+    wait(50ms)
+    stage = tab.bounding_box(css(".stage"))
+    others = tab.bounding_boxes(css(".slot, .verdict, .version h2"))
+    notes = tab.bounding_boxes(css(".finger span"))
+    expect notes.size >= 2
+    for i, note in notes {
+      expect not others.any(it => it.overlaps(note)) and not notes[..i].any(it => it.overlaps(note))
+      expect stage.x <= note.x and note.x + note.width <= stage.x + stage.width
+    }
+  }
 }
