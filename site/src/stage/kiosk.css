@@ -2,9 +2,13 @@
 .stand { container-type: size; display: grid; place-items: center; min-height: 0; padding: 7px }
 .screen {
   --airline: #1657c9;
+  --row-height: 44;
+  --notes: calc(var(--rows) * var(--row-height));
+  --width: min(100cqw, 100cqh * 400 / (var(--tall) + var(--notes)));
   container-type: inline-size;
   position: relative;
-  width: min(100cqw, 100cqh * 400 / var(--tall));
+  width: var(--width);
+  margin-bottom: calc(var(--width) * var(--notes) / 400);
   aspect-ratio: 400 / var(--tall);
   border-radius: 8px;
   background: #edf1f7;
@@ -41,8 +45,8 @@
 .selected:not([data-phase="blank"]) { outline: 0.12em dashed var(--airline); outline-offset: 0.15em }
 .flickers { box-shadow: 0 0 0 0.2em #f59e0b }
 
-.finger {
-  --mark: #14213d;
+.finger { --mark: #14213d; font-size: 4.6cqw; pointer-events: none }
+.finger i {
   position: absolute;
   top: calc(var(--top) * 0.25cqw);
   left: 79%;
@@ -52,17 +56,16 @@
   border-radius: 50%;
   background: color-mix(in srgb, var(--mark) 35%, transparent);
   box-shadow: 0 0 0 0.16em var(--mark);
-  font-size: 4.6cqw;
   translate: -50% -50%;
-  pointer-events: none;
 }
-.landed { --mark: #0c7a52; border-style: solid }
+.landed { --mark: #0c7a52 }
+.landed i { border-style: solid }
 .landed.missed { --mark: #d6175c }
 .finger span {
   position: absolute;
-  right: -1.6em;
-  bottom: calc(100% + 0.6em);
-  max-width: 18em;
+  top: calc(100% + 10px + var(--row) * var(--row-height) * 0.25cqw);
+  left: 50%;
+  max-width: 100%;
   padding: 0.35em 0.7em;
   overflow: hidden;
   border-radius: 0.5em;
@@ -73,5 +76,6 @@
   font-weight: 700;
   text-overflow: ellipsis;
   white-space: nowrap;
+  translate: -50%;
 }
 .bare { position: absolute; inset: 45% 0 auto; margin: 0; color: #55627a; font-size: 6cqw; text-align: center }

@@ -17,7 +17,7 @@ pub view Kiosk(run: Run, time: Int, shows_selection: Bool) {
   live lanes = run.played.lanes
 
   <div class="stand" aria-hidden="true">
-    <div class="screen" style.--tall={layout.screen_height(@lanes.map(lane => lane.block))}>
+    <div class="screen" style.--tall={layout.screen_height(@lanes.map(lane => lane.block))} style.--rows={rows_for(@lanes)}>
       for index, lane in @lanes key lane.block.id {
         phase = lane.phase_at(time)
         <div
@@ -42,6 +42,9 @@ pub view Kiosk(run: Run, time: Int, shows_selection: Bool) {
   </div>
 }
 
+// Each button that's to be tapped has a row under the screen, where its note can hide nothing.
+fn rows_for(lanes: [Lane]) -> Int { lanes.count(lane => lane.block.tap_after is not none) }
+
 view Face(block: Block, phase: Phase, time: Int) {
   match phase {
     :blank => {}
@@ -57,9 +60,10 @@ view Face(block: Block, phase: Phase, time: Int) {
 // A ring where the passenger is aiming, and then a note of what they touched.
 view Finger(tap: Tap, lanes: [Lane], has_landed: Bool) {
   <div class="finger" class.landed={has_landed} class.missed={tap.is_miss()} style.--top={tap.y}>
+    <i></i>
     if has_landed {
       touched = if tap.hit is some(index) { lanes[index].block.name } else { "nothing" }
-      <span>
+      <span style.--row={rows_for(lanes[..tap.button])}>
         if tap.is_miss() { "Missed! Tapped {touched}" } else { "Tapped {touched}" }
       </span>
     }

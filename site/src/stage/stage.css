@@ -1,8 +1,8 @@
 .stage { container-type: size; background: radial-gradient(90% 90% at 50% 35%, #1c2c4e, #0b1426); color: #e9eefa }
 .versions {
-  --verdict: 3.3rem;
+  --verdict: 3.5rem;
   display: grid;
-  grid-template: auto minmax(0, 45cqw) var(--verdict) / repeat(3, minmax(0, 1fr));
+  grid-template: auto minmax(0, 48cqw) var(--verdict) / repeat(3, minmax(0, 1fr));
   align-content: center;
   gap: 6px 12px;
   height: 100%;
