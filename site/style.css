@@ -41,7 +41,7 @@
 
 /* A cross marks a run that ends in an error, whatever its tile's color. */
 .error-mark {
-  --stroke: transparent 41%, var(--foreground) 43% 57%, transparent 59%;
+  --stroke: transparent 41%, var(--cross, var(--foreground)) 43% 57%, transparent 59%;
   background-image: linear-gradient(45deg, var(--stroke)), linear-gradient(-45deg, var(--stroke));
   background-position: center;
   background-repeat: no-repeat;
