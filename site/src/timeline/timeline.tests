@@ -1,5 +1,6 @@
 import test_tabs { css, open_tab }
-import ../reading { clock, drawn, enter, phases }
+import ../reading { clock, drawn, enter, open_with, phases }
+import ../rules/design { Design, Request }
 
 with test_tabs
 
@@ -44,4 +45,19 @@ test "nudging a pause takes the playhead to when the request is sent" {
   tab = open_tab("/")
   for _ in 0..2 { tab.press_in("Pause before Seats", "shift+right") }
   expect clock(tab) == 580 and drawn(tab, "[data-request='2'] .bar") == "580 1880"
+}
+
+test "a long timeline has its ticks at round times" {
+  first = Request {
+    id: 1,
+    name: "Visa",
+    pause: 60_000,
+    delay: 0,
+    fast: 0,
+    slow: 60_000,
+    timeout: 60_000,
+  }
+
+  tab = open_with(Design(requests: [first, Request { ..first, id: 2, after: 1 }]))
+  expect tab.texts(css(".tick")) == ["0.0 s", "50.0 s", "100.0 s", "150.0 s", "200.0 s", "250.0 s"]
 }
