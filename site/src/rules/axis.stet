@@ -13,7 +13,18 @@ pub fn Axis.new(design: Design) -> Axis {
   var needed = least_span
   for pace in Pace.all { needed = max(needed, pace.run(design).ends_at() * 21 / 20) }
 
-  var step = 500
-  while needed > step * most_steps { step *= 2 }
+  step = step_for(needed)
   Axis { span: needed.ceil_div(step) * step, step }
+}
+
+// The least of 500, 1,000, 2,000, 5,000 and so on that covers this much time.
+fn step_for(needed: Int) -> Int {
+  var power = 1000
+  loop {
+    for step in [power / 2, power, power * 2] {
+      if needed <= step * most_steps { return step }
+    }
+
+    power *= 10
+  }
 }

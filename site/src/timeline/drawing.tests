@@ -14,7 +14,7 @@ test "a drag in either direction draws a request" {
   expect tab.value("Name") == "Request"
 }
 
-// Its timeline is 96 seconds long.
+// Its timeline is 100 seconds long.
 const long_wait = Design(requests: [
   Request { id: 1, name: "Visa", pause: 30_000, delay: 0, fast: 0, slow: 60_000, timeout: 0 },
 ])
