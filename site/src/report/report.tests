@@ -282,3 +282,11 @@ test "the mended check-in is cleared just when its errors are within the limit" 
   expect errors(tab) == ["No run ends in an error"] and tab.is_visible("Cleared for takeoff")
   expect tab.texts(css(".errors small")) == ["0%, within the 0% limit"]
 }
+
+test "a listed run sets a request's name apart from its delay" {
+  tab = open_tab("/")
+  for _ in 0..2 { tab.click("Add request") }
+  enter(tab, "Slowest", "340")
+  enter(tab, "Fastest", "340")
+  expect tab.texts(css(".delays span"))[4] == "Request 2: 340"
+}
