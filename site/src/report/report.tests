@@ -290,3 +290,20 @@ test "a listed run sets a request's name apart from its delay" {
   enter(tab, "Fastest", "340")
   expect tab.texts(css(".delays span"))[4] == "Request 2: 340"
 }
+
+test "no line of the runs or the verdicts lets a name that ends in a digit run into a number" {
+  tab = open_with(
+    Design(
+      requests: check_in.requests.map(it => Request { ..it, name: "Part 7" }),
+      blocks: check_in.blocks.map(it => Block { ..it, name: "Part 7" }),
+    )
+  )
+
+  for place in [".delays span", ".finding", ".errors li", ".verdict li"] {
+    lines = tab.texts(css(place))
+    expect lines.any(line => line.contains("Part 7"))
+    for line in lines {
+      for digit in 0..=9 { expect not line.replace(" ", "").contains("Part7{digit}") }
+    }
+  }
+}
