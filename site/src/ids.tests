@@ -78,7 +78,7 @@ test "the batch names the right parts, and replays and fixes them" {
   tab = open_with(renumbered)
   tab.click("Seat map moves Continue {pushed.size} runs")
   expect tab.texts(css(".delays span"))[..3]
-    == ["Booking {delays[0]}", "Seats {delays[1]}", "Offers {delays[2]}"]
+    == ["Booking: {delays[0]}", "Seats: {delays[1]}", "Offers: {delays[2]}"]
   tab.click("Replay run {pushed[0].number}")
   expect tab.texts(css(".reading")).map(it => Text(it.cut(' ').0)) == delays
 

@@ -2,6 +2,7 @@
 .finding { color: var(--blink); font-size: 0.75rem; font-weight: 600; overflow-wrap: anywhere }
 .shift { color: var(--shift) }
 .delays { display: flex; flex-wrap: wrap; gap: 0 8px; color: var(--muted-foreground); font-size: 0.75rem; overflow-wrap: anywhere }
+.delays b { color: var(--foreground); font-weight: 500 }
 .delays :global(.request-dot) { width: 7px; height: 7px; margin-inline: 0 3px }
 .failures :global(td + td), .failures :global(th + td), .failures :global(th + th) { padding-inline-start: 0 }
 .pages { flex: none; align-self: center }

@@ -60,7 +60,7 @@ view Story(trial: Trial) {
   <div class="delays">
     for i, request in document.saved.requests {
       <span>
-        <RequestDot request={request.id}/>"{request.name} {trial.delays[i].with_commas()}"
+        <RequestDot request={request.id}/>"{request.name}: "<b>{trial.delays[i].with_commas()}</b>
       </span>
     }
   </div>

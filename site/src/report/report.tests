@@ -37,7 +37,7 @@ test "a problem narrows the list, and a listed run replays with its own delays" 
 
   tab = open_tab("/")
   tab.click("Seat map moves Continue {pushed.size} runs")
-  expect tab.texts(css(".delays span"))[1] == "Seats {first.delays[1].with_commas()}"
+  expect tab.texts(css(".delays span"))[1] == "Seats: {first.delays[1].with_commas()}"
   tab.click("Replay run {first.number}")
   expect tab.texts(css(".reading"))[1] == "{first.delays[1].with_commas()} ms"
   expect verdict(tab, "own").has("Continue moves 98 px, {1500 - first.delays[1]} ms before the tap")
@@ -170,9 +170,9 @@ test "a double click takes just one fix" {
 test "the list follows requests as they come and go" {
   tab = open_tab("/")
   tab.click("Add request")
-  expect tab.texts(css(".delays span"))[3].starts_with("Request ")
+  expect tab.texts(css(".delays span"))[3].starts_with("Request: ")
   tab.click("Remove Request")
-  expect tab.texts(css(".delays span"))[3].starts_with("Booking ")
+  expect tab.texts(css(".delays span"))[3].starts_with("Booking: ")
 }
 
 test "the pages list every run that goes wrong, and no other" {
