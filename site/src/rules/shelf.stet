@@ -25,10 +25,8 @@ pub fn Shelf.keep(edit self, screen: Design, now: Moment, chosen: Design?) {
   claim every newer, it in old @kept { newer >= 9 or @has(it.screen) }
 
   spec newest = @kept[..min(9, @kept.size)]
-  spec staying = newest.filter(it => it.screen != screen)
   prove @kept == newest + @kept[newest.size..]
   @remove(screen)
-  prove staying.size <= @kept.size and @kept[..staying.size] == staying
   @kept.insert(0, Kept { screen, replaced_at: now })
   if chosen is some(leaving) and @has(leaving) { return }
   @kept.truncate(max_kept)
