@@ -305,3 +305,15 @@ test "a field that's added to any object in a file is named, and the refusal cha
   tab.click("Undo")
   expect block_names(tab)[0] == "Drop your bag"
 }
+
+test "a tab whose save failed keeps its own screen, and any that another tab has saved since" {
+  tab = open_tab("/")
+  rename_heading(tab, "First")
+  tab.set_storage_full(true)
+  rename_heading(tab, "Never saved")
+  tab.set_storage_full(false)
+  is_overtaken = each(false, true)
+  if is_overtaken { rename_heading(open_tab("/"), "Other") }
+  start(tab, "Blank screen")
+  expect listed(tab) == if is_overtaken { ["Never saved", "Other"] } else { ["Never saved"] }
+}
