@@ -18,13 +18,13 @@ action start_from(screen: Design, is_listed: Bool = false) {
   queue if running
 
   // Another tab may edit the screen while the question is open, and the answer wasn't about that.
-  var given_up: Design? = none
+  var given_up = List<Design>()
+  chosen = if is_listed { some(copy screen) } else { none }
   loop {
-    current = document.latest()
-    if current == screen or given_up == current { break }
-    if earlier.keep(current, chosen: if is_listed { copy screen } else { none }) { break }
+    replaced = document.at_stake().filter(it => it != screen)
+    if replaced.all(it => given_up.has(it) or earlier.keep(it, chosen: chosen)) { break }
     if not await agrees_to_lose_screen() { return }
-    given_up = current
+    given_up = replaced
   }
 
   if screen != document.saved { toasts.show("Undo brings back the screen that you had.") }

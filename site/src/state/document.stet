@@ -7,13 +7,18 @@ import ../rules/knobs { Knob }
 import ../rules/reader { read_design }
 import ./earlier
 
+const storage_key = "design"
+
 // Undo mustn't erase what another tab has done, so a change from there clears the history.
 live store = storage.slot(
-  "design",
+  storage_key,
   examples.check_in,
   from_text: read_design,
   on.outside_change: forget_history(),
 )
+
+// What the browser had before this tab's saves began to fail.
+var last_stored: Text? = none
 
 var history = undo.History<Design>.new()
 
@@ -44,20 +49,28 @@ pub fn change(make_change: fn(edit Design), source: Text? = none) {
 
   if source is none or source != @last_source { @history.record(@saved) }
   remember_source(source)
-  @store.set(next)
+  save(next)
 }
 
-// The saved screen, even if another tab has changed it without this one hearing.
-pub fn latest() -> Design {
+fn save(screen: Design) {
+  if not @store.has_failed { @last_stored = Storage.get(:local, storage_key) }
+  @store.set(screen)
+}
+
+// What opening a screen would replace. That's the latest one, even if this tab hasn't heard of it.
+// After a failed save, this tab may be showing one screen while another tab has saved a second.
+pub fn at_stake() -> List<Design> {
   @store.read_again()
-  @saved
+  stored = Storage.get(:local, storage_key)
+  if not @store.has_failed or stored == @last_stored { return [@saved] }
+  if stored is some(text) and read_design(text) is some(other) { [other, @saved] } else { [@saved] }
 }
 
 // Opens a screen as a step of its own, and returns whether the browser has saved it.
 pub fn open(screen: Design) -> Bool {
   @history.record(@saved)
   @last_source = none
-  @store.set(screen)
+  save(screen)
   not @store.has_failed
 }
 
@@ -73,7 +86,7 @@ pub fn step_back() {
   undone = copy @saved
   var before = copy @saved
   if @history.undo(edit before) {
-    @store.set(before)
+    save(before)
     earlier.put_back(undone)
   }
 
@@ -82,7 +95,7 @@ pub fn step_back() {
 
 pub fn step_forward() {
   var later = copy @saved
-  if @history.redo(edit later) { @store.set(later) }
+  if @history.redo(edit later) { save(later) }
   @last_source = none
 }
 
