@@ -77,11 +77,11 @@ of the layout.
 - After a fix, no response times bring that problem back. Another block may still move the button,
   or another request flash the error, and that's listed as a problem of its own.
 
-Of **the all-clear,** in [clearance.stet](site/src/rules/clearance.stet).
+Of **the all-clear,** which [clearance.stet](site/src/rules/clearance.stet) decides.
 
 - A run's blocks that end in an error are just those that show one when the screen settles.
 - A screen is cleared just when the kiosks are steady, no run of the batch goes wrong, and the share
-  that ends in an error is within the limit.
+  that ends in an error is within the limit. Finding whether the kiosks are steady is only tested.
 - So in a cleared screen's batch, at most that share leaves a block waiting for a response that can
   never be used.
 
@@ -99,7 +99,7 @@ Of **the list of earlier screens.**
 
 ### Checked as it runs
 
-Adding, removing and moving parts are proved to keep those rules. A change to one part is
+Adding, removing and moving parts are proved to keep a design's rules. A change to one part is
 checked on every call instead, and stopped with an error if it would break one. A file or a saved
 screen is checked as it's read, and refused. A file is also refused for an unknown field at any
 depth, or a null in place of a list or a switch, and the message names the field. A refused file
@@ -118,7 +118,8 @@ of what the page draws, or of which design and moment it passes to them.
 - A drawn series of edits, New, Open and reloads in two tabs is compared with a model of the list of
   earlier screens. Examples cover full storage.
 - Examples and page tests cover the fast and slow versions, the batch's counts and the spread of its
-  delays, when the page shows the all-clear, saving, undo, files, dragging, the keys and what the page draws.
+  delays, when the page shows the all-clear, saving, undo, files, dragging, the keys, the
+  timeline's ticks and what the page draws.
 
 ## Limits
 
@@ -145,17 +146,18 @@ of what the page draws, or of which design and moment it passes to them.
   button before it's there.
 - A waiting block takes no room, a spinner or an error up to 72 px, and a skeleton the block's full
   height. One that keeps its space always takes its full height. The kiosk grows to fit its blocks.
+- The first block starts 16 px down, and each that takes room has a gap of 12 px below it.
 - Opening the screen that's already open replaces nothing, so nothing is kept. A chosen screen
   stays listed if the browser can't save it as the open one, and goes back on the list if its
   choice is undone.
 - If the window changes between the page's two layouts, an unfinished entry is taken as it would be
   on leaving its field.
-- The first block starts 16 px down, and each that takes room has a gap of 12 px below it.
 
 ## The code
 
 In site/src, rules/ has the plain functions and their claims, and state/ has the design, its
-history, the earlier screens and the clock. stage/, timeline/, inspector/ and report/ are the four panels.
+history, the earlier screens and the clock. stage/, timeline/, inspector/ and report/ are the four
+panels.
 
 It uses Stet's look, icons, data table, sortable list and its dragging, panes, undo, MultiSelect,
 menus, dialog, toasts, tooltips, shortcuts and file button. Four parts that might have fitted are
