@@ -17,7 +17,11 @@ pub view Kiosk(run: Run, time: Int, shows_selection: Bool) {
   live lanes = run.played.lanes
 
   <div class="stand" aria-hidden="true">
-    <div class="screen" style.--tall={layout.screen_height(@lanes.map(lane => lane.block))} style.--rows={rows_for(@lanes)}>
+    <div
+      class="screen"
+      style.--tall={layout.screen_height(@lanes.map(lane => lane.block))}
+      style.--rows={rows_for(@lanes)}
+    >
       for index, lane in @lanes key lane.block.id {
         phase = lane.phase_at(time)
         <div
