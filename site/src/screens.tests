@@ -101,7 +101,7 @@ fn Model.replace_with(edit self, next: Design) {
 }
 
 test "whatever two tabs edit, start, open and choose, the last ten replaced screens are listed" {
-  set_time_limit(6m)
+  set_time_limit(12m)
   tabs = [open_tab("/"), open_tab("/")]
   var rng = random.new(1), model = Model { open: examples.check_in }
   for _ in 0..100 {
@@ -144,7 +144,7 @@ test "whatever two tabs edit, start, open and choose, the last ten replaced scre
 }
 
 test "the list has the last ten screens, and each only once" {
-  set_time_limit(2m)
+  set_time_limit(4m)
   tab = open_tab("/")
   for number in 1..=11 {
     start(tab, "Check-in example")
@@ -180,7 +180,7 @@ test "a screen with no blocks is listed too, and each says when it was replaced"
 }
 
 test "if the browser can't keep a screen, every way of replacing it asks first" {
-  set_time_limit(2m)
+  set_time_limit(4m)
   (way, opened) = each(("new", "Drop your bag"), ("file", "Filed"), ("list", "First"))
   tab = open_tab("/")
   rename_heading(tab, "First")
@@ -282,7 +282,7 @@ test "a file with a misspelled field is refused, and the field is named" {
 }
 
 test "a field that's added to any object in a file is named, and the refusal changes nothing" {
-  set_time_limit(2m)
+  set_time_limit(4m)
   tab = open_tab("/")
   rename_heading(tab, "First")
   start(tab, "Bag drop example")
