@@ -30,6 +30,31 @@ shows its error once the screen has settled. The batch counts those runs, in all
 and puts a cross on their tiles. "What counts" limits their share, which starts at 25%. Each kiosk
 names its blocks that end in an error, but that doesn't withhold the all-clear.
 
+### Passengers who vary
+
+A tapped button is tried at one time, *your tap*, unless its "Passengers vary" is on. Then every
+whole millisecond from its earliest tap to its latest is a tap too, in the batch and on each kiosk,
+though the kiosks play only yours. All three count from when the button appears. A range starts as
+500 to 4,000 ms, stretched to include your tap. Your tap stops at an end, and an end that's moved
+past it or the other end carries that along. New buttons have a range, and the examples and older
+screens don't. Turning off a button's tap removes its range.
+
+- A move *catches* a tap if it comes after the aim and no later than the touch. Each move that
+  catches any is listed once for that button, with the first and last tap that it catches.
+- A tap *misses* if it doesn't land on its own button. The batch gives the share of each button's
+  taps that miss, and splits it by what they hit, commonest first. Ties go from the top down, with
+  nothing last. A run in which a button never appears has none of its taps.
+- A run with a miss has a tile of its own kind. Each listed run gives its share of misses over all
+  its buttons' taps, and "Worst first" puts them in that order, with ties by run number.
+- Shares are rounded to one decimal place, halves up. One that only rounds to zero is "under 0.1%".
+- Replaying a run sets your tap on each button that has a range to the earliest that misses, or
+  else the earliest that a move catches.
+- The button's track has its range, whose ends are handles, and marks the taps that miss in your
+  run. A range doesn't lengthen the timeline or the replay.
+- The all-clear names each button that was tried at only one time, and offers it a range.
+
+### Saving
+
 The screen is saved in the browser, and Export and Open keep it in a file. Replaying a run is an
 edit, which gives your run its delays. The last 1,000 edits can be undone until the page is reloaded
 or another tab changes the screen. Press `?` for the shortcuts.
