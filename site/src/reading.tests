@@ -57,6 +57,17 @@ pub fn enter(tab: BrowserTab, field: Str, text: Str) {
   tab.press("enter")
 }
 
+// Flips a button's "Passengers vary".
+pub fn vary(tab: BrowserTab, button: Str) {
+  tab.click("Edit {button}")
+  tab.click("Passengers vary")
+}
+
+// The earliest tap, your tap and the latest, as the inspector has them.
+pub fn tap_times(tab: BrowserTab) -> Text {
+  "{tab.value("Earliest tap")} {tab.value("Your tap")} {tab.value("Latest tap")}"
+}
+
 pub fn set_error_limit(tab: BrowserTab, percent: Int) {
   tab.click("What counts")
   tab.type("Runs that may end in an error", "{percent}")

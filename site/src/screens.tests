@@ -1,6 +1,6 @@
 import random
 import test_tabs { BrowserTab, css, open_blank_tab, open_tab, wait }
-import ./reading { enter, phases, verdict }
+import ./reading { enter, phases, tap_times, verdict }
 import ./rules/design { Block }
 
 with test_tabs
@@ -316,4 +316,29 @@ test "a tab whose save failed keeps its own screen, and any that another tab has
   if is_overtaken { rename_heading(open_tab("/"), "Other") }
   start(tab, "Blank screen")
   expect listed(tab) == if is_overtaken { ["Never saved", "Other"] } else { ["Never saved"] }
+}
+
+test "a range outlasts a reload, Export and Open, and a file that leaves your tap out is refused" {
+  set_time_limit(2m)
+  tab = open_tab("/")
+  tab.click("Edit Continue")
+  enter(tab, "Your tap", "5000")
+  tab.click("Passengers vary")
+  expect tap_times(tab) == "500 5000 5000"
+  enter(tab, "Your tap", "100")
+  expect tap_times(tab) == "500 500 5000"
+  enter(tab, "Earliest tap", "6000")
+  expect tap_times(tab) == "6000 6000 6000"
+
+  tab.reload()
+  tab.click("Edit Continue")
+  expect tap_times(tab) == "6000 6000 6000"
+  tab.click("Export")
+  file = tab.downloads()[0].body
+  start(tab, "Check-in example")
+  choose_file(tab, file.replace(`"latest":6000`, `"latest":5999`))
+  expect tab.has_text(css(".toast"), `"blocks[5].tap_range"`)
+  expect not tab.is_checked("Passengers vary")
+  choose_file(tab, file)
+  expect tap_times(tab) == "6000 6000 6000"
 }

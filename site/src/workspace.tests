@@ -35,12 +35,13 @@ test "an unfinished entry in any field outlasts any change of layout" {
   set_time_limit(3m)
   (part, fields): (Str, List<Str>) = each(
     ("Seat map", ["Appears after", "Stays at least"]),
-    ("Continue", ["Time from appearing to tap"]),
+    ("Continue", ["Earliest tap", "Your tap", "Latest tap"]),
     ("Seats", ["And a pause of", "Fastest", "In your run", "Slowest", "Times out after"]),
   )
 
   tab = open_tab("/")
   tab.click("Edit {part}")
+  if part == "Continue" { tab.click("Passengers vary") }
   expect tab.count(css(".inspector [inputmode]")) == fields.size
 
   // Each of these sizes has the other layout, by its width or by its height.

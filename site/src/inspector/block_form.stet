@@ -3,6 +3,7 @@ import text_search
 import widgets/combobox
 import ../marks { KindIcon }
 import ../rules/design { Block, Id, Placeholder, Style, max_height, min_height }
+import ../rules/tapping
 import ../state/document
 import ./controls { NameField, RemoveButton, SideBySide, Switch, TimeField }
 
@@ -104,13 +105,35 @@ view TapFields(block: Block) {
   <Switch
     label="The passenger taps it"
     is_on={block.tap_after is not none}
-    on.flip={change(block.id, it => it.tap_after = if value { design.usual_tap } else { none })}
+    on.flip={change(block.id, it => tapping.set_tapped(edit it, value))}
   />
   if block.tap_after is some(after) {
-    <TimeField
-      label="Time from appearing to tap"
-      time={after}
-      on.enter={change(block.id, it => it.tap_after = value)}
+    <Switch
+      label="Passengers vary"
+      is_on={block.tap_range is not none}
+      on.flip={change(block.id, it => tapping.set_varied(edit it, value))}
     />
+    <SideBySide>
+      if block.tap_range is some(range) {
+        <TimeField
+          label="Earliest tap"
+          time={range.earliest}
+          on.enter={change(block.id, it => tapping.set_earliest(edit it, value))}
+        />
+      }
+      <TimeField
+        label="Your tap"
+        time={after}
+        on.enter={change(block.id, it => tapping.set_tap(edit it, value))}
+      />
+      if block.tap_range is some(range) {
+        <TimeField
+          label="Latest tap"
+          time={range.latest}
+          on.enter={change(block.id, it => tapping.set_latest(edit it, value))}
+        />
+      }
+    </SideBySide>
+    <small class="muted">"Taps count from when the button appears."</small>
   }
 }

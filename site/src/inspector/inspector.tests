@@ -1,5 +1,5 @@
 import test_tabs { css, open_tab, role }
-import ../reading { drawn, enter, style, verdict }
+import ../reading { drawn, enter, style, tap_times, vary, verdict }
 
 with test_tabs
 
@@ -74,4 +74,30 @@ test "an entry that's left for another block goes to the block it was typed for"
   tab.click("Edit Passenger")
   expect tab.value("Appears after") == "250"
   expect drawn(tab, "[data-lane='4'] [data-phase='placeholder']") == "700 1680"
+}
+
+test "your tap's field goes back to the end at which it has stopped" {
+  tab = open_tab("/")
+  vary(tab, "Continue")
+  for _ in 0..2 {
+    enter(tab, "Your tap", "9000")
+    expect tap_times(tab) == "500 4000 4000"
+  }
+
+  enter(tab, "Latest tap", "0")
+  expect tap_times(tab) == "0 0 0"
+  tab.click("Undo")
+  expect tap_times(tab) == "500 4000 4000"
+}
+
+test "turning off a button's tap removes its range, and Undo brings that back" {
+  tab = open_tab("/")
+  vary(tab, "Continue")
+  enter(tab, "Latest tap", "2000")
+  tab.click("The passenger taps it")
+  expect not tab.is_visible("Passengers vary")
+  tab.click("The passenger taps it")
+  expect not tab.is_checked("Passengers vary") and not tab.is_visible("Latest tap")
+  for _ in 0..2 { tab.click("Undo") }
+  expect tap_times(tab) == "500 1500 2000"
 }

@@ -65,7 +65,7 @@ test "a steady batch doesn't clear a screen whose own run misses a tap" {
     tab.click(role(:menuitem, kind))
   }
 
-  enter(tab, "Time from appearing to tap", "2500")
+  enter(tab, "Your tap", "2500")
   tab.click("Add request")
   tab.click("Seat map waits for Request")
   expect tab.is_visible("Cleared for takeoff")

@@ -11,6 +11,7 @@ pub const max_ms = 60_000
 pub const min_height = 40
 pub const max_height = 400
 pub const usual_tap = 1500
+pub const usual_range = TapRange { earliest: 500, latest: 4000 }
 
 pub type Id = Size
 pub type Ms = Int where 0 <= it <= max_ms, "must be from 0 to 60,000 ms"
@@ -52,6 +53,14 @@ pub table Kind  | label: Str      | height: Height {
   button        | "Button"        | 56
 }
 
+// The taps from one time to another, both included. They count from when the button appears.
+pub data TapRange { earliest: Ms, latest: Ms }
+  where earliest <= latest, "must not end before it begins"
+
+pub fn TapRange.has(self, time: Int) -> Bool { @earliest <= time <= @latest }
+
+pub fn TapRange.nearest(self, time: Ms) -> Ms { time.clamp(@earliest, @latest) }
+
 pub data Block {
   key id: Id,
   name: Text,
@@ -63,7 +72,12 @@ pub data Block {
   keeps_space: Bool = false,
   // How long after a button appears the passenger taps it, if they do.
   tap_after: Ms? = none,
-} where tap_after is none or kind == :button
+  // If passengers vary, all of these taps are tried, and `tap_after` is the one that's played.
+  tap_range: TapRange? = none,
+}
+  where tap_after is none or kind == :button,
+    tap_range is none or (tap_range is some(range) and tap_after is some(tap) and range.has(tap)),
+    "must have a tap_after that's inside its tap_range"
 
 // Whatever shows for less than `blink` has blinked, and a passenger picks the spot to touch `aim`
 // before the tap. At most `error_percent` of a batch's runs may end in an error.

@@ -1,5 +1,6 @@
 // The times in a design that can be dragged along the timeline.
 import ./design { Design, Id, Ms }
+import ./tapping
 
 pub type Knob = pause(request: Id) | response(request: Id) | timeout(request: Id) | tap(block: Id)
 
@@ -8,7 +9,6 @@ pub fn Knob.set(self, edit design: Design, value: Ms) {
     :pause(id) => design.change_request(id, request => request.pause = value)
     :response(id) => design.change_request(id, request => request.delay = value)
     :timeout(id) => design.change_request(id, request => request.timeout = value)
-    :tap(id) =>
-      design.change_block(id, block => if block.tap_after is not none { block.tap_after = value })
+    :tap(id) => design.change_block(id, block => tapping.set_tap(edit block, value))
   }
 }
