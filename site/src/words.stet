@@ -1,8 +1,13 @@
 // How the page words times and findings.
-import ./rules/design { Design, Id }
+import ./rules/design { Design, Id, TapRange }
 import ./rules/findings { Finding, Problem }
 
 pub fn ms(time: Int) -> Text { "{time.with_commas()} ms" }
+
+pub fn taps(range: TapRange) -> Text {
+  if range.earliest == range.latest { return "the tap at {ms(range.latest)}" }
+  "taps from {range.earliest.with_commas()} to {ms(range.latest)}"
+}
 
 pub fn finding(design: Design, found: Finding) -> Text {
   name = design.block_name(found.problem.block())
@@ -10,6 +15,7 @@ pub fn finding(design: Design, found: Finding) -> Text {
   match found.problem {
     :blink(_) => "{name} blinks for {length}"
     :error_flash(_, _) => "{name} flashes an error for {length}"
+    :shift(_, _) if found.caught is some(caught) => "{name} moves {found.distance.abs()} px for {taps(caught)}"
     :shift(_, _) => "{name} moves {found.distance.abs()} px, {length} before the tap"
   }
 }

@@ -65,6 +65,7 @@ test "a steady batch doesn't clear a screen whose own run misses a tap" {
     tab.click(role(:menuitem, kind))
   }
 
+  tab.click("Passengers vary")
   enter(tab, "Your tap", "2500")
   tab.click("Add request")
   tab.click("Seat map waits for Request")

@@ -79,6 +79,12 @@ pub data Block {
     tap_range is none or (tap_range is some(range) and tap_after is some(tap) and range.has(tap)),
     "must have a tap_after that's inside its tap_range"
 
+// The taps that are tried, which is just your tap unless passengers vary.
+pub fn Block.taps_tried(self) -> TapRange? {
+  tap = try @tap_after
+  @tap_range else TapRange { earliest: tap, latest: tap }
+}
+
 // Whatever shows for less than `blink` has blinked, and a passenger picks the spot to touch `aim`
 // before the tap. At most `error_percent` of a batch's runs may end in an error.
 pub data Checks { blink: Ms = 300, aim: Ms = 500, error_percent: Percent = 25 }

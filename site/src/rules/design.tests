@@ -21,7 +21,7 @@ test "a knob sets its own time in the part that has its id, and nothing else" (
     expect after.blocks == before.blocks.map(it => Block {
       ..it,
       tap_after: if knob == :tap(it.id) and it.tap_after is not none {
-        value
+        value.clamp(it.tap_range?.earliest else 0, it.tap_range?.latest else max_ms)
       } else {
         it.tap_after
       },

@@ -1,6 +1,6 @@
 // Makes up new parts for a design, and ties them together.
 import ./design {
-  Block, Design, Id, Kind, Ms, Request, max_blocks, max_ms, max_requests, usual_tap,
+  Block, Design, Id, Kind, Ms, Request, max_blocks, max_ms, max_requests, usual_range, usual_tap,
 }
 
 // Returns the new block's id, or none if the screen is full.
@@ -8,12 +8,15 @@ pub fn add_block(edit screen: Design, kind: Kind) -> Id? {
   if screen.blocks.size >= max_blocks { return none }
   id = unused_id(screen.blocks.map(block => block.id))
   name = unused_name(kind.label, screen.blocks.map(block => block.name))
-  tap_after: Ms? = if kind == :button { usual_tap } else { none }
+  var added = Block { id, name, kind, height: kind.height }
+  if kind == :button {
+    added = Block { ..added, tap_after: usual_tap, tap_range: usual_range }
+  }
 
   // Content goes above the buttons that end the screen.
   last_content = screen.blocks.find_last_where(block => block.kind != :button) else -1
   position = if kind == :button { screen.blocks.size } else { last_content + 1 }
-  screen.insert_block(position, Block { id, name, kind, height: kind.height, tap_after })
+  screen.insert_block(position, added)
   id
 }
 

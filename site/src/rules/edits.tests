@@ -49,8 +49,9 @@ test "a new request's times are spread around its delay, and its slowest is in t
   expect (added.fast, added.slow, added.timeout) == times
 }
 
-test "a new button goes last, and is tapped" {
+test "a new button goes last, and is tapped by passengers who vary" {
   var screen = copy check_in
   id = add_block(edit screen, :button)
   expect screen.blocks[6].id == id and screen.blocks[6].tap_after == 1500
+  expect screen.blocks[6].tap_range == design.TapRange { earliest: 500, latest: 4000 }
 }

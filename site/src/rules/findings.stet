@@ -1,5 +1,5 @@
 // Looks through a replay for flicker, and for buttons that move just before a tap.
-import ./design { Checks, Id }
+import ./design { Checks, Id, TapRange }
 import ./layout
 import ./replay { Lane, Replay }
 import ./schedule { Phase }
@@ -12,8 +12,15 @@ pub type Problem =
   | shift(button: Id, pusher: Id)
 
 // Something that flickers shows between `from` and `until`. A button moves `distance` down the
-// screen at `from`, and is tapped at `until`.
-pub data Finding { problem: Problem, from: Int, until: Int, distance: Int = 0 }
+// screen at `from`, and your tap comes at `until`. If the button has a range, `caught` has the taps
+// that the move catches, and if yours isn't among them, `until` is just the moment of the move.
+pub data Finding {
+  problem: Problem,
+  from: Int,
+  until: Int,
+  distance: Int = 0,
+  caught: TapRange? = none,
+}
 
 // The moment at which a still picture shows it best.
 pub fn Finding.moment(self) -> Int {
@@ -87,30 +94,16 @@ fn find_all_shifts(lanes: [Lane], checks: Checks) -> List<Finding> {
   claim sight.has_every_shift(lanes, checks, result)
   claim every found in result { sight.is_true_shift(lanes, checks, found) }
 
-  taps.all(lanes, checks).flat_map(tap => find_shifts(lanes, tap))
+  taps.all(lanes, checks).flat_map(tap => find_shifts(lanes, checks, tap))
 }
 
-// Each move of the button between the passenger's aim and their touch.
-fn find_shifts(lanes: [Lane], tap: Tap) -> List<Finding> {
+// Each move of the button that catches your tap, or another in its range.
+fn find_shifts(lanes: [Lane], checks: Checks, tap: Tap) -> List<Finding> {
   require tap.button < lanes.size
-  claim every found in result {
-    sight.is_move(lanes, tap.button, found) and tap.aimed_at < found.from <= found.until == tap.at
-  }
-
-  claim every time: Int {
-    if tap.aimed_at < time <= tap.at and sight.movement(lanes, tap.button, time) != 0 {
-      any found in result { found.from == time }
-    }
-  }
-
-  times = turning_points(lanes[..tap.button])
-  prove every time: Int {
-    if tap.aimed_at < time and not times.has(time) { sight.movement(lanes, tap.button, time) == 0 }
-  }
 
   var found = List<Finding>()
-  for time in times {
-    if find_shift(lanes, tap, time) is some(shift) { found.push(shift) }
+  for time in turning_points(lanes[..tap.button]) {
+    if find_shift(lanes, checks, tap, time) is some(shift) { found.push(shift) }
   }
 
   found
@@ -127,15 +120,10 @@ fn turning_points(lanes: [Lane]) -> Set<Int> {
   Set.of(lanes.flat_map(lane => lane.schedule.spells().map(spell => spell.from)))
 }
 
-fn find_shift(lanes: [Lane], tap: Tap, time: Int) -> Finding? {
+fn find_shift(lanes: [Lane], checks: Checks, tap: Tap, time: Int) -> Finding? {
   require tap.button < lanes.size
-  claim (result is not none)
-    == (tap.aimed_at < time <= tap.at and sight.movement(lanes, tap.button, time) != 0)
-  claim if result is some(found) {
-    found.from == time and found.until == tap.at and sight.is_move(lanes, tap.button, found)
-  }
 
-  if not (tap.aimed_at < time <= tap.at) { return none }
+  caught = try taps.caught_at(lanes[tap.button], checks, time)
   above = lanes[..tap.button]
   distance = above.sum(lane => growth(lane, time))
   if distance == 0 { return none }
@@ -145,7 +133,13 @@ fn find_shift(lanes: [Lane], tap: Tap, time: Int) -> Finding? {
   pusher =
     above.max_by(lane => direction * growth(lane, time)) else panic("nothing moved the button")
   problem = Problem.shift(lanes[tap.button].block.id, pusher.block.id)
-  Finding { problem, from: time, until: tap.at, distance }
+  Finding {
+    problem,
+    from: time,
+    until: if tap.aimed_at < time <= tap.at { tap.at } else { time },
+    distance,
+    caught: if lanes[tap.button].block.tap_range is none { none } else { caught },
+  }
 }
 
 fn growth(lane: Lane, time: Int) -> Int {

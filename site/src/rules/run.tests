@@ -1,7 +1,7 @@
 // Compares a run with what someone sees who films the kiosk at every millisecond. It takes only
 // each block's phase from the replay, and has its own layout, with the sizes that README.md gives.
 import random
-import ./design { Block, Checks }
+import ./design { Block, Checks, TapRange }
 import ./findings { Problem }
 import ./replay { Lane }
 import ./samples { BlockSketch, RequestSketch, Sketch, Tiny, horizon }
@@ -25,9 +25,9 @@ fn photograph(lanes: [Lane], now: Int) -> List<Slot> {
   slots
 }
 
-fn watch_tap(film: [List<Slot>], blocks: [Block], button: Size, aim: Int) -> Tap? {
+fn watch_tap(film: [List<Slot>], button: Size, after: Int, aim: Int) -> Tap? {
   appears = try film.find_where(frame => frame[button].phase == :content)
-  at = appears + (try blocks[button].tap_after)
+  at = appears + after
   var aimed_at = at
   while aimed_at > appears and at - aimed_at < aim { aimed_at -= 1 }
 
@@ -57,6 +57,27 @@ fn watch_moves(film: [List<Slot>], blocks: [Block], tap: Tap) -> List<Finding> {
   }
 
   seen
+}
+
+// Tries each tap of the range by itself, and lists a move once, however many of them it catches.
+fn watch_range(
+  film: [List<Slot>],
+  blocks: [Block],
+  yours: Tap,
+  range: TapRange,
+  aim: Int,
+) -> List<Finding> {
+  var seen = Map<Int, Finding>()
+  for after in range.earliest..=range.latest {
+    tap = watch_tap(film, yours.button, after, aim) else panic("the button never appears")
+    for move in watch_moves(film, blocks, tap) {
+      edit listed = seen.get_or_insert(move.from, Finding { ..move, until: move.from })
+      listed.caught = TapRange { earliest: listed.caught?.earliest else after, latest: after }
+      if tap == yours { listed.until = tap.at }
+    }
+  }
+
+  seen.values()
 }
 
 // Which request an error is blamed on is checked against the ticking kiosk, in replay.tests.
@@ -89,8 +110,14 @@ fn expect_as_filmed(sketch: Sketch, checks: Checks) -> Run {
   var seen_taps = List<Tap>()
   for index, lane in run.played.lanes {
     var seen = watch_flicker(film, lane, index, checks.blink)
-    if watch_tap(film, screen.blocks, index, checks.aim) is some(tap) {
-      seen.append(watch_moves(film, screen.blocks, tap))
+    if lane.block.tap_after is some(after)
+        and watch_tap(film, index, after, checks.aim) is some(tap) {
+      if lane.block.tap_range is some(range) {
+        seen.append(watch_range(film, screen.blocks, tap, range, checks.aim))
+      } else {
+        seen.append(watch_moves(film, screen.blocks, tap))
+      }
+
       seen_taps.push(tap)
     }
 
@@ -133,6 +160,8 @@ test "so are those of busy screens, where buttons move and taps miss" {
   }
 
   expect found.count(it => it.distance > 0) > 100 and found.count(it => it.distance < 0) > 10
+  expect found.count(it => it.distance != 0 and it.caught is none) > 100
+  expect found.count(it => it.caught is not none) > 100
   expect found.count(it => it.problem is :blink(_)) > 100
   expect found.count(it => it.problem is :error_flash(_, _)) > 100
   expect tapped.count(tap => tap.hit is none) > 10
@@ -150,6 +179,7 @@ test "so are those of a timeout that makes some blocks grow and others shrink" (
     height: 56,
     keeps_space: false,
     tap_after: 6,
+    spread: each(none, (6, 6)),
   }
 
   waiting = above.map(((height, has_skeleton)) => BlockSketch {

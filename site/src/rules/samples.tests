@@ -1,6 +1,6 @@
 // Builds small designs from generated values. Their times are tiny, so that ties are common.
 import random
-import ./design { Block, Checks, Design, Id, Ms, Placeholder, Request }
+import ./design { Block, Checks, Design, Id, Ms, Placeholder, Request, TapRange }
 
 pub type Tiny = Int where 0 <= it <= 12
 
@@ -23,6 +23,8 @@ pub data BlockSketch {
   height: design.Height,
   keeps_space: Bool,
   tap_after: Tiny?,
+  // How much earlier and later than that the other passengers tap.
+  spread: (Tiny, Tiny)?,
 }
 
 pub data Sketch { requests: [RequestSketch; 3], blocks: [BlockSketch; 4] }
@@ -77,6 +79,11 @@ pub fn Sketch.design(self, checks: Checks = Checks {}) -> Design {
       }),
       keeps_space: it.keeps_space,
       tap_after: it.tap_after.map(n => Ms(n)),
+      tap_range: if it.tap_after is some(tap) and it.spread is some((earlier, later)) {
+        TapRange { earliest: max(0, tap - earlier), latest: tap + later }
+      } else {
+        none
+      },
     })
   }
 
@@ -120,5 +127,6 @@ fn busy_block(edit rng: random.Rng) -> BlockSketch {
     height: [40, 57, 72, 73, 156, 170][rng.below(6)],
     keeps_space: rng.below(6) == 0,
     tap_after: if rng.below(6) > 0 { rng.below(13) } else { none },
+    spread: if rng.below(2) == 0 { (rng.below(13), rng.below(13)) } else { none },
   }
 }

@@ -50,12 +50,22 @@ pub spec fn is_true_tap(lanes: [Lane], checks: Checks, tap: Tap) -> Bool {
     and if tap.hit is some(index) { index < lanes.size } else { true }
 }
 
-// Whether `time` is after the passenger has aimed at this button, and not after their tap.
-pub spec fn is_just_before_tap(lane: Lane, checks: Checks, time: Int) -> Bool {
+// Whether a tap this long after the button appears is tried: your tap, or any in its range.
+pub spec fn is_tried(lane: Lane, after: Int) -> Bool {
+  lane.schedule.content_at is not none
+    and ((lane.block.tap_after is some(yours) and after == yours)
+      or (lane.block.tap_range is some(range) and range.earliest <= after <= range.latest))
+}
+
+// Whether `time` is after the aim of such a tap, and no later than its touch.
+pub spec fn catches(lane: Lane, checks: Checks, time: Int, after: Int) -> Bool {
   lane.schedule.content_at is some(appears)
-    and lane.block.tap_after is some(after)
     and appears < time
     and 0 <= appears + after - time < checks.aim
+}
+
+pub spec fn is_just_before_tap(lane: Lane, checks: Checks, time: Int) -> Bool {
+  any after: Int { is_tried(lane, after) and catches(lane, checks, time, after) }
 }
 
 // How far a block moves down the screen at this moment.
@@ -95,11 +105,28 @@ pub spec fn is_true_shift(lanes: [Lane], checks: Checks, found: Finding) -> Bool
   any button, lane in lanes {
     is_move(lanes, button, found)
       and is_just_before_tap(lane, checks, found.from)
-      and found.until == (lane.schedule.content_at else 0) + (lane.block.tap_after else 0)
+      and names_its_taps(lane, checks, found)
   }
 }
 
-// Whenever a button moves just before its tap, that's among the findings.
+// It ends at your tap if it catches that, and with a range it has just the taps that it catches.
+pub spec fn names_its_taps(lane: Lane, checks: Checks, found: Finding) -> Bool {
+  lane.schedule.content_at is some(appears)
+    and lane.block.tap_after is some(yours)
+    and found.until
+      == (if catches(lane, checks, found.from, yours) { appears + yours } else { found.from })
+    and (found.caught is none) == (lane.block.tap_range is none)
+    and if found.caught is some(caught) {
+      every after: Int {
+        (caught.earliest <= after <= caught.latest)
+          == (is_tried(lane, after) and catches(lane, checks, found.from, after))
+      }
+    } else {
+      true
+    }
+}
+
+// Whenever a button moves just before a tap that's tried, that's among the findings.
 pub spec fn has_every_shift(lanes: [Lane], checks: Checks, all: [Finding]) -> Bool {
   every button, lane in lanes {
     every time: Int {

@@ -1,5 +1,5 @@
 import test_tabs { css, open_tab, wait }
-import ../reading { enter, open_with, phases, style, verdict }
+import ../reading { enter, open_with, phases, style, vary, verdict }
 import ../rules/design { Block, Design }
 import ../rules/examples
 
@@ -109,4 +109,29 @@ test "a tap's note covers no block, no other note and none of the stage's words"
       expect stage.x <= note.x and note.x + note.width <= stage.x + stage.width
     }
   }
+}
+
+test "each kiosk lists the moves that catch any tap of a range, but plays your tap alone" {
+  tab = open_tab("/")
+  vary(tab, "Continue")
+  expect verdict(tab, "own") == [
+    "Passenger blinks for 130 ms",
+    "Continue moves 84 px for taps from 500 to 519 ms",
+    "Continue moves 84 px for taps from 520 to 1,019 ms",
+    "Continue moves 98 px for taps from 1,300 to 1,799 ms",
+  ]
+
+  expect verdict(tab, "fast") == [
+    "Continue moves 84 px for taps from 500 to 519 ms",
+    "Continue moves 182 px for taps from 500 to 649 ms",
+  ]
+
+  expect tab.texts(css("#fast .finger")) == ["Tapped Continue"]
+  expect tab.texts(css("#own .finger")) == ["Missed! Tapped Upgrade"]
+
+  // A move that doesn't catch your tap is shown at its own moment.
+  tab.click("Continue moves 84 px for taps from 520 to 1,019 ms")
+  expect tab.texts(css(".clock")) == ["900 ms"]
+  enter(tab, "Earliest tap", "519")
+  expect verdict(tab, "own")[1] == "Continue moves 84 px for the tap at 519 ms"
 }
