@@ -57,6 +57,8 @@ pub table Kind  | label: Str      | height: Height {
 pub data TapRange { earliest: Ms, latest: Ms }
   where earliest <= latest, "must not end before it begins"
 
+pub fn TapRange.size(self) -> Int { @latest - @earliest + 1 }
+
 pub fn TapRange.has(self, time: Int) -> Bool { @earliest <= time <= @latest }
 
 pub fn TapRange.nearest(self, time: Ms) -> Ms { time.clamp(@earliest, @latest) }

@@ -4,7 +4,7 @@ import ./replay { Lane }
 import ./schedule { Phase }
 import ./sight
 
-const margin = 16
+pub const margin = 16
 const gap = 12
 const least_screen_height = 580
 

@@ -1,13 +1,21 @@
 // One replay of a design, with all that the page has to say about it.
 import ./design { Checks, Design, Id, Ms }
 import ./findings { Finding }
+import ./misses { Tally }
 import ./replay { Lane, Replay }
 import ./sight
 import ./taps { Tap }
 
 part proofs/run
 
-pub data Run { delays: List<Ms>, played: Replay, taps: List<Tap>, findings: List<Finding> }
+// `taps` has only your taps, which are played. The findings and the tallies are of all of them.
+pub data Run {
+  delays: List<Ms>,
+  played: Replay,
+  taps: List<Tap>,
+  findings: List<Finding>,
+  tallies: List<Tally>,
+}
 
 pub fn Run.new(design: Design, delays: [Ms]) -> Run {
   claim result.delays == delays and result.played == replay.play(design, delays)
@@ -27,10 +35,11 @@ pub fn Run.new(design: Design, delays: [Ms]) -> Run {
     miss_is_reported(played.lanes, design.checks, tap, found)
   }
 
-  Run { delays, played, taps: tapped, findings: found }
+  tallies = misses.all(played.lanes, design.checks)
+  Run { delays, played, taps: tapped, findings: found, tallies }
 }
 
-// The last moment at which a block changes, a response arrives or a button is tapped.
+// The last moment at which a block changes, a response arrives or your tap lands.
 pub fn Run.ends_at(self) -> Int {
   var end = @played.settles_at()
   for tap in @taps { end = max(end, tap.at) }

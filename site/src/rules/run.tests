@@ -3,6 +3,7 @@
 import random
 import ./design { Block, Checks, TapRange }
 import ./findings { Problem }
+import ./misses { Miss }
 import ./replay { Lane }
 import ./samples { BlockSketch, RequestSketch, Sketch, Tiny, horizon }
 import ./schedule { Phase }
@@ -102,6 +103,24 @@ fn watch_flicker(film: [List<Slot>], lane: Lane, index: Size, blink: Int) -> Lis
   seen
 }
 
+// A tally has every tap of the range, or else just yours, and lists those that land elsewhere.
+fn expect_tally(film: [List<Slot>], block: Block, tally: Tally, aim: Int) {
+  yours = block.tap_after else panic("the button isn't tapped")
+  expect tally.tried == (block.tap_range else TapRange { earliest: yours, latest: yours })
+
+  var seen = List<(Int, Size?)>(), listed = List<(Int, Size?)>()
+  for after in tally.tried.earliest..=tally.tried.latest {
+    tap = watch_tap(film, tally.button, after, aim) else panic("the button never appears")
+    if tap.hit != tally.button { seen.push((after, tap.hit)) }
+  }
+
+  for miss in tally.misses {
+    for after in miss.taps.earliest..=miss.taps.latest { listed.push((after, miss.hit)) }
+  }
+
+  expect listed == seen and tally.missed() == seen.size
+}
+
 fn expect_as_filmed(sketch: Sketch, checks: Checks) -> Run {
   screen = sketch.design(checks: checks)
   run = Run(screen, sketch.delays())
@@ -131,6 +150,10 @@ fn expect_as_filmed(sketch: Sketch, checks: Checks) -> Run {
   expect run.findings.all(it => screen.block(it.problem.block()) is not none)
   expect run.findings.map(it => it.from) == run.findings.map(it => it.from).sorted()
   expect run.taps == seen_taps
+  expect run.tallies.map(it => it.button) == seen_taps.map(tap => tap.button)
+  for tally in run.tallies {
+    expect_tally(film, screen.blocks[tally.button], tally, checks.aim)
+  }
 
   var events = seen_taps.map(tap => tap.at)
   for now in 1..horizon {
@@ -152,11 +175,12 @@ test "the findings and taps are those of someone who watches every millisecond" 
 
 // Few generated sketches move a button, so these are drawn to be busy, and counted.
 test "so are those of busy screens, where buttons move and taps miss" {
-  var rng = random.new(1), found = List<Finding>(), tapped = List<Tap>()
+  var rng = random.new(1), found = List<Finding>(), tapped = List<Tap>(), missed = List<Miss>()
   for _ in 0..1000 {
     run = expect_as_filmed(samples.busy(edit rng), Checks { blink: 4, aim: 8 })
     found.extend(run.findings)
     tapped.extend(run.taps)
+    missed.extend(run.tallies.filter(it => it.tried.size() > 1).flat_map(it => it.misses))
   }
 
   expect found.count(it => it.distance > 0) > 100 and found.count(it => it.distance < 0) > 10
@@ -166,6 +190,7 @@ test "so are those of busy screens, where buttons move and taps miss" {
   expect found.count(it => it.problem is :error_flash(_, _)) > 100
   expect tapped.count(tap => tap.hit is none) > 10
   expect tapped.count(tap => tap.hit is some(hit) and hit != tap.button) > 100
+  expect missed.count(it => it.hit is none) > 10 and missed.count(it => it.taps.size() > 1) > 100
 }
 
 test "so are those of a timeout that makes some blocks grow and others shrink" (

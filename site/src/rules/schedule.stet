@@ -32,6 +32,13 @@ pub fn Schedule.phase_at(self, time: Int) -> Phase {
   if @content_at is some(at) and at <= time { :content } else { :error }
 }
 
+// The first moment after `time` at which the phase may change.
+pub fn Schedule.next_change(self, time: Int) -> Int? {
+  if time < @placeholder_at { return @placeholder_at }
+  if time < @error_at { return @error_at }
+  if @content_at is some(at) and time < at { at } else { none }
+}
+
 // A stretch of time that a block spends in one phase. The last one has no end.
 pub data Spell { key phase: Phase, from: Int, until: Int? }
 
