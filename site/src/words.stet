@@ -1,8 +1,14 @@
 // How the page words times and findings.
 import ./rules/design { Design, Id, TapRange }
 import ./rules/findings { Finding, Problem }
+import ./rules/shares { Share }
 
 pub fn ms(time: Int) -> Text { "{time.with_commas()} ms" }
+
+pub fn share(of: Share) -> Text {
+  tenths = of.rounded()
+  if tenths == 0 and of.part > 0 { "under 0.1%" } else { "{tenths / 10}.{tenths % 10}%" }
+}
 
 pub fn taps(range: TapRange) -> Text {
   if range.earliest == range.latest { return "the tap at {ms(range.latest)}" }
@@ -15,7 +21,8 @@ pub fn finding(design: Design, found: Finding) -> Text {
   match found.problem {
     :blink(_) => "{name} blinks for {length}"
     :error_flash(_, _) => "{name} flashes an error for {length}"
-    :shift(_, _) if found.caught is some(caught) => "{name} moves {found.distance.abs()} px for {taps(caught)}"
+    :shift(_, _) if found.caught is some(caught) =>
+      "{name} moves {found.distance.abs()} px for {taps(caught)}"
     :shift(_, _) => "{name} moves {found.distance.abs()} px, {length} before the tap"
   }
 }

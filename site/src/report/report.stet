@@ -9,6 +9,7 @@ import ./causes { Causes }
 import ./errors { Errors }
 import ./failures { Failures }
 import ./limits { Limits }
+import ./missed { Missed }
 import ./tiles { Tiles }
 
 pub view Report() {
@@ -20,6 +21,7 @@ pub view Report() {
   <section class="report" aria-label="Batch" tabindex="-1">
     <Score/>
     <Tiles/>
+    <Missed/>
     <Errors/>
     if not trials.failing.is_empty() {
       <Causes only={@only} on.choose={@chosen = value}/>

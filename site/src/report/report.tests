@@ -24,9 +24,13 @@ test "the score, the tiles and their key count the runs that go wrong" {
 
   tab = open_tab("/")
   expect score(tab) == "{wrong} of 200 runs go wrong"
-  expect tab.count(css(".tiles [data-verdict='shift']")) == moving
-  expect tab.texts(css(".key li"))
-    == ["{200 - wrong} steady", "{wrong - moving} only flicker", "{moving} move a button"]
+  expect tab.count(css(".tiles [data-verdict='miss']")) == moving
+  expect tab.texts(css(".key li")) == [
+    "{200 - wrong} steady",
+    "{wrong - moving} only flicker",
+    "0 only move a button",
+    "{moving} have a miss",
+  ]
   tab.click("New batch")
   expect score(tab) != "{wrong} of 200 runs go wrong"
 }
@@ -300,7 +304,9 @@ test "no line of the runs or the verdicts lets a name that ends in a digit run i
     )
   )
 
-  for place in [".delays span", ".finding", ".errors li", ".verdict li"] {
+  for place in [
+    ".delays span", ".finding", ".errors li", ".verdict li", ".misses p", ".misses li",
+  ] {
     lines = tab.texts(css(place))
     expect lines.any(line => line.contains("Part 7"))
     for line in lines {

@@ -8,10 +8,12 @@ const columns = 25
 table Verdict | label: Str {
   steady      | "steady"
   flicker     | "only flicker"
-  shift       | "move a button"
+  shift       | "only move a button"
+  miss        | "have a miss"
 }
 
 fn verdict_of(trial: Trial) -> Verdict {
+  if trial.has_miss() { return :miss }
   if trial.findings.is_empty() { return :steady }
   if trial.findings.any(found => found.problem.is_shift()) { :shift } else { :flicker }
 }

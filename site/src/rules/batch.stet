@@ -2,6 +2,7 @@
 import random
 import ./design { Design, Id, Ms, Request, round_ms }
 import ./findings { Finding, Problem }
+import ./misses { Tally }
 import ./network
 import ./promises
 import ./replay { Lane }
@@ -13,9 +14,17 @@ part proofs/batch
 pub const size = 200
 
 // `errors` has the blocks that end in an error.
-pub data Trial { key number: Int, delays: List<Ms>, findings: List<Finding>, errors: List<Id> }
+pub data Trial {
+  key number: Int,
+  delays: List<Ms>,
+  findings: List<Finding>,
+  errors: List<Id>,
+  tallies: List<Tally>,
+}
 
 pub fn Trial.has(self, problem: Problem) -> Bool { @findings.any(it => it.problem == problem) }
+
+pub fn Trial.has_miss(self) -> Bool { @tallies.any(tally => not tally.misses.is_empty()) }
 
 // A seed gives a request the same delays whatever else is edited, so that a fix is judged by the
 // very runs that it was meant to mend.
@@ -35,12 +44,17 @@ pub fn try_all(screen: Design, seed: Int) -> List<Trial> {
     trial.errors == replay.play(screen, trial.delays).lasting_errors()
   }
 
+  claim every trial in result {
+    trial.tallies == misses.all(replay.play(screen, trial.delays).lanes, screen.checks)
+  }
+
   columns = screen.requests.map(request => make_up_delays(request, seed))
   List.filled_by(size, row => {
     delays = columns.map(column => column[row])
     played = replay.play(screen, delays)
     found = findings.find(played, screen.checks)
-    Trial { number: row + 1, delays, findings: found, errors: played.lasting_errors() }
+    tallies = misses.all(played.lanes, screen.checks)
+    Trial { number: row + 1, delays, findings: found, errors: played.lasting_errors(), tallies }
   })
 }
 

@@ -1,0 +1,87 @@
+import test_tabs { BrowserTab, css, open_tab }
+import ../reading { enter, open_with, vary }
+import ../rules/design { Block, Design, Height, Ms, Request, TapRange }
+import ../rules/examples
+
+with test_tabs
+
+// Each button's share of misses, and then its split.
+fn misses(tab: BrowserTab) -> List<Text> { tab.texts(css(".misses p, .misses li")) }
+
+// The counts of the tiles.
+fn key(tab: BrowserTab) -> Text { tab.texts(css(".key li")).join(", ") }
+
+test "the check-in's misses are counted for its one tap, and then for its range" {
+  tab = open_tab("/")
+  expect key(tab) == "100 steady, 52 only flicker, 0 only move a button, 48 have a miss"
+  expect misses(tab) == ["Continue: 24.0% of taps miss", "20.0% hit Upgrade", "4.0% hit Seat map"]
+  vary(tab, "Continue")
+  expect key(tab) == "1 steady, 0 only flicker, 0 only move a button, 199 have a miss"
+  expect misses(tab) == ["Continue: 18.5% of taps miss", "13.2% hit Upgrade", "5.3% hit Seat map"]
+}
+
+test "so are the bag drop's, where Cancel has no share since nobody taps it" {
+  tab = open_with(examples.bag_drop)
+  expect misses(tab) == ["Print tag: 11.0% of taps miss", "11.0% hit Cancel"]
+  vary(tab, "Print tag")
+  expect key(tab) == "93 steady, 5 only flicker, 0 only move a button, 102 have a miss"
+  expect misses(tab) == ["Print tag: 5.4% of taps miss", "5.4% hit Cancel"]
+}
+
+test "a run in which the button never appears has no taps" {
+  tab = open_tab("/")
+  vary(tab, "Continue")
+  tab.click("Edit Booking")
+  enter(tab, "Times out after", "1000")
+  expect misses(tab) == [
+    "Continue: 19.1% of taps miss in the 175 runs where it appears",
+    "13.2% hit Upgrade",
+    "5.9% hit Seat map",
+  ]
+
+  enter(tab, "Times out after", "50")
+  expect misses(tab) == ["Continue never appears in any run, so it has no taps"]
+}
+
+// In every run, a notice pushes the button down by 68 px at 1,000 ms.
+fn pushed(earliest: Ms, latest: Ms, height: Height = 56) -> Design {
+  Design(
+    requests: [Request { id: 1, name: "News", delay: 1000, fast: 1000, slow: 1000, timeout: 3000 }],
+    blocks: [
+      Block { id: 7, name: "Notice", kind: :notice, height: 56, needs: [1] },
+      Block {
+        id: 0,
+        name: "Go",
+        kind: :button,
+        height,
+        tap_after: earliest,
+        tap_range: TapRange { earliest, latest },
+      },
+    ],
+  )
+}
+
+test "a range that stops just short of a move is cleared" {
+  (earliest, latest): (Ms, Ms) = each((0, 999), (1500, 60_000))
+  tab = open_with(pushed(earliest, latest))
+  expect tab.is_visible("Cleared for takeoff") and misses(tab) == ["Go: 0.0% of taps miss"]
+}
+
+test "one more millisecond at either end is a miss in every run" {
+  (earliest, latest, share): (Ms, Ms, Str) = each((0, 1000, "0.1%"), (1499, 60_000, "under 0.1%"))
+  tab = open_with(pushed(earliest, latest))
+  expect key(tab) == "0 steady, 0 only flicker, 0 only move a button, 200 have a miss"
+  expect misses(tab) == ["Go: {share} of taps miss", "{share} hit Notice"]
+}
+
+test "a taller button's misses hit nothing, and a taller one yet moves but is never missed" {
+  tab = open_with(pushed(0, 1999, height: 120))
+  expect misses(tab) == ["Go: 25.0% of taps miss", "25.0% hit nothing"]
+  expect tab.name_of(css("#tile-1[data-verdict='miss']")) == "Run 1: miss"
+
+  tab.click("Edit Go")
+  tab.type("Height", "200")
+  expect misses(tab) == ["Go: 0.0% of taps miss"] and not tab.is_visible("Cleared for takeoff")
+  expect key(tab) == "0 steady, 0 only flicker, 200 only move a button, 0 have a miss"
+  expect tab.count(css(".tiles [data-verdict='shift']")) == 200
+}
