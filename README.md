@@ -45,7 +45,7 @@ screens don't. Turning off a button's tap removes its range.
   taps that miss, and splits it by what they hit, commonest first. Ties go from the top down, with
   nothing last. A run in which a button never appears has none of its taps.
 - A run with a miss has a tile of its own kind. Each listed run gives its share of misses over all
-  its buttons' taps, and "Worst first" puts them in that order, with ties by run number.
+  its buttons' taps, and a click on "Misses" puts the worst first, with ties by run number.
 - Shares are rounded to one decimal place, halves up. One that only rounds to zero is "under 0.1%".
 - Replaying a run sets your tap on each button that has a range to the earliest that misses, or
   else the earliest that a move catches.

@@ -6,3 +6,4 @@
 .delays :global(.request-dot) { width: 7px; height: 7px; margin-inline: 0 3px }
 .failures :global(td + td), .failures :global(th + td), .failures :global(th + th) { padding-inline-start: 0 }
 .pages { flex: none; align-self: center }
+.share { font-size: 0.75rem; font-weight: 600 }

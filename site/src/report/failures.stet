@@ -1,28 +1,41 @@
 // The list of runs that go wrong, each with its delays.
 import fields
 
-import extra/data_table
+import extra/data_table { Query }
 import extra/data_table/pagination { Pagination }
 import ../marks { RequestDot }
 import ../rules/batch { Trial }
 import ../rules/findings { Problem }
+import ../rules/shares
 import ../state/document
 import ../state/runs
 import ../state/trials
 import ../words
 
-data Row { number: Int }
+// `misses` is the exact share, to sort by. It's none if the run has no taps.
+data Row { number: Int, misses: F64? }
 pub Row is fields.Fields
 
+fn row_for(trial: Trial) -> Row {
+  Row { number: trial.number, misses: shares.of_trial(trial).map(it => F64(it.part) / F64(it.whole)) }
+}
+
+// A heading's first click would put the best runs first, but it's the worst that are wanted.
+fn worst_first(query: Query) -> Query {
+  if query.sort == "misses" { Query { ..query, sort: "-misses" } } else { query }
+}
+
 pub view Failures(only: Problem?) {
+  var query = Query {}
   live listed =
     trials.failing.filter(trial => if only is some(problem) { trial.has(problem) } else { true })
-  live rows = @listed.map(trial => Row { number: trial.number })
+  live rows = @listed.map(trial => row_for(trial))
   live columns = [
     data_table.column("number", "Run", width: 64),
     data_table.column("story", "Problems, and delays in ms", cell_class: "wrap", has_data: false),
+    data_table.column("misses", "Misses", width: 84, cell_class: "wrap"),
   ]
-  live table = data_table.table(@rows, row => "{row.number}", @columns)
+  live table = data_table.table(@rows, row => "{row.number}", @columns, @query, on.query: @query = worst_first(value))
 
   <data_table.Table table={@table} label="Runs that go wrong" cards={false} class="failures">
     view cell(row, field) {
@@ -36,6 +49,10 @@ pub view Failures(only: Problem?) {
         >
           "▸ {row.number}"
         </button>
+      } else if field == "misses" {
+        <span class="share">
+          if shares.of_trial(trial) is some(share) { {words.share(share)} } else { "no taps" }
+        </span>
       } else {
         <Story trial={trial}/>
       }

@@ -1,5 +1,6 @@
 import test_tabs { BrowserTab, css, open_tab }
 import ../reading { enter, open_with, vary }
+import ../rules/batch
 import ../rules/design { Block, Design, Height, Ms, Request, TapRange }
 import ../rules/examples
 
@@ -84,4 +85,48 @@ test "a taller button's misses hit nothing, and a taller one yet moves but is ne
   expect misses(tab) == ["Go: 0.0% of taps miss"] and not tab.is_visible("Cleared for takeoff")
   expect key(tab) == "0 steady, 0 only flicker, 200 only move a button, 0 have a miss"
   expect tab.count(css(".tiles [data-verdict='shift']")) == 200
+}
+
+// The runs on the list's page, each with its share of misses.
+fn listed(tab: BrowserTab) -> List<Text> {
+  (runs, shares) = (tab.texts(css(".row-link")), tab.texts(css(".failures .share")))
+  List.filled_by(runs.size, i => "{runs[i].replace("▸ ", "")}: {shares[i]}")
+}
+
+fn sort_by_misses(tab: BrowserTab) { tab.click(css(".failures th button", text: "Misses")) }
+
+test "each listed run has its share of misses, and one click puts the worst first" {
+  tab = open_tab("/")
+  vary(tab, "Continue")
+  by_number = listed(tab)
+  expect by_number.has("2: 14.3%")
+  sort_by_misses(tab)
+  expect listed(tab)[..3] == ["116: 37.4%", "51: 37.1%", "61: 36.6%"]
+  sort_by_misses(tab)
+  expect listed(tab) == by_number
+}
+
+test "runs that tie are in order of number on every page, and those with no taps come last" {
+  set_time_limit(2m)
+  var screen = copy examples.check_in
+  screen.change_request(1, booking => booking.timeout = 500)
+  wrong = batch.try_all(screen, 1).filter(it => not it.findings.is_empty())
+  var wanted = List<Text>()
+  for share in ["100.0%", "0.0%", "no taps"] {
+    runs = wrong.filter(it => match share {
+      "100.0%" => it.findings.any(found => found.problem.is_shift())
+      "0.0%" => it.delays[0] <= 500 and not it.findings.any(found => found.problem.is_shift())
+      else => it.delays[0] > 500
+    })
+
+    expect runs.size > 1
+    wanted.append(runs.map(it => "{it.number}: {share}"))
+  }
+
+  tab = open_with(screen)
+  sort_by_misses(tab)
+  for i, part in wanted.chunks(25) {
+    if i > 0 { tab.click(css(".pages button", text: "{i + 1}")) }
+    expect listed(tab) == part
+  }
 }
