@@ -17,7 +17,10 @@ data Row { number: Int, misses: F64? }
 pub Row is fields.Fields
 
 fn row_for(trial: Trial) -> Row {
-  Row { number: trial.number, misses: shares.of_trial(trial).map(it => F64(it.part) / F64(it.whole)) }
+  Row {
+    number: trial.number,
+    misses: shares.of_trial(trial).map(it => F64(it.part) / F64(it.whole)),
+  }
 }
 
 // A heading's first click would put the best runs first, but it's the worst that are wanted.
@@ -35,7 +38,13 @@ pub view Failures(only: Problem?) {
     data_table.column("story", "Problems, and delays in ms", cell_class: "wrap", has_data: false),
     data_table.column("misses", "Misses", width: 84, cell_class: "wrap"),
   ]
-  live table = data_table.table(@rows, row => "{row.number}", @columns, @query, on.query: @query = worst_first(value))
+  live table = data_table.table(
+    @rows,
+    row => "{row.number}",
+    @columns,
+    @query,
+    on.query: @query = worst_first(value),
+  )
 
   <data_table.Table table={@table} label="Runs that go wrong" cards={false} class="failures">
     view cell(row, field) {

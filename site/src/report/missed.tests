@@ -1,5 +1,5 @@
-import test_tabs { BrowserTab, css, open_tab }
-import ../reading { enter, open_with, vary }
+import test_tabs { BrowserTab, css, becomes_true, open_tab }
+import ../reading { enter, open_with, tap_times, vary }
 import ../rules/batch
 import ../rules/design { Block, Design, Height, Ms, Request, TapRange }
 import ../rules/examples
@@ -129,4 +129,27 @@ test "runs that tie are in order of number on every page, and those with no taps
     if i > 0 { tab.click(css(".pages button", text: "{i + 1}")) }
     expect listed(tab) == part
   }
+}
+
+test "replaying a run plays its earliest miss, and one Undo takes it all back" {
+  set_time_limit(2m)
+  tab = open_tab("/")
+  tab.set_frame_rate(10)
+  vary(tab, "Continue")
+  counts = (key(tab), misses(tab), listed(tab))
+  tab.click("Replay run 2")
+  expect tap_times(tab) == "500 770 4000" and (key(tab), misses(tab), listed(tab)) == counts
+  expect becomes_true(5s, () => tab.texts(css("#own .finger")) == ["Missed! Tapped Upgrade"])
+
+  tab.click("Undo")
+  expect tap_times(tab) == "500 1500 4000"
+  expect tab.texts(css(".reading")) == ["380 ms", "1,300 ms", "900 ms"]
+}
+
+test "replaying a run that has no miss plays the earliest tap that's caught, if any is" {
+  (latest, times): (Ms, Str) = each((1999, "0 1000 1999"), (999, "0 0 999"))
+  tab = open_with(pushed(0, latest, height: 200))
+  tab.click("Edit Go")
+  tab.click(css("#tile-1"))
+  expect tap_times(tab) == times
 }

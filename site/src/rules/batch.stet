@@ -8,6 +8,7 @@ import ./promises
 import ./replay { Lane }
 import ./run { Run }
 import ./sight
+import ./tapping
 
 part proofs/batch
 
@@ -71,6 +72,20 @@ fn make_up_delays(request: Request, seed: Int) -> List<Ms> {
   }
 
   delays
+}
+
+// Gives the designer's own run these delays, and moves your taps to where they show its problems.
+pub fn make_own(edit screen: Design, delays: [Ms]) {
+  run = Run(screen, delays)
+  for i, delay in delays {
+    screen.change_request(screen.requests[i].id, request => request.delay = delay)
+  }
+
+  for tally in run.tallies {
+    id = screen.blocks[tally.button].id
+    time = tally.misses.first()?.taps.earliest else run.first_caught(id) else continue
+    screen.change_block(id, block => tapping.set_tap(edit block, time))
+  }
 }
 
 // How many of the trials end in an error.

@@ -1,4 +1,4 @@
-import ./design { Checks }
+import ./design { Block, Checks }
 import ./examples { check_in }
 import ./samples { Sketch, SmallId }
 
@@ -65,4 +65,41 @@ test "a fix changes its one setting, and nothing else" (sketch: Sketch, id: Smal
 test "two requests that are alike aren't slow in just the same trials" {
   twins = Design(requests: [check_in.requests[0], Request { ..check_in.requests[0], id: 2 }])
   expect try_all(twins, 1).count(trial => trial.delays[0] < 400 and trial.delays[1] > 800) > 10
+}
+
+// Tries the taps of a button's range one by one, each as the only tap on a button with no range.
+fn telling_tap(screen: Design, delays: [Ms], button: Block) -> Ms? {
+  range = button.tap_range else return button.tap_after
+  var first_caught: Ms? = none
+  for time in range.earliest..=range.latest {
+    var single = copy screen
+    single.change_block(button.id, it => it = Block { ..button, tap_after: time, tap_range: none })
+    run = Run(single, delays)
+    if run.taps.any(tap => screen.blocks[tap.button].id == button.id and tap.is_miss()) {
+      return time
+    }
+
+    is_caught = run.findings.any(it => it.problem.is_shift() and it.problem.block() == button.id)
+    if is_caught and first_caught is none { first_caught = time }
+  }
+
+  first_caught else button.tap_after
+}
+
+test "replaying sets the delays, and each range's tap to its first miss or else its first caught" {
+  var rng = random.new(1), moved = 0
+  for _ in 0..500 {
+    screen = samples.busy(edit rng).design(checks: Checks { blink: 4, aim: 3 })
+    delays = samples.busy(edit rng).delays()
+    var replayed = copy screen
+    make_own(edit replayed, delays)
+    expect replayed.checks == screen.checks
+    expect replayed.requests
+      == List.filled_by(3, i => Request { ..screen.requests[i], delay: delays[i] })
+    expect replayed.blocks
+      == screen.blocks.map(it => Block { ..it, tap_after: telling_tap(screen, delays, it) })
+    if replayed.blocks != screen.blocks { moved += 1 }
+  }
+
+  expect moved > 100
 }

@@ -45,7 +45,10 @@ fn sweep(
     if film[touch].until is some(end) { latest = min(latest, end - 1 - appears) }
 
     hit = film[touch].find(film[aim].slots[button].top + height / 2)
-    if hit != button { misses.push(Miss { taps: TapRange { earliest, latest }, hit }) }
+    if hit != button {
+      misses.push(Miss { taps: TapRange { earliest, latest }, hit })
+    }
+
     earliest = latest + 1
   }
 

@@ -56,6 +56,11 @@ pub fn Run.flickers(self, block: Id, time: Int) -> Bool {
   )
 }
 
+// The earliest tap in this button's range that a move catches.
+pub fn Run.first_caught(self, button: Id) -> Ms? {
+  @findings.filter(it => it.problem.block() == button).filter_map(it => it.caught?.earliest).min()
+}
+
 // Which of its three response times each request takes.
 pub type Pace = fast | own | slow
 

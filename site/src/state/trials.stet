@@ -18,12 +18,7 @@ pub fn make_up_more() { @seed += 1 }
 
 // Makes a trial the designer's own run, and plays it.
 pub fn replay(trial: Trial) {
-  document.change(it => {
-    for i, delay in trial.delays {
-      it.change_request(it.requests[i].id, request => request.delay = delay)
-    }
-  })
-
+  document.change(it => batch.make_own(edit it, trial.delays))
   playback.restart()
   Window.scroll_into_view("own")
 }
