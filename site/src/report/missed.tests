@@ -1,5 +1,5 @@
 import test_tabs { BrowserTab, css, becomes_true, open_tab }
-import ../reading { enter, open_with, tap_times, vary }
+import ../reading { enter, open_with, set_error_limit, tap_times, vary }
 import ../rules/batch
 import ../rules/design { Block, Design, Height, Ms, Request, TapRange }
 import ../rules/examples
@@ -152,4 +152,56 @@ test "replaying a run that has no miss plays the earliest tap that's caught, if 
   tab.click("Edit Go")
   tab.click(css("#tile-1"))
   expect tap_times(tab) == times
+}
+
+fn named(tab: BrowserTab) -> List<Text> { tab.texts(css(".offers span")) }
+
+test "the all-clear names a button that was tried at one time, and its offer finds the misses" {
+  set_time_limit(2m)
+  tab = open_tab("/")
+  for fix in [
+    "Hold 300 ms: Passenger blinks",
+    "Hold 300 ms: Seat map blinks",
+    "Keep error: Upgrade flashes an error when Offers is late",
+  ] {
+    tab.click(fix)
+  }
+
+  tab.click("Edit Continue")
+  enter(tab, "Your tap", "3000")
+  expect tab.is_visible("Cleared for takeoff")
+  expect named(tab) == ["Continue was tried at only one time, 3,000 ms."]
+
+  tab.click("Turn on its range: Continue")
+  expect tap_times(tab) == "500 3000 4000" and not tab.is_visible("Cleared for takeoff")
+  expect tab.is_visible("199 of 200 runs go wrong")
+  expect misses(tab)[0] == "Continue: 18.8% of taps miss"
+
+  for block in ["Seat map", "Upgrade"] { tab.click("Keep space: {block} moves Continue") }
+  for (earliest, latest) in [("500", "4000"), ("0", "60000")] {
+    enter(tab, "Earliest tap", earliest)
+    enter(tab, "Latest tap", latest)
+    expect tab.is_visible("Cleared for takeoff") and named(tab).is_empty()
+    expect misses(tab) == ["Continue: 0.0% of taps miss"]
+  }
+}
+
+test "it names a range of one tap too, but not a button that's never tapped or never appears" {
+  button = Block { id: 0, name: "Once", kind: :button, height: 56, tap_after: 6000 }
+  lost = Request { id: 1, name: "Lost", delay: 9, fast: 9, slow: 9, timeout: 0 }
+  tab = open_with(Design(requests: [lost], blocks: [
+    Block { ..button, id: 4, name: "Untapped", tap_after: none },
+    Block { ..button, id: 3, name: "Two", tap_range: TapRange { earliest: 6000, latest: 6001 } },
+    Block { ..button, id: 2, name: "Narrow", tap_range: TapRange { earliest: 6000, latest: 6000 } },
+    button,
+    Block { ..button, id: 1, name: "Absent", needs: [1] },
+  ]))
+
+  expect named(tab).is_empty()
+  set_error_limit(tab, 100)
+  expect named(tab).map(it => Text(it.cut(' ').0)) == ["Narrow", "Once"]
+  tab.click("Widen its range: Narrow")
+  expect named(tab) == ["Once was tried at only one time, 6,000 ms."]
+  tab.click("Edit Narrow")
+  expect tap_times(tab) == "500 6000 6000"
 }

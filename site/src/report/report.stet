@@ -10,6 +10,7 @@ import ./errors { Errors }
 import ./failures { Failures }
 import ./limits { Limits }
 import ./missed { Missed }
+import ./offers { Offers }
 import ./tiles { Tiles }
 
 pub view Report() {
@@ -32,6 +33,7 @@ pub view Report() {
         <b>"Cleared for takeoff"</b>
         "Nothing blinked in this batch, and no button moved before a tap. Try a new one to be surer."
       </p>
+      <Offers/>
     } else {
       <p class="clearance withheld">
         <Icon name={icons.triangle_alert}/>

@@ -14,6 +14,12 @@ pub live ending_in_error = batch.count_errors(@all)
 pub live has_too_many_errors = clearance.has_too_many_errors(@all, document.saved.checks)
 pub live is_cleared = clearance.is_cleared(@all, document.saved.checks, runs.are_steady)
 
+// Whether the block at this position is tapped in any run of the batch, or on any kiosk.
+pub fn has_tapped(button: Size) -> Bool {
+  @all.any(trial => trial.tallies.any(it => it.button == button))
+    or (runs.fast.taps + runs.own.taps + runs.slow.taps).any(tap => tap.button == button)
+}
+
 pub fn make_up_more() { @seed += 1 }
 
 // Makes a trial the designer's own run, and plays it.
