@@ -58,6 +58,10 @@ pub view Help() {
             "The middle kiosk replays your run, between the fastest and the slowest. Timeouts, bars and taps can be dragged too."
           </li>
           <li>
+            <b>"Let passengers vary. "</b>
+            "A button's switch tries every tap from the earliest to the latest. Its track marks those that miss, and the batch counts them."
+          </li>
+          <li>
             <b>"Clear the batch. "</b>
             "Each tile is a run with made-up delays. Click one to watch it, or take the fix beside a problem. A cross marks a run that ends in an error."
           </li>

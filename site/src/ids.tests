@@ -1,7 +1,7 @@
 // In the examples, a part's id is one more than its position. Here the check-in has other ids, as
 // it may after parts have been removed and reordered, and has to read and work just the same.
 import test_tabs { css, role }
-import ./reading { drawn, open_with, style, verdict }
+import ./reading { drawn, open_with, style, vary, verdict }
 import ./rules/batch
 import ./rules/design { Block, Design, Id, Request }
 import ./rules/examples { check_in }
@@ -87,4 +87,12 @@ test "the batch names the right parts, and replays and fixes them" {
   tab.click("Keep space: Seat map moves Continue")
   tab.click("Edit Seat map")
   expect tab.is_checked("Keep its space while it waits")
+}
+
+test "a range's misses are marked on the right track, and are named for the right blocks" {
+  tab = open_with(renumbered)
+  vary(tab, "Continue")
+  expect tab.count(css("[data-lane='3'] .miss")) == 2
+  expect tab.texts(css(".misses li")).map(it => Text(it.cut(' ').1 else ""))
+    == ["hit Upgrade", "hit Seat map"]
 }

@@ -57,3 +57,23 @@ test "a block is moved by its id" (sketch: Sketch) {
   screen.move_block(Move { id: d.id, from, to, before: b.id })
   expect screen.blocks == [a, d, b, c]
 }
+
+test "the knob at an end of a range moves that end of that button's range" (
+  sketch: Sketch,
+  id: SmallId,
+  value: Ms,
+) {
+  before = sketch.design()
+  var early = copy before, late = copy before
+  Knob.earliest_tap(id).set(edit early, value)
+  Knob.latest_tap(id).set(edit late, value)
+  expect early.requests == before.requests and late.requests == before.requests
+  for i, block in before.blocks {
+    if block.id == id and block.tap_range is not none {
+      expect early.blocks[i].tap_range?.earliest == value
+        and late.blocks[i].tap_range?.latest == value
+    } else {
+      expect early.blocks[i] == block and late.blocks[i] == block
+    }
+  }
+}

@@ -2,7 +2,13 @@
 import ./design { Design, Id, Ms }
 import ./tapping
 
-pub type Knob = pause(request: Id) | response(request: Id) | timeout(request: Id) | tap(block: Id)
+pub type Knob =
+  | pause(request: Id)
+  | response(request: Id)
+  | timeout(request: Id)
+  | tap(block: Id)
+  | earliest_tap(block: Id)
+  | latest_tap(block: Id)
 
 pub fn Knob.set(self, edit design: Design, value: Ms) {
   match self {
@@ -10,5 +16,7 @@ pub fn Knob.set(self, edit design: Design, value: Ms) {
     :response(id) => design.change_request(id, request => request.delay = value)
     :timeout(id) => design.change_request(id, request => request.timeout = value)
     :tap(id) => design.change_block(id, block => tapping.set_tap(edit block, value))
+    :earliest_tap(id) => design.change_block(id, block => tapping.set_earliest(edit block, value))
+    :latest_tap(id) => design.change_block(id, block => tapping.set_latest(edit block, value))
   }
 }

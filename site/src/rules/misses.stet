@@ -11,6 +11,20 @@ pub data Tally { key button: Size, tried: TapRange, misses: List<Miss> }
 
 pub fn Tally.missed(self) -> Int { @misses.sum(miss => miss.taps.size()) }
 
+// The unbroken stretches of taps that miss, whatever they hit.
+pub fn Tally.stretches(self) -> List<TapRange> {
+  var joined = List<TapRange>()
+  for miss in @misses {
+    if joined.last() is some(last) and last.latest + 1 == miss.taps.earliest {
+      joined[joined.size - 1].latest = miss.taps.latest
+    } else {
+      joined.push(miss.taps)
+    }
+  }
+
+  joined
+}
+
 // There's a tally for each button that's set to be tapped, and appears.
 pub fn all(lanes: [Lane], checks: Checks) -> List<Tally> {
   film = frames.all(lanes)

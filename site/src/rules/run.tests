@@ -119,6 +119,11 @@ fn expect_tally(film: [List<Slot>], block: Block, tally: Tally, aim: Int) {
   }
 
   expect listed == seen and tally.missed() == seen.size
+
+  missed = seen.map(it => it.0)
+  expect tally.stretches().map(it => Int(it.earliest))
+    == missed.filter(it => not missed.has(it - 1))
+  expect tally.stretches().map(it => Int(it.latest)) == missed.filter(it => not missed.has(it + 1))
 }
 
 fn expect_as_filmed(sketch: Sketch, checks: Checks) -> Run {

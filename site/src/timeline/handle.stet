@@ -8,8 +8,8 @@ import ../state/playback
 import ../state/runs
 import ../words
 
-// A knob's value counts from `origin` on the timeline.
-data Grip { knob: Knob, origin: Int, value: Ms, pressed_x: F64 }
+// A knob's value counts from `origin` on the timeline, and stops at `least` and `most`.
+data Grip { knob: Knob, origin: Int, value: Ms, least: Ms, most: Ms, pressed_x: F64 }
 
 var held: Grip? = none
 
@@ -28,7 +28,7 @@ pub fn time_at(client_x: F64) -> F64 {
 
 fn dragged_value(grip: Grip) -> Ms {
   wanted = F64(grip.value) + time_at(@drag.pointer.x) - time_at(grip.pressed_x)
-  round_ms(min(wanted, F64(runs.scale.span - grip.origin)))
+  round_ms(min(wanted, F64(runs.scale.span - grip.origin))).clamp(grip.least, grip.most)
 }
 
 fn lift(grip: Grip) {
@@ -64,9 +64,18 @@ task cancel_at_escape {
   let_go()
 }
 
-pub view Handle(knob: Knob, label: Str, origin: Int, value: Ms, children: view(), ...div) {
-  // The timeline doesn't grow to hold a distant timeout. So a handle that's beyond its end waits
-  // there, and is dragged from there.
+pub view Handle(
+  knob: Knob,
+  label: Str,
+  origin: Int,
+  value: Ms,
+  least: Ms = 0,
+  most: Ms = max_ms,
+  children: view(),
+  ...div,
+) {
+  // The timeline doesn't grow to hold a distant timeout, or the end of a range. So a handle that's
+  // beyond its end waits there, and is dragged from there.
   live at = min(origin + value, runs.scale.span)
 
   fn nudge(key: KeyEvent) {
@@ -77,7 +86,7 @@ pub view Handle(knob: Knob, label: Str, origin: Int, value: Ms, children: view()
     }
 
     key.prevent_default()
-    moved = round_ms(F64(value + direction * if key.shift { 100 } else { 10 }))
+    moved = round_ms(F64(value + direction * if key.shift { 100 } else { 10 })).clamp(least, most)
     document.change(it => knob.set(edit it, moved), source: label)
     playback.seek(origin + moved)
   }
@@ -86,15 +95,15 @@ pub view Handle(knob: Knob, label: Str, origin: Int, value: Ms, children: view()
     role="slider"
     tabindex="0"
     aria-label={label}
-    aria-valuemin="0"
-    aria-valuemax={max_ms}
+    aria-valuemin={least}
+    aria-valuemax={most}
     aria-valuenow={value}
     aria-valuetext={words.ms(value)}
     data-tip={if @held is none { "{label}: {words.ms(value)}" } else { none }}
     class.beyond={@at < origin + value}
     style.--at={@at}
     on.pointerdown={@drag.begin(
-      Grip { knob, origin, value: max(0, @at - origin), pressed_x: event.client_x },
+      Grip { knob, origin, value: max(0, @at - origin), least, most, pressed_x: event.client_x },
       event.handle,
       on_handle: true,
     )}

@@ -1,6 +1,9 @@
-import test_tabs { css, open_tab }
-import ../reading { clock, drawn, enter, hold_and_move, number_in, open_with, phases, verdict }
+import test_tabs { css, open_tab, wait }
+import ../reading {
+  clock, drawn, enter, hold_and_move, number_in, open_with, phases, tap_times, vary, verdict,
+}
 import ../rules/examples { check_in }
+import ../rules/tapping
 
 with test_tabs
 
@@ -51,7 +54,7 @@ test "the arrow keys move each kind of handle" {
   tab.press_in("Booking response", "shift+right")
   tab.press_in("Pause before Seats", "right")
   tab.press_in("Seats timeout", "shift+left")
-  tab.press_in("Tap on Continue", "left")
+  tab.press_in("Your tap on Continue", "left")
   tab.press_in("Pause before Offers", "left")
   expect drawn(tab, "[data-request='2'] .response") == "1790"
   expect drawn(tab, "[data-request='2'] .deadline") == "2890"
@@ -101,16 +104,23 @@ test "a timeout that's dragged to the end of its track can be dragged back" {
 }
 
 test "whatever its time, every kind of handle is on its track and goes on taking the keys" {
+  set_time_limit(3m)
   (knob, label) = each(
     (Knob.pause(2), "Pause before Seats"),
     (Knob.response(2), "Seats response"),
     (Knob.timeout(2), "Seats timeout"),
-    (Knob.tap(6), "Tap on Continue"),
+    (Knob.tap(6), "Your tap on Continue"),
+    (Knob.earliest_tap(6), "Earliest tap on Continue"),
+    (Knob.latest_tap(6), "Latest tap on Continue"),
   )
 
   // Seats is sent, and Continue appears, 4,620 ms before the end of the example's timeline.
   time: Ms = each(0, 4620, 4630, 59_900)
   var screen = copy check_in
+  if knob is :earliest_tap(_) | :latest_tap(_) {
+    screen.change_block(6, button => tapping.set_varied(edit button, true))
+  }
+
   knob.set(edit screen, time)
   tab = open_with(screen)
   tab.focus(label)
@@ -132,4 +142,62 @@ test "a distant timeout waits faintly at the end of its track, and is dragged fr
   hold_and_move(tab, "[data-request='2']", 4995, 3995)
   tab.pointer_up()
   expect tab.value("Times out after") == "3620" and tab.count(css(".beyond")) == 0
+}
+
+// Continue appears at 380 ms, so each of its taps is that much further along its track.
+const continue_track = "[data-lane='6']"
+
+test "a dragged tap stops at an end of its range, and a dragged end carries it along" {
+  set_time_limit(2m)
+  tab = open_tab("/")
+  vary(tab, "Continue")
+  hold_and_move(tab, continue_track, 1880, 500)
+  expect tap_times(tab) == "500 500 4000" and clock(tab) == 880
+  tab.pointer_up()
+
+  // Each end can be caught just outside its moment, even with the others on top of it.
+  for (from, to, times) in [
+    (4480, 680, "200 200 200"), (680, 2680, "200 200 2200"), (480, 1480, "1200 1200 2200"),
+  ] {
+    hold_and_move(tab, continue_track, from, to)
+    tab.pointer_up()
+    expect tap_times(tab) == times
+  }
+
+  // What an end carries along in a drag comes back with it.
+  hold_and_move(tab, continue_track, 1480, 3480)
+  expect tap_times(tab) == "3200 3200 3200"
+  tab.press("escape")
+  tab.pointer_up()
+  expect tap_times(tab) == "1200 1200 2200"
+}
+
+test "the keys move a range's ends, and your tap no further than those" {
+  tab = open_tab("/")
+  vary(tab, "Continue")
+  enter(tab, "Latest tap", "1555")
+  tab.press_in("Your tap on Continue", "shift+right")
+  expect tap_times(tab) == "500 1555 1555" and clock(tab) == 1935
+  expect tab.attribute("Your tap on Continue", "aria-valuemax") == "1555"
+  tab.press_in("Latest tap on Continue", "shift+left")
+  tab.press_in("Earliest tap on Continue", "right")
+  expect tap_times(tab) == "510 1460 1460"
+}
+
+test "a distant end lengthens neither the timeline nor the replay, and is dragged from the edge" {
+  set_time_limit(2m)
+  tab = open_tab("/")
+  vary(tab, "Continue")
+  enter(tab, "Latest tap", "60000")
+  expect drawn(tab, ".latest.beyond") == "5000" and drawn(tab, ".tap-range") == "880 5000"
+
+  // The slow kiosk's last response comes at 4,600 ms.
+  tab.set_frame_rate(10)
+  tab.click("Play")
+  wait(6s)
+  expect clock(tab) == 4600
+
+  hold_and_move(tab, continue_track, 5020, 4020)
+  tab.pointer_up()
+  expect tap_times(tab) == "500 1500 3620" and tab.count(css(".beyond")) == 0
 }

@@ -1,5 +1,5 @@
 import test_tabs { css, open_tab }
-import ../reading { clock, drawn, enter, open_with, phases }
+import ../reading { clock, drawn, enter, open_with, phases, vary }
 import ../rules/design { Design, Request }
 
 with test_tabs
@@ -60,4 +60,21 @@ test "a long timeline has its ticks at round times" {
 
   tab = open_with(Design(requests: [first, Request { ..first, id: 2, after: 1 }]))
   expect tab.texts(css(".tick")) == ["0.0 s", "50.0 s", "100.0 s", "150.0 s", "200.0 s", "250.0 s"]
+}
+
+test "a button's track has its range, and marks the taps that miss in your run" {
+  tab = open_tab("/")
+  expect tab.count(css(".tap.missed")) == 1 and tab.count(css(".tap-range, .range-end")) == 0
+  vary(tab, "Continue")
+  expect drawn(tab, "[data-lane='6'] .tap-range") == "880 4380"
+  expect drawn(tab, ".earliest") == "880" and drawn(tab, ".latest") == "4380"
+  expect tab.count(css(".track .miss")) == 2
+  expect drawn(tab, "[aria-label='Continue is missed by taps from 500 to 1,019 ms']") == "880 1399"
+  expect drawn(tab, "[aria-label='Continue is missed by taps from 1,300 to 1,799 ms']")
+    == "1680 2179"
+
+  for (time, missed) in [("1799", 1), ("1800", 0)] {
+    enter(tab, "Your tap", time)
+    expect tab.count(css(".tap.missed")) == missed
+  }
 }
