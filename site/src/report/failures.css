@@ -6,4 +6,6 @@
 .delays :global(.request-dot) { width: 7px; height: 7px; margin-inline: 0 3px }
 .failures :global(td + td), .failures :global(th + td), .failures :global(th + th) { padding-inline-start: 0 }
 .pages { flex: none; align-self: center }
-.share { font-size: 0.75rem; font-weight: 600 }
+.share { font-size: 0.75rem; font-weight: 600; white-space: normal }
+/* The story gives way, so that the share stays in sight in a narrow pane. */
+.failures :global(td.wrap) { min-width: 0; padding-inline-end: 4px }

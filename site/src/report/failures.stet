@@ -36,7 +36,7 @@ pub view Failures(only: Problem?) {
   live columns = [
     data_table.column("number", "Run", width: 64),
     data_table.column("story", "Problems, and delays in ms", cell_class: "wrap", has_data: false),
-    data_table.column("misses", "Misses", width: 84, cell_class: "wrap"),
+    data_table.column("misses", "Misses", width: 72),
   ]
   live table = data_table.table(
     @rows,

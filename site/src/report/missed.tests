@@ -1,4 +1,4 @@
-import test_tabs { BrowserTab, css, becomes_true, open_tab }
+import test_tabs { BrowserTab, css, becomes_true, open_tab, wait }
 import ../reading { enter, open_with, set_error_limit, tap_times, vary }
 import ../rules/batch
 import ../rules/design { Block, Design, Height, Ms, Request, TapRange }
@@ -204,4 +204,16 @@ test "it names a range of one tap too, but not a button that's never tapped or n
   expect named(tab) == ["Once was tried at only one time, 6,000 ms."]
   tab.click("Edit Narrow")
   expect tap_times(tab) == "500 6000 6000"
+}
+
+test "the list's shares are in sight without scrolling sideways" {
+  set_time_limit(2m)
+  tab = open_with(pushed(1499, 60_000))
+  for (width, height) in [(360, 800), (834, 1194), (1280, 720)] {
+    tab.resize(width, height)
+    wait(50ms)
+    (panel, share) = (tab.bounding_box(css(".report")), tab.bounding_boxes(css(".share"))[0])
+    expect share.x + share.width < panel.x + panel.width
+    expect not tab.overflows_horizontally(css(".failures"))
+  }
 }

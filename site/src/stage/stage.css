@@ -8,6 +8,8 @@
   height: 100%;
   padding: 10px 14px 2px;
 }
+/* A range finds more moves, so their lists get more room where the kiosks can spare it. */
+.varied { --verdict: clamp(3.5rem, 25cqh, 7.2rem) }
 .version { display: grid; grid-row: span 3; grid-template: subgrid / minmax(0, 1fr) }
 #own { --bezel: var(--signal) }
 #own h2 { color: var(--signal) }

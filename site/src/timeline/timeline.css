@@ -15,7 +15,6 @@ header { display: flex; flex-wrap: wrap; align-items: center; justify-content: s
 .legend { display: flex; gap: 14px; margin: 0; padding: 0; color: var(--muted-foreground); font-size: 0.75rem }
 .legend li { display: flex; align-items: center; gap: 5px }
 .legend i { width: 16px; height: 10px; border-radius: 2px }
-.legend .miss { height: 6px; border-radius: 3px; background: var(--shift) }
 .legend b { color: var(--failure) }
 
 .scroller { overflow: hidden auto }

@@ -36,7 +36,6 @@ view Legend() {
     <li><i data-phase="placeholder" class="spell"></i>"Placeholder"</li>
     <li><i data-phase="content" class="spell"></i>"Content"</li>
     <li><i data-phase="error" class="spell"></i>"Error"</li>
-    <li><i class="miss"></i>"Miss"</li>
     <li><b>"▼"</b>"Timeout"</li>
   </ul>
 }
