@@ -9,3 +9,8 @@
 .share { font-size: 0.75rem; font-weight: 600; white-space: normal }
 /* The story gives way, so that the share stays in sight in a narrow pane. */
 .failures :global(td.wrap) { min-width: 0; padding-inline-end: 4px }
+/* An edit can change every line of every run, so those out of sight aren't laid out. */
+.story { content-visibility: auto; contain-intrinsic-block-size: auto 5rem }
+/* That puts the story above the link that covers its row, which still has to get the clicks. */
+.story { pointer-events: none }
+.story :global(button) { pointer-events: auto }

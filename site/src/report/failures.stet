@@ -3,6 +3,7 @@ import fields
 
 import extra/data_table { Query }
 import extra/data_table/pagination { Pagination }
+import ../folding
 import ../marks { RequestDot }
 import ../rules/batch { Trial }
 import ../rules/findings { Problem }
@@ -16,7 +17,8 @@ import ../words
 data Row { number: Int, misses: F64? }
 pub Row is fields.Fields
 
-fn row_for(trial: Trial) -> Row {
+fn row_for(trial: Trial, only: Problem?) -> Row? {
+  if trial.findings.is_empty() or (only is some(problem) and not trial.has(problem)) { return none }
   Row {
     number: trial.number,
     misses: shares.of_trial(trial).map(it => F64(it.part) / F64(it.whole)),
@@ -30,9 +32,7 @@ fn worst_first(query: Query) -> Query {
 
 pub view Failures(only: Problem?) {
   var query = Query {}
-  live listed =
-    trials.failing.filter(trial => if only is some(problem) { trial.has(problem) } else { true })
-  live rows = @listed.map(trial => row_for(trial))
+  live rows = trials.all.filter_map(trial => row_for(trial, only))
   live columns = [
     data_table.column("number", "Run", width: 64),
     data_table.column("story", "Problems, and delays in ms", cell_class: "wrap", has_data: false),
@@ -63,7 +63,7 @@ pub view Failures(only: Problem?) {
           if shares.of_trial(trial) is some(share) { {words.share(share)} } else { "no taps" }
         </span>
       } else {
-        <Story trial={trial}/>
+        <div class="story"><Story trial={trial}/></div>
       }
     }
   </data_table.Table>
@@ -78,11 +78,14 @@ pub view Failures(only: Problem?) {
 }
 
 view Story(trial: Trial) {
-  for i, found in trial.findings key i {
+  var is_unfolded = false
+
+  for i, found in folding.shown(trial.findings, @is_unfolded) key i {
     <div class="finding" class.shift={found.problem.is_shift()}>
       {words.finding(document.saved, found)}
     </div>
   }
+  <folding.Unfold findings={trial.findings} is_unfolded={edit @is_unfolded}/>
   <div class="delays">
     for i, request in document.saved.requests {
       <span>

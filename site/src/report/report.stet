@@ -24,7 +24,7 @@ pub view Report() {
     <Tiles/>
     <Missed/>
     <Errors/>
-    if not trials.failing.is_empty() {
+    if trials.failing > 0 {
       <Causes only={@only} on.choose={@chosen = value}/>
       <Failures key={@only} only={@only}/>
     } else if trials.is_cleared {
@@ -56,10 +56,10 @@ pub view Report() {
 view Score() {
   <header class="row">
     <h2 aria-live="polite">
-      match trials.failing.size {
+      match trials.failing {
         0 => "All {batch.size} runs are steady"
         1 => "1 of {batch.size} runs goes wrong"
-        else => "{trials.failing.size} of {batch.size} runs go wrong"
+        else => "{trials.failing} of {batch.size} runs go wrong"
       }
     </h2>
     <button

@@ -2,7 +2,7 @@
 import random
 import ./design { Design, Id, Ms, Request, round_ms }
 import ./findings { Finding, Problem }
-import ./misses { Tally }
+import ./misses { Count }
 import ./network
 import ./promises
 import ./replay { Lane }
@@ -20,12 +20,12 @@ pub data Trial {
   delays: List<Ms>,
   findings: List<Finding>,
   errors: List<Id>,
-  tallies: List<Tally>,
+  counts: List<Count>,
 }
 
 pub fn Trial.has(self, problem: Problem) -> Bool { @findings.any(it => it.problem == problem) }
 
-pub fn Trial.has_miss(self) -> Bool { @tallies.any(tally => not tally.misses.is_empty()) }
+pub fn Trial.has_miss(self) -> Bool { @counts.any(count => count.missed > 0) }
 
 // A seed gives a request the same delays whatever else is edited, so that a fix is judged by the
 // very runs that it was meant to mend.
@@ -46,7 +46,8 @@ pub fn try_all(screen: Design, seed: Int) -> List<Trial> {
   }
 
   claim every trial in result {
-    trial.tallies == misses.all(replay.play(screen, trial.delays).lanes, screen.checks)
+    trial.counts
+      == misses.all(replay.play(screen, trial.delays).lanes, screen.checks).map(it => it.count())
   }
 
   columns = screen.requests.map(request => make_up_delays(request, seed))
@@ -54,8 +55,8 @@ pub fn try_all(screen: Design, seed: Int) -> List<Trial> {
     delays = columns.map(column => column[row])
     played = replay.play(screen, delays)
     found = findings.find(played, screen.checks)
-    tallies = misses.all(played.lanes, screen.checks)
-    Trial { number: row + 1, delays, findings: found, errors: played.lasting_errors(), tallies }
+    counts = misses.all(played.lanes, screen.checks).map(tally => tally.count())
+    Trial { number: row + 1, delays, findings: found, errors: played.lasting_errors(), counts }
   })
 }
 
@@ -83,7 +84,7 @@ pub fn make_own(edit screen: Design, delays: [Ms]) {
 
   for tally in run.tallies {
     id = screen.blocks[tally.button].id
-    time = tally.misses.first()?.taps.earliest else run.first_caught(id) else continue
+    time = tally.misses.first()?.earliest else run.first_caught(id) else continue
     screen.change_block(id, block => tapping.set_tap(edit block, time))
   }
 }
@@ -96,12 +97,16 @@ pub data Cause { key problem: Problem, trials: Int }
 
 // The commonest comes first.
 pub fn causes(trials: [Trial]) -> List<Cause> {
-  var found = List<Cause>()
-  for problem in Set.of(trials.flat_map(trial => trial.findings.map(it => it.problem))) {
-    found.push(Cause { problem, trials: trials.count(trial => trial.has(problem)) })
+  // Each problem has its count, and the last trial that was counted.
+  var seen = Map<Problem, (Int, Int)>()
+  for i, trial in trials {
+    for found in trial.findings {
+      edit count = seen.get_or_insert(found.problem, (1, i))
+      if count.1 != i { count = (count.0 + 1, i) }
+    }
   }
 
-  found.sorted_by(cause => -cause.trials)
+  seen.map((problem, count) => Cause { problem, trials: count.0 }).sorted_by(it => -it.trials)
 }
 
 // Makes one change that rules a problem out.

@@ -25,8 +25,8 @@ test "a trial that has a problem twice counts once" {
   shove = Finding { problem: :shift(2, 1), from: 0, until: 9 }
   blink = Finding { ..shove, problem: :blink(1) }
   trials = [
-    Trial { number: 1, delays: [], findings: [shove, shove, blink], errors: [], tallies: [] },
-    Trial { number: 2, delays: [], findings: [blink], errors: [], tallies: [] },
+    Trial { number: 1, delays: [], findings: [shove, shove, blink], errors: [], counts: [] },
+    Trial { number: 2, delays: [], findings: [blink], errors: [], counts: [] },
   ]
 
   expect causes(trials).map(it => (it.problem, it.trials)) == [(:blink(1), 2), (:shift(2, 1), 1)]

@@ -4,7 +4,7 @@ import ./layout
 import ./replay { Lane, Replay }
 import ./schedule { Phase }
 import ./sight
-import ./taps { Tap }
+import ./taps
 
 pub type Problem =
   | blink(block: Id)
@@ -41,10 +41,15 @@ pub fn find(played: Replay, checks: Checks) -> List<Finding> {
   claim sight.is_true_report(played.lanes, checks, result)
   claim every i in 1..result.size { result[i - 1].from <= result[i].from }
 
-  var found = played.lanes.filter_map(lane => find_blink(lane, checks))
-  found.append(played.lanes.filter_map(lane => find_error_flash(lane, checks)))
-  found.append(find_all_shifts(played.lanes, checks))
-  found.sort_by(finding => finding.from)
+  var flickers = played.lanes.filter_map(lane => find_blink(lane, checks))
+  flickers.append(played.lanes.filter_map(lane => find_error_flash(lane, checks)))
+
+  var found = List<Finding>()
+  for time in turning_points(played.lanes) {
+    found.append(flickers.filter(flicker => flicker.from == time))
+    found.append(find_shifts(played.lanes, checks, time))
+  }
+
   found
 }
 
@@ -90,27 +95,8 @@ fn too_brief(problem: Problem, from: Int, until: Int, checks: Checks) -> Finding
   if 0 < until - from < checks.blink { Finding { problem, from, until } } else { none }
 }
 
-fn find_all_shifts(lanes: [Lane], checks: Checks) -> List<Finding> {
-  claim sight.has_every_shift(lanes, checks, result)
-  claim every found in result { sight.is_true_shift(lanes, checks, found) }
-
-  taps.all(lanes, checks).flat_map(tap => find_shifts(lanes, checks, tap))
-}
-
-// Each move of the button that catches your tap, or another in its range.
-fn find_shifts(lanes: [Lane], checks: Checks, tap: Tap) -> List<Finding> {
-  require tap.button < lanes.size
-
-  var found = List<Finding>()
-  for time in turning_points(lanes[..tap.button]) {
-    if find_shift(lanes, checks, tap, time) is some(shift) { found.push(shift) }
-  }
-
-  found
-}
-
 // The only moments at which these blocks can change.
-fn turning_points(lanes: [Lane]) -> Set<Int> {
+fn turning_points(lanes: [Lane]) -> List<Int> {
   claim every time: Int {
     if time > Int.min_value() and not result.has(time) {
       every lane in lanes { lane.phase_at(time) == lane.phase_at(time - 1) }
@@ -118,30 +104,44 @@ fn turning_points(lanes: [Lane]) -> Set<Int> {
   }
 
   Set.of(lanes.flat_map(lane => lane.schedule.spells().map(spell => spell.from)))
+    .map(it => it)
+    .sorted()
 }
 
-fn find_shift(lanes: [Lane], checks: Checks, tap: Tap, time: Int) -> Finding? {
-  require tap.button < lanes.size
-
-  caught = try taps.caught_at(lanes[tap.button], checks, time)
-  above = lanes[..tap.button]
-  distance = above.sum(lane => growth(lane, time))
-  if distance == 0 { return none }
+// Each button that moves at this moment, if that catches your tap or another in its range. A range
+// may be caught at every moment, so all the buttons share one pass down the screen.
+fn find_shifts(lanes: [Lane], checks: Checks, time: Int) -> List<Finding> {
+  growths = lanes.map(lane => growth(lane, time))
 
   // If several blocks change at once, the one that takes the button furthest that way is blamed.
-  direction = if distance > 0 { 1 } else { -1 }
-  pusher =
-    above.max_by(lane => direction * growth(lane, time)) else panic("nothing moved the button")
-  problem = Problem.shift(lanes[tap.button].block.id, pusher.block.id)
+  var found = List<Finding>(), distance = 0, grows_most = 0, shrinks_most = 0
+  for button, lane in lanes {
+    if distance != 0 {
+      pusher = lanes[if distance > 0 { grows_most } else { shrinks_most }].block.id
+      if find_shift(lane, checks, time, distance, pusher) is some(shift) { found.push(shift) }
+    }
+
+    distance += growths[button]
+    if growths[button] > growths[grows_most] { grows_most = button }
+    if growths[button] < growths[shrinks_most] { shrinks_most = button }
+  }
+
+  found
+}
+
+fn find_shift(lane: Lane, checks: Checks, time: Int, distance: Int, pusher: Id) -> Finding? {
+  caught = try taps.caught_at(lane, checks, time)
+  (appears, yours) = (try lane.schedule.content_at, try lane.block.tap_after)
   Finding {
-    problem,
+    problem: :shift(lane.block.id, pusher),
     from: time,
-    until: if tap.aimed_at < time <= tap.at { tap.at } else { time },
+    until: if caught.has(yours) { appears + yours } else { time },
     distance,
-    caught: if lanes[tap.button].block.tap_range is none { none } else { caught },
+    caught: if lane.block.tap_range is none { none } else { caught },
   }
 }
 
 fn growth(lane: Lane, time: Int) -> Int {
+  if lane.schedule.next_change(time - 1) != time { return 0 }
   layout.room_at(lane, time) - layout.room_at(lane, time - 1)
 }

@@ -1,4 +1,5 @@
 import ./design { Block, Design, Ms, Placeholder, Request }
+import ./taps { Tap }
 
 // The button is there from the start, and is tapped at 1,500 ms.
 const screen = Design(

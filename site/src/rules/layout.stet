@@ -28,7 +28,10 @@ pub fn height_in(block: Block, phase: Phase) -> Size {
 pub fn room_at(lane: Lane, time: Int) -> Int {
   claim result == sight.room(lane, time)
 
-  height = height_in(lane.block, lane.phase_at(time))
+  room_for(height_in(lane.block, lane.phase_at(time)))
+}
+
+pub fn room_for(height: Size) -> Int {
   if height == 0 { 0 } else { height + gap }
 }
 

@@ -115,10 +115,13 @@ fn expect_tally(film: [List<Slot>], block: Block, tally: Tally, aim: Int) {
   }
 
   for miss in tally.misses {
-    for after in miss.taps.earliest..=miss.taps.latest { listed.push((after, miss.hit)) }
+    for after in miss.earliest..=miss.latest { listed.push((after, miss.hit)) }
   }
 
-  expect listed == seen and tally.missed() == seen.size
+  expect listed == seen and tally.count().missed == seen.size
+  for position, taps in tally.count().hits {
+    expect taps == seen.count(it => (it.1 else misses.nothing) == position)
+  }
 
   missed = seen.map(it => it.0)
   expect tally.stretches().map(it => Int(it.earliest))
@@ -195,7 +198,8 @@ test "so are those of busy screens, where buttons move and taps miss" {
   expect found.count(it => it.problem is :error_flash(_, _)) > 100
   expect tapped.count(tap => tap.hit is none) > 10
   expect tapped.count(tap => tap.hit is some(hit) and hit != tap.button) > 100
-  expect missed.count(it => it.hit is none) > 10 and missed.count(it => it.taps.size() > 1) > 100
+  expect missed.count(it => it.hit is none) > 10
+    and missed.count(it => it.latest > it.earliest) > 100
 }
 
 test "so are those of a timeout that makes some blocks grow and others shrink" (

@@ -1,6 +1,6 @@
 // Adds up the taps that miss, for a run or for a button.
 import ./batch { Trial }
-import ./design { max_blocks }
+import ./misses { nothing }
 
 // `part` of `whole` taps.
 pub data Share { part: Int, whole: Int }
@@ -15,10 +15,10 @@ pub fn Share.rounded(self) -> Int {
 
 // The misses among all the taps of a trial's buttons. It's none if no such button appears.
 pub fn of_trial(trial: Trial) -> Share? {
-  if trial.tallies.is_empty() { return none }
+  if trial.counts.is_empty() { return none }
   Share {
-    part: trial.tallies.sum(tally => tally.missed()),
-    whole: trial.tallies.sum(tally => tally.tried.size()),
+    part: trial.counts.sum(count => count.missed),
+    whole: trial.counts.sum(count => count.taps),
   }
 }
 
@@ -31,22 +31,21 @@ pub data Summary { runs: Int, missed: Share, hits: List<Hit> }
 
 // `button` is a position among the blocks. This is none if it's tapped in none of the trials.
 pub fn of_button(trials: [Trial], button: Size) -> Summary? {
-  // Nothing is counted as if it were a block below all the others.
-  var counts = List.filled(max_blocks + 1, 0), runs = 0, whole = 0
+  var parts = List.filled(nothing + 1, 0), runs = 0, whole = 0
   for trial in trials {
-    tally = trial.tallies.first_where(it => it.button == button) else continue
+    count = trial.counts.first_where(it => it.button == button) else continue
     runs += 1
-    whole += tally.tried.size()
-    for miss in tally.misses { counts[miss.hit else max_blocks] += miss.taps.size() }
+    whole += count.taps
+    for position, taps in count.hits { parts[position] += taps }
   }
 
   if runs == 0 { return none }
   var hits = List<Hit>()
-  for position, part in counts {
-    block: Size? = if position < max_blocks { position } else { none }
+  for position, part in parts {
+    block: Size? = if position == nothing { none } else { position }
     if part > 0 { hits.push(Hit { block, share: Share { part, whole } }) }
   }
 
   hits.sort_by(hit => -hit.share.part)
-  Summary { runs, missed: Share { part: counts.sum(), whole }, hits }
+  Summary { runs, missed: Share { part: parts.sum(), whole }, hits }
 }

@@ -2,14 +2,14 @@ import ./design { TapRange }
 import ./misses { Miss, Tally }
 
 fn trial_of(tallies: [Tally]) -> Trial {
-  Trial { number: 1, delays: [], findings: [], errors: [], tallies }
+  Trial { number: 1, delays: [], findings: [], errors: [], counts: tallies.map(it => it.count()) }
 }
 
 // Of its 100 taps, so many hit each of these.
 fn tally_of(button: Size, hits: [(Size?, Int)]) -> Tally {
   var missed = List<Miss>(), earliest = 0
   for (hit, count) in hits {
-    missed.push(Miss { taps: TapRange { earliest, latest: earliest + count - 1 }, hit })
+    missed.push(Miss { earliest, latest: earliest + count - 1, hit })
     earliest += count
   }
 
@@ -33,7 +33,12 @@ test "a button's misses are split commonest first, and ties go from the top down
 
 test "a run's share is of all its taps, so a button that's tried once weighs little" {
   once = TapRange { earliest: 7, latest: 7 }
-  missed_once = Tally { button: 2, tried: once, misses: [Miss { taps: once, hit: none }] }
+  missed_once = Tally {
+    button: 2,
+    tried: once,
+    misses: [Miss { earliest: 7, latest: 7, hit: none }],
+  }
+
   expect of_trial(trial_of([tally_of(1, [(0, 9)]), missed_once])) == Share { part: 10, whole: 101 }
   expect of_trial(trial_of([])) is none
 }

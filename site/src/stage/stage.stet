@@ -1,5 +1,6 @@
 // The designer's own run, between a fast one and a slow one.
 import icons { Icon }
+import ../folding
 import ../marks { ProblemIcon }
 import ../rules/run { Run }
 import ../state/document
@@ -19,6 +20,8 @@ pub view Stage() {
 }
 
 view Version(id: HtmlName, title: Str, run: Run) {
+  var is_unfolded = false
+
   <div class="version" id={id}>
     <h2>"{title} " <small>"settles at {words.ms(run.played.settles_at())}"</small></h2>
     <Kiosk run={run} time={playback.time} shows_selection={id == "own"}/>
@@ -30,7 +33,7 @@ view Version(id: HtmlName, title: Str, run: Run) {
         </p>
       }
       <ul>
-        for i, found in run.findings key i {
+        for i, found in folding.shown(run.findings, @is_unfolded) key i {
           <li class.shift={found.problem.is_shift()}>
             <button class="plain" on.click={playback.seek(found.moment())}>
               <ProblemIcon problem={found.problem}/>
@@ -40,6 +43,7 @@ view Version(id: HtmlName, title: Str, run: Run) {
         }
         if run.findings.is_empty() { <li class="steady"><Icon name={icons.check}/>"Steady"</li> }
       </ul>
+      <folding.Unfold findings={run.findings} is_unfolded={edit @is_unfolded}/>
     </div>
   </div>
 }

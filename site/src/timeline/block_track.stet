@@ -8,6 +8,8 @@ import ./handle { Handle }
 import ./wires { Joints }
 
 pub view BlockTrack(lane: Lane) {
+  live flagged = runs.own.findings.filter(found => found.problem.block() == lane.block.id)
+
   <div class="track" data-lane={lane.block.id}>
     for spell in lane.schedule.spells() {
       <i
@@ -17,8 +19,7 @@ pub view BlockTrack(lane: Lane) {
         style.--until={spell.until else runs.scale.span}
       ></i>
     }
-    for i, found in runs.own.findings key i {
-      if found.problem.block() != lane.block.id { continue }
+    for i, found in @flagged key i {
       <i
         class="stretch flag"
         class.shift={found.problem.is_shift()}

@@ -1,0 +1,1 @@
+.unfold { font-size: 0.75rem }
