@@ -2,6 +2,7 @@
 import ./design { Checks, Ms, TapRange, max_blocks }
 import ./frames { Frame }
 import ./replay { Lane }
+import ./sight
 
 // Taps in a row that all hit the same block, or nothing. `hit` is a position among the lanes.
 pub data Miss { earliest: Ms, latest: Ms, hit: Size? }
@@ -17,8 +18,24 @@ pub data Count { key button: Size, taps: Int, missed: Int, hits: List<Int> }
 pub const nothing = max_blocks
 
 pub fn Tally.count(self) -> Count {
+  claim result.button == @button and result.taps == @tried.latest - @tried.earliest + 1
+  claim result.missed == @misses.sum(miss => miss.latest - miss.earliest + 1)
+  claim result.hits.is_empty() == @misses.is_empty()
+  claim every position, taps in result.hits {
+    taps == @misses
+      .filter(miss => (miss.hit else nothing) == position)
+      .sum(miss => miss.latest - miss.earliest + 1)
+  }
+
   var hits = List.filled(if @misses.is_empty() { 0 } else { nothing + 1 }, 0)
-  for miss in @misses {
+  for i, miss in @misses {
+    invariant hits.size == if @misses.is_empty() { 0 } else { nothing + 1 }
+    invariant every position, taps in hits {
+      taps == @misses[..i]
+        .filter(it => (it.hit else nothing) == position)
+        .sum(it => it.latest - it.earliest + 1)
+    }
+
     hits[miss.hit else nothing] += miss.latest - miss.earliest + 1
   }
 
@@ -41,12 +58,23 @@ pub fn Tally.stretches(self) -> List<TapRange> {
 
 // There's a tally for each button that's set to be tapped, and appears.
 pub fn all(lanes: [Lane], checks: Checks) -> List<Tally> {
+  claim every tally in result { sight.is_true_tally(lanes, checks, tally) }
+  claim every button, lane in lanes {
+    if sight.is_tapped(lane) {
+      any tally in result { tally.button == button }
+    }
+  }
+
+  claim result.all_distinct(tally => tally.button)
+
   film = frames.all(lanes)
   var tallies = List<Tally>()
   for button, lane in lanes {
+    invariant tallies.all_distinct(it => it.button) and every it in tallies { it.button < button }
+
     appears = lane.schedule.content_at else continue
     tried = lane.block.taps_tried() else continue
-    misses = sweep(film, button, lane.block.height, appears, tried, checks)
+    misses = sweep(film, lanes, button, appears, tried, checks)
     tallies.push(Tally { button, tried, misses })
   }
 
@@ -56,21 +84,57 @@ pub fn all(lanes: [Lane], checks: Checks) -> List<Tally> {
 // Taps land alike until either their aim or their touch comes in another frame.
 fn sweep(
   film: [Frame],
+  lanes: [Lane],
   button: Size,
-  height: Int,
   appears: Int,
   tried: TapRange,
   checks: Checks,
 ) -> List<Miss> {
+  proved require frames.is_film(film, lanes)
+    and button < lanes.size
+    and lanes[button].schedule.content_at == appears
+  require appears >= 0
+  claim appears + tried.latest <= Int.max_value()
+  claim sight.are_all_misses(lanes, checks, button, tried.earliest, tried.latest, result)
+
+  height = lanes[button].block.height
   var misses = List<Miss>(), earliest: Int = tried.earliest, aim = 0, touch = 0
   while earliest <= tried.latest {
+    invariant tried.earliest <= earliest <= tried.latest + 1
+    invariant sight.are_all_misses(lanes, checks, button, tried.earliest, earliest - 1, misses)
+    invariant appears + earliest - 1 <= Int.max_value() or earliest == tried.earliest
+    invariant aim >= 0 and touch >= 0
+    invariant if aim < film.size {
+      film[aim].from <= max(appears, appears + earliest - checks.aim)
+    }
+
+    invariant if touch < film.size { film[touch].from <= appears + earliest }
+
     at = appears + earliest
-    while film[aim].until <= max(appears, at - checks.aim) { aim += 1 }
-    while film[touch].until <= at { touch += 1 }
+    while film[aim].until <= max(appears, at - checks.aim) {
+      invariant aim >= 0 and if aim < film.size { film[aim].from <= max(appears, at - checks.aim) }
+
+      aim += 1
+    }
+
+    while film[touch].until <= at {
+      invariant touch >= 0 and if touch < film.size { film[touch].from <= at }
+
+      touch += 1
+    }
 
     until = min(film[aim].until + checks.aim, film[touch].until)
     latest = min(tried.latest, until - 1 - appears)
     hit = film[touch].find(film[aim].slots[button].top + height / 2)
+    prove every after in earliest..=latest {
+      every index in 0..lanes.size {
+        (hit == index) == sight.lands_on(lanes, checks, button, after, index)
+      }
+    } by {
+      prove frames.shows(film[aim].slots, lanes, appears + after - min(after, checks.aim))
+      prove frames.shows(film[touch].slots, lanes, appears + after)
+    }
+
     if hit != button { misses.push(Miss { earliest, latest, hit }) }
 
     earliest = latest + 1

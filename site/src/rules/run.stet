@@ -22,6 +22,8 @@ pub fn Run.new(design: Design, delays: [Ms]) -> Run {
   claim sight.is_true_report(result.played.lanes, design.checks, result.findings)
   claim result.taps == taps.all(result.played.lanes, design.checks)
 
+  claim result.tallies == misses.all(result.played.lanes, design.checks)
+
   // The harm is a tap that misses its button in a run that's called steady.
   claim every tap in result.taps {
     tap.hit == tap.button or is_shifted(design.blocks[tap.button].id, result.findings)

@@ -1,8 +1,9 @@
 // What a passenger sees and does, given what each block shows. The layout, the taps and the
 // findings are proved against this. It has its own copy of the sizes in README.md, and must not
 // call their code.
-import ./design { Block, Checks }
+import ./design { Block, Checks, Ms }
 import ./findings { Finding }
+import ./misses { Miss, Tally }
 import ./replay { Lane }
 import ./schedule { Phase }
 import ./taps { Tap }
@@ -68,6 +69,64 @@ pub spec fn is_just_before_tap(lane: Lane, checks: Checks, time: Int) -> Bool {
   any after: Int { is_tried(lane, after) and catches(lane, checks, time, after) }
 }
 
+// Whether a tap this long after the button appears lands on the block at `index`. It aims and lands
+// as your tap does.
+pub spec fn lands_on(lanes: [Lane], checks: Checks, button: Int, after: Int, index: Int) -> Bool {
+  opaque
+
+  require 0 <= button < lanes.size and 0 <= index < lanes.size and after >= 0
+
+  appears = lanes[button].schedule.content_at else return false
+  at = appears + after
+  if at > Int.max_value() { return false }
+  y = top(lanes, button, at - min(after, checks.aim)) + lanes[button].block.height / 2
+  covers(lanes, index, y, at)
+}
+
+// Each of its taps hits what it says, which isn't the button.
+pub spec fn is_true_miss(lanes: [Lane], checks: Checks, button: Int, miss: Miss) -> Bool {
+  require 0 <= button < lanes.size
+
+  miss.hit != button
+    and (if miss.hit is some(index) { index < lanes.size })
+    and every after in miss.earliest..=miss.latest {
+      every index in 0..lanes.size {
+        (miss.hit == index) == lands_on(lanes, checks, button, after, index)
+      }
+    }
+}
+
+// Each tap from `first` to `last` that doesn't land on the button is among these, once.
+pub spec fn are_all_misses(
+  lanes: [Lane],
+  checks: Checks,
+  button: Int,
+  first: Ms,
+  last: Int,
+  all: [Miss],
+) -> Bool {
+  require 0 <= button < lanes.size
+
+  (every miss in all {
+    first <= miss.earliest <= miss.latest <= last and is_true_miss(lanes, checks, button, miss)
+  })
+    and (every i in 1..all.size { all[i - 1].latest < all[i].earliest })
+    and every after in first..=last {
+      lands_on(lanes, checks, button, after, button)
+        or any miss in all { miss.earliest <= after <= miss.latest }
+    }
+}
+
+pub spec fn is_true_tally(lanes: [Lane], checks: Checks, tally: Tally) -> Bool {
+  (first, last) = (tally.tried.earliest, tally.tried.latest)
+  tally.button < lanes.size
+    and (every after: Int {
+      is_tried(lanes[tally.button], after) == (first <= after <= last)
+    })
+    and (lanes[tally.button].schedule.content_at else 0) + last <= Int.max_value()
+    and are_all_misses(lanes, checks, tally.button, first, last, tally.misses)
+}
+
 // How far a block moves down the screen at this moment.
 pub spec fn movement(lanes: [Lane], index: Int, time: Int) -> Int {
   require 0 <= index < lanes.size and time > Int.min_value()
@@ -85,7 +144,7 @@ pub spec fn push(lane: Lane, move: Finding) -> Int {
 }
 
 // The button does move that far at that moment. The block that's blamed is above it, and takes it
-// that way just then, as far as any other does.
+// that way just then, as far as any other does and further than any that's higher.
 pub spec fn is_move(lanes: [Lane], button: Int, found: Finding) -> Bool {
   opaque
 
@@ -94,11 +153,17 @@ pub spec fn is_move(lanes: [Lane], button: Int, found: Finding) -> Bool {
   found.from > Int.min_value()
     and found.distance == movement(lanes, button, found.from)
     and found.distance != 0
-    and any pusher in lanes[..button] {
-      found.problem == :shift(lanes[button].block.id, pusher.block.id)
-        and push(pusher, found) > 0
-        and every other in lanes[..button] { push(other, found) <= push(pusher, found) }
-    }
+    and any pusher in 0..button { is_blamed(lanes, button, pusher, found) }
+}
+
+pub spec fn is_blamed(lanes: [Lane], button: Int, pusher: Int, found: Finding) -> Bool {
+  require 0 <= pusher < button < lanes.size and found.from > Int.min_value()
+
+  most = push(lanes[pusher], found)
+  found.problem == :shift(lanes[button].block.id, lanes[pusher].block.id)
+    and most > 0
+    and (every other in 0..button { push(lanes[other], found) <= most })
+    and every higher in 0..pusher { push(lanes[higher], found) < most }
 }
 
 pub spec fn is_true_shift(lanes: [Lane], checks: Checks, found: Finding) -> Bool {

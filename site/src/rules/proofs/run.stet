@@ -5,12 +5,19 @@ proof fn miss_is_reported(lanes: [Lane], checks: Checks, tap: Tap, all: [Finding
   require sight.is_true_tap(lanes, checks, tap) and sight.has_every_shift(lanes, checks, all)
   claim tap.hit == tap.button or is_shifted(lanes[tap.button].block.id, all)
 
+  spec yours = lanes[tap.button].block.tap_after else 0
+  prove sight.is_tried(lanes[tap.button], yours)
+  prove every time in tap.aimed_at + 1..=tap.at {
+    sight.catches(lanes[tap.button], checks, time, yours)
+      and sight.is_just_before_tap(lanes[tap.button], checks, time)
+  }
+
   if not is_shifted(lanes[tap.button].block.id, all) {
     holds_still(lanes, tap.button, tap.aimed_at, tap.at)
   }
 }
 
-proof fn holds_still(lanes: [Lane], index: Size, from: Int, until: Int) {
+pub proof fn holds_still(lanes: [Lane], index: Size, from: Int, until: Int) {
   require index < lanes.size and Int.min_value() <= from <= until <= Int.max_value()
   require every time in from + 1..=until { sight.movement(lanes, index, time) == 0 }
   claim sight.top(lanes, index, from) == sight.top(lanes, index, until)

@@ -1,0 +1,196 @@
+// Why a steady run is never missed, and why a wider range finds all that a narrower one does.
+part of ranges
+
+proof fn still_buttons_are_hit(lanes: [Lane], checks: Checks, tallies: [Tally]) {
+  require sight.has_every_shift(lanes, checks, [])
+  require every tally in tallies { sight.is_true_tally(lanes, checks, tally) }
+  require every button, lane in lanes {
+    if sight.is_tapped(lane) {
+      any tally in tallies { tally.button == button }
+    }
+  }
+
+  claim all_taps_land(lanes, checks)
+
+  prove every button, lane in lanes {
+    every after: Ms {
+      if sight.is_tried(lane, after) { sight.lands_on(lanes, checks, button, after, button) }
+    }
+  } by {
+    if sight.is_tried(lane, after) { still_button_is_hit(lanes, checks, button, after) }
+  }
+}
+
+proof fn still_button_is_hit(lanes: [Lane], checks: Checks, button: Size, after: Ms) {
+  require button < lanes.size and sight.is_tried(lanes[button], after)
+  require sight.has_every_shift(lanes, checks, [])
+  require (lanes[button].schedule.content_at else 0) + after <= Int.max_value()
+  claim sight.lands_on(lanes, checks, button, after, button)
+
+  spec at = (lanes[button].schedule.content_at else 0) + after
+  spec aimed_at = at - min(after, checks.aim)
+  prove every time in aimed_at + 1..=at {
+    sight.catches(lanes[button], checks, time, after)
+      and sight.is_just_before_tap(lanes[button], checks, time)
+  }
+
+  run.holds_still(lanes, button, aimed_at, at)
+}
+
+spec fn are_alike(narrow: [Lane], wide: [Lane]) -> Bool {
+  narrow.size == wide.size and every i, lane in narrow {
+    widens(lane.block, wide[i].block)
+      and lane.wait == wide[i].wait
+      and lane.schedule == wide[i].schedule
+  }
+}
+
+proof fn plays_alike(narrow: Design, wide: Design, delays: [Ms]) {
+  require is_widening(narrow, wide) and delays.size == narrow.requests.size
+  claim if replay.play(narrow, delays) returns before and replay.play(wide, delays) returns after {
+    are_alike(before.lanes, after.lanes)
+  }
+}
+
+proof fn findings_stay(
+  narrow: [Lane],
+  wide: [Lane],
+  checks: Checks,
+  before: [Finding],
+  after: [Finding],
+) {
+  require are_alike(narrow, wide)
+  require sight.is_true_report(narrow, checks, before) and sight.is_true_report(wide, checks, after)
+  claim hides_nothing(before, after)
+
+  prove every old_one in before {
+    any new_one in after {
+      new_one.problem == old_one.problem and new_one.from == old_one.from
+    }
+  } by {
+    if old_one.problem is :shift(_, _) {
+      shift_stays(narrow, wide, checks, old_one, after)
+    } else {
+      flicker_stays(narrow, wide, checks, old_one, after)
+    }
+  }
+}
+
+proof fn flicker_stays(
+  narrow: [Lane],
+  wide: [Lane],
+  checks: Checks,
+  found: Finding,
+  after: [Finding],
+) {
+  require are_alike(narrow, wide) and sight.is_true_flicker(narrow, checks, found)
+  require sight.has_every_flicker(wide, :placeholder, checks, after)
+  require sight.has_every_flicker(wide, :error, checks, after)
+  claim any it in after { it.problem == found.problem and it.from == found.from }
+
+  prove sight.is_true_flicker(wide, checks, found)
+}
+
+proof fn shift_stays(
+  narrow: [Lane],
+  wide: [Lane],
+  checks: Checks,
+  found: Finding,
+  after: [Finding],
+) {
+  require are_alike(narrow, wide) and sight.is_true_shift(narrow, checks, found)
+  require sight.has_every_shift(wide, checks, after)
+  claim any it in after { it.problem == found.problem and it.from == found.from }
+
+  prove every button, lane in narrow {
+    if sight.is_move(narrow, button, found) and sight.is_just_before_tap(lane, checks, found.from) {
+      any it in after { it.problem == found.problem and it.from == found.from }
+    }
+  } by {
+    if sight.is_move(narrow, button, found) and sight.is_just_before_tap(lane, checks, found.from) {
+      moves_alike(narrow, wide, button, found)
+      prove sight.is_just_before_tap(wide[button], checks, found.from)
+      prove any it in after { it.from == found.from and sight.is_move(wide, button, it) }
+      prove every it in after {
+        if it.from == found.from and sight.is_move(wide, button, it) { it.problem == found.problem }
+      } by {
+        if it.from == found.from and sight.is_move(wide, button, it) {
+          one_is_blamed(wide, button, found, it)
+        }
+      }
+    }
+  }
+}
+
+proof fn moves_alike(narrow: [Lane], wide: [Lane], button: Size, found: Finding) {
+  require are_alike(narrow, wide) and button < narrow.size and sight.is_move(narrow, button, found)
+  claim sight.is_move(wide, button, found)
+
+  prove every i in 0..narrow.size { sight.push(narrow[i], found) == sight.push(wide[i], found) }
+
+  tops_agree(narrow, wide, button, found.from)
+  tops_agree(narrow, wide, button, found.from - 1)
+  prove every pusher in 0..button {
+    sight.is_blamed(narrow, button, pusher, found) == sight.is_blamed(wide, button, pusher, found)
+  }
+}
+
+proof fn tops_agree(narrow: [Lane], wide: [Lane], index: Size, time: Int) {
+  require are_alike(narrow, wide)
+    and index < narrow.size
+    and Int.min_value() <= time <= Int.max_value()
+  claim sight.top(narrow, index, time) == sight.top(wide, index, time)
+  decreases index
+
+  if index > 0 { tops_agree(narrow, wide, index - 1, time) }
+}
+
+proof fn one_is_blamed(lanes: [Lane], button: Size, a: Finding, b: Finding) {
+  require button < lanes.size and a.from == b.from
+  require sight.is_move(lanes, button, a) and sight.is_move(lanes, button, b)
+  claim a.problem == b.problem
+
+  prove every lane in lanes { sight.push(lane, a) == sight.push(lane, b) }
+}
+
+proof fn trial_is_no_better(narrow: Design, wide: Design, delays: [Ms]) {
+  require is_widening(narrow, wide) and delays.size == narrow.requests.size
+  claim if replay.play(narrow, delays) returns before and replay.play(wide, delays) returns after {
+    before.lasting_errors() == after.lasting_errors()
+  }
+
+  claim if replay.play(narrow, delays) returns before
+      and replay.play(wide, delays) returns after
+      and findings.find(before, narrow.checks) returns few
+      and findings.find(after, wide.checks) returns many {
+    few.is_empty() or not many.is_empty()
+  }
+
+  if replay.play(narrow, delays) returns before and replay.play(wide, delays) returns after {
+    plays_alike(narrow, wide, delays)
+    fail_alike(before.lanes, after.lanes)
+    if findings.find(before, narrow.checks) returns few
+        and findings.find(after, wide.checks) returns many {
+      findings_stay(before.lanes, after.lanes, narrow.checks, few, many)
+    }
+  }
+}
+
+proof fn fail_alike(narrow: [Lane], wide: [Lane]) {
+  require are_alike(narrow, wide)
+  claim narrow.filter(lane => lane.wait is :failed(_)).map(lane => lane.block.id)
+    == wide.filter(lane => lane.wait is :failed(_)).map(lane => lane.block.id)
+  decreases narrow.size
+
+  if narrow.size > 0 { fail_alike(narrow[..narrow.size - 1], wide[..wide.size - 1]) }
+}
+
+proof fn errors_count_alike(before: [Trial], after: [Trial]) {
+  require before.size == after.size and every i, trial in before { trial.errors == after[i].errors }
+  claim before.count(trial => trial.errors.size > 0) == after.count(trial => trial.errors.size > 0)
+  decreases before.size
+
+  if before.size > 0 {
+    errors_count_alike(before[..before.size - 1], after[..after.size - 1])
+  }
+}
