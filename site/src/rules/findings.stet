@@ -44,6 +44,7 @@ pub fn find(played: Replay, checks: Checks) -> List<Finding> {
   var flickers = played.lanes.filter_map(lane => find_blink(lane, checks))
   flickers.append(played.lanes.filter_map(lane => find_error_flash(lane, checks)))
 
+  // A flicker begins at a turning point, as a move does, so going through those needs no sort.
   var found = List<Finding>()
   times = turning_points(played.lanes)
   prove every flicker in flickers {
@@ -186,7 +187,6 @@ fn find_shifts(lanes: [Lane], checks: Checks, time: Int) -> List<Finding> {
       pusher = if distance > 0 { grows_most } else { shrinks_most }
       if find_shift(lane, checks, time, distance, lanes[pusher].block.id) is some(shift) {
         prove sight.is_blamed(lanes, button, pusher, shift)
-        prove sight.is_move(lanes, button, shift)
         found.push(shift)
       }
     }

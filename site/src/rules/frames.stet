@@ -60,7 +60,6 @@ pub fn all(lanes: [Lane]) -> List<Frame> {
     next = next_change(lanes, from)
     frame = Frame { from, until: next else (from + max_ms + 1), slots: lay_out(lanes, from) }
     prove every time in frame.from..frame.until { shows(frame.slots, lanes, time) } by {
-      prove every lane in lanes { lane.phase_at(time) == lane.phase_at(from) }
       prove every i in 0..lanes.size { sight.top(lanes, i, time) == sight.top(lanes, i, from) }
     }
 
@@ -91,8 +90,6 @@ fn lay_out(lanes: [Lane], time: Int) -> List<Slot> {
   var slots = List<Slot>(), top = layout.margin
   for i, lane in lanes {
     invariant slots.size == i and top == 16 + lanes[..i].sum(it => sight.room(it, time))
-    invariant every k, slot in slots { slot.top == sight.top(lanes, k, time) }
-    invariant are_stacked(slots) and every slot in slots { slot.bottom <= top }
 
     phase = lane.phase_at(time)
     height = layout.height_in(lane.block, phase)

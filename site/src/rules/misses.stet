@@ -103,12 +103,6 @@ fn sweep(
     invariant tried.earliest <= earliest <= tried.latest + 1
     invariant sight.are_all_misses(lanes, checks, button, tried.earliest, earliest - 1, misses)
     invariant appears + earliest - 1 <= Int.max_value() or earliest == tried.earliest
-    invariant aim >= 0 and touch >= 0
-    invariant if aim < film.size {
-      film[aim].from <= max(appears, appears + earliest - checks.aim)
-    }
-
-    invariant if touch < film.size { film[touch].from <= appears + earliest }
 
     at = appears + earliest
     while film[aim].until <= max(appears, at - checks.aim) {

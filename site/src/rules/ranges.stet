@@ -114,15 +114,12 @@ pub proof fn widening_clears_no_screen(
   }
 
   if batch.try_all(narrow, seed) returns before and batch.try_all(wide, seed) returns after {
-    prove every i in 0..batch.size { before[i].delays == after[i].delays }
     prove every i in 0..batch.size {
       (before[i].findings.is_empty() or not after[i].findings.is_empty())
         and before[i].errors == after[i].errors
     } by {
       trial_is_no_better(narrow, wide, before[i].delays)
     }
-
-    errors_count_alike(before, after)
   }
 }
 

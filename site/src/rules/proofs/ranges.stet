@@ -29,10 +29,6 @@ proof fn still_button_is_hit(lanes: [Lane], checks: Checks, button: Size, after:
 
   spec at = (lanes[button].schedule.content_at else 0) + after
   spec aimed_at = at - min(after, checks.aim)
-  prove every time in aimed_at + 1..=at {
-    sight.catches(lanes[button], checks, time, after)
-      and sight.is_just_before_tap(lanes[button], checks, time)
-  }
 
   run.holds_still(lanes, button, aimed_at, at)
 }
@@ -111,13 +107,6 @@ proof fn shift_stays(
       moves_alike(narrow, wide, button, found)
       prove sight.is_just_before_tap(wide[button], checks, found.from)
       prove any it in after { it.from == found.from and sight.is_move(wide, button, it) }
-      prove every it in after {
-        if it.from == found.from and sight.is_move(wide, button, it) { it.problem == found.problem }
-      } by {
-        if it.from == found.from and sight.is_move(wide, button, it) {
-          one_is_blamed(wide, button, found, it)
-        }
-      }
     }
   }
 }
@@ -128,8 +117,9 @@ proof fn moves_alike(narrow: [Lane], wide: [Lane], button: Size, found: Finding)
 
   prove every i in 0..narrow.size { sight.push(narrow[i], found) == sight.push(wide[i], found) }
 
-  tops_agree(narrow, wide, button, found.from)
+  // The button is in the same place just before the move, and just after it.
   tops_agree(narrow, wide, button, found.from - 1)
+  tops_agree(narrow, wide, button, found.from)
   prove every pusher in 0..button {
     sight.is_blamed(narrow, button, pusher, found) == sight.is_blamed(wide, button, pusher, found)
   }
@@ -143,14 +133,6 @@ proof fn tops_agree(narrow: [Lane], wide: [Lane], index: Size, time: Int) {
   decreases index
 
   if index > 0 { tops_agree(narrow, wide, index - 1, time) }
-}
-
-proof fn one_is_blamed(lanes: [Lane], button: Size, a: Finding, b: Finding) {
-  require button < lanes.size and a.from == b.from
-  require sight.is_move(lanes, button, a) and sight.is_move(lanes, button, b)
-  claim a.problem == b.problem
-
-  prove every lane in lanes { sight.push(lane, a) == sight.push(lane, b) }
 }
 
 proof fn trial_is_no_better(narrow: Design, wide: Design, delays: [Ms]) {
@@ -183,14 +165,4 @@ proof fn fail_alike(narrow: [Lane], wide: [Lane]) {
   decreases narrow.size
 
   if narrow.size > 0 { fail_alike(narrow[..narrow.size - 1], wide[..wide.size - 1]) }
-}
-
-proof fn errors_count_alike(before: [Trial], after: [Trial]) {
-  require before.size == after.size and every i, trial in before { trial.errors == after[i].errors }
-  claim before.count(trial => trial.errors.size > 0) == after.count(trial => trial.errors.size > 0)
-  decreases before.size
-
-  if before.size > 0 {
-    errors_count_alike(before[..before.size - 1], after[..after.size - 1])
-  }
 }

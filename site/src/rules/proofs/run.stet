@@ -7,10 +7,6 @@ proof fn miss_is_reported(lanes: [Lane], checks: Checks, tap: Tap, all: [Finding
 
   spec yours = lanes[tap.button].block.tap_after else 0
   prove sight.is_tried(lanes[tap.button], yours)
-  prove every time in tap.aimed_at + 1..=tap.at {
-    sight.catches(lanes[tap.button], checks, time, yours)
-      and sight.is_just_before_tap(lanes[tap.button], checks, time)
-  }
 
   if not is_shifted(lanes[tap.button].block.id, all) {
     holds_still(lanes, tap.button, tap.aimed_at, tap.at)
