@@ -9,6 +9,7 @@ been tried only in Chromium.
 
     stet run --watch    # serves it, and prints its address
     stet test           # runs the tests, some of them in Chromium
+    stet test --scripts # also times edits of the largest screens
     stet prove          # proves the claims
     stet release        # writes the site to site/dist
 
@@ -18,9 +19,9 @@ been tried only in Chromium.
    Click a name to give it a placeholder, with an appearance delay and a minimum time.
 2. **Draw the requests.** Drag along the empty track, and then click the hollow dots to choose the
    blocks that wait. A request can follow another that's above it.
-3. **Drag a response,** or a timeout, a bar or a tap. The middle kiosk follows, and replays when you
-   let go, between a fast version and a slow one. The arrow keys move them too, and Escape cancels.
-   A timeout that's beyond the end of the timeline is drawn faintly at that end.
+3. **Drag a response,** or a timeout, a bar, a tap or an end of its range. The middle kiosk follows,
+   and replays when you let go, between a fast version and a slow one. The arrow keys move them too,
+   and Escape cancels. One that's beyond the end of the timeline is drawn faintly at that end.
 4. **Clear the batch.** After every edit, 200 sets of made-up delays are tried, and those that go
    wrong are listed. Click one to replay it, or take the fix beside a problem. The screen is cleared
    once the batch and all three kiosks are steady, and few enough runs end in an error.
@@ -44,7 +45,7 @@ screens don't. Turning off a button's tap removes its range.
 - A tap *misses* if it doesn't land on its own button. The batch gives the share of each button's
   taps that miss, and splits it by what they hit, commonest first. Ties go from the top down, with
   nothing last. A run in which a button never appears has none of its taps.
-- A run with a miss has a tile of its own kind. Each listed run gives its share of misses over all
+- A run with a miss has a round tile. Each listed run gives its share of misses over all
   its buttons' taps, and a click on "Misses" puts the worst first, with ties by run number.
 - Shares are rounded to one decimal place, halves up. One that only rounds to zero is "under 0.1%".
 - Replaying a run sets your tap on each button that has a range to the earliest that misses, or
@@ -55,7 +56,7 @@ screens don't. Turning off a button's tap removes its range.
 
 ### Saving
 
-The screen is saved in the browser, and Export and Open keep it in a file. Replaying a run is an
+The screen is saved in the browser, and Export and Open keep it in a file. Replaying a run is one
 edit, which gives your run its delays. The last 1,000 edits can be undone until the page is reloaded
 or another tab changes the screen. Press `?` for the shortcuts.
 
@@ -88,12 +89,16 @@ works out when things are due from the design and the delays alone.
 Of **what's found in a run**, against [sight.stet](site/src/rules/sight.stet), which has its own copy
 of the layout.
 
-- Every move of a button between the aim and the tap is listed, with its moment and distance. The
-  block that's blamed is above the button, and took it that way as far as any other did.
+- Every move of a button that catches your tap, or any tap of its range, is listed with its moment
+  and distance, and with just the taps of the range that it catches. The block that's blamed is
+  above the button, took it that way as far as any other did, and is the highest of those that tie.
 - Every placeholder or error that shows for less than the limit is listed. The list has only these
   and the moves, in order of time.
-- Each button that's set to be tapped, and appears, gets one tap. It lands where the button's middle
+- Each button that's set to be tapped, and appears, gets your tap. It lands where the button's middle
   was at the aim, on whatever shows there by then. If it misses, a move of that button is listed.
+- The taps of a range aim and land in the same way. Just those that don't land on the button are
+  its misses, each once, with what it hits, and a run's counts are of those. A share is rounded
+  halves up. Adding up the counts of several runs or buttons, and their order, are only tested.
 - Each block has the place and height that are described below, and fits on the kiosk. It never
   moves if all those above it keep their space.
 - The stretches that are worked out for a block's track agree with the replay at every moment.
@@ -101,6 +106,15 @@ of the layout.
   fastest and slowest times.
 - After a fix, no response times bring that problem back. Another block may still move the button,
   or another request flash the error, and that's listed as a problem of its own.
+
+Of **ranges,** in [ranges.stet](site/src/rules/ranges.stet).
+
+- In a run that has no problem, on a kiosk or in a batch, every tap in every range lands on its
+  button.
+- Turning on or widening a range leaves every problem of every run listed, with the same blame. If
+  a batch is cleared with the wider range, it's cleared with the narrower one.
+- Without a range, a move is listed just when it comes between your aim and your tap, as it was
+  before there were ranges.
 
 Of **the all-clear,** which [clearance.stet](site/src/rules/clearance.stet) decides.
 
@@ -125,10 +139,10 @@ Of **the list of earlier screens.**
 ### Checked as it runs
 
 Adding, removing and moving parts are proved to keep a design's rules. A change to one part is
-checked on every call instead, and stopped with an error if it would break one. A file or a saved
-screen is checked as it's read, and refused. A file is also refused for an unknown field at any
-depth, or a null in place of a list or a switch, and the message names the field. A refused file
-changes nothing, which is only tested.
+checked on every call instead, and stopped with an error if it would break one, or leave your tap
+outside its range. A file or a saved screen is checked as it's read, and refused. A file is also
+refused for an unknown field at any depth, or a null in place of a list or a switch, and the message
+names the field. A refused file changes nothing, which is only tested.
 
 ### Only tested
 
@@ -136,15 +150,18 @@ The proofs stop at the plain functions in rules/, and are about calls that retur
 of what the page draws, or of which design and moment it passes to them.
 
 - Generated designs, whose ids aren't their positions, are compared with a kiosk that ticks through
-  every millisecond and a film of it that has its own layout. Only they and some examples check that
-  no finding is listed twice, which block is blamed in a tie, which of several late requests an
-  error is blamed on, and when a run ends.
-- Generated designs also check that an edit or a fix changes its own setting and nothing else.
+  every millisecond and a film of it that has its own layout, on which each tap of a range is tried
+  by itself. Only they and some examples check that no finding is listed twice, which of several
+  late requests an error is blamed on, when a run ends, and how misses are joined on a track.
+- Generated designs also check that an edit or a fix changes its own setting and nothing else, how
+  a range's ends carry your tap along, and where replaying a run puts it.
 - A drawn series of edits, New, Open and reloads in two tabs is compared with a model of the list of
   earlier screens. Examples cover full storage.
-- Examples and page tests cover the fast and slow versions, the batch's counts and the spread of its
-  delays, when the page shows the all-clear, saving, undo, files, dragging, the keys, the
-  timeline's ticks and what the page draws.
+- Examples and page tests cover the fast and slow versions, the batch's counts and shares, the
+  spread of its delays, when the page shows the all-clear and which buttons that names, saving,
+  undo, files, dragging, the keys, the timeline's ticks and what the page draws.
+- [test/edit_time.py](test/edit_time.py) checks that an edit of 24 blocks with the widest ranges
+  takes at most three times as long as with none. Its cases take 1.1 to 1.8 times as long.
 
 ## Limits
 
@@ -154,6 +171,9 @@ of what the page draws, or of which design and moment it passes to them.
   spinner that blinks only in the last 200 ms of a 10 s range is missed by about one batch in seven.
 - Your run doesn't widen a request's range. If a response is dragged beyond its slowest time, the
   slow kiosk is the quicker of the two, and the batch tries nothing that late.
+- The slowest edit that's known is only just within three times: changing the time from aim to tap,
+  on a screen that has no problem without its ranges and hundreds of moves in each run with them.
+  That takes about 90 ms in place of 30, which `test/edit_time.py --worst` measures.
 - A screen has at most 24 blocks and 12 requests, and each time is at most 60 seconds.
 
 ## Where the brief was silent
@@ -169,6 +189,14 @@ of what the page draws, or of which design and moment it passes to them.
   pull both ways, keeping one's space can uncover a move the other way, which has its own fix.
 - A tap comes a set time after its button appears, and doesn't end the replay. Nobody aims at a
   button before it's there.
+- A range whose ends meet is only one time, so the all-clear names its button too, and offers to
+  widen it. It doesn't name a button that never appears.
+- Turning a button's tap back on doesn't bring its range back, though Undo does.
+- Runs and hits are ordered by their exact shares. A run that has no taps says so, and comes last.
+- A move that doesn't catch your tap is a narrow mark on the track, and a click on its line goes to
+  the moment of the move. Your tap's handle is colored when it misses, with or without a range.
+- If a run has more than a dozen problems and some come from a range, its list shows the first four
+  until you unfold it.
 - A waiting block takes no room, a spinner or an error up to 72 px, and a skeleton the block's full
   height. One that keeps its space always takes its full height. The kiosk grows to fit its blocks.
 - The first block starts 16 px down, and each that takes room has a gap of 12 px below it.
@@ -187,6 +215,7 @@ panels.
 It uses Stet's look, icons, data table, sortable list and its dragging, panes, undo, MultiSelect,
 menus, dialog, toasts, tooltips, shortcuts and file button. Four parts that might have fitted are
 left out. Tabs would hide the batch, which should be seen changing as you edit. The range slider
-has two thumbs on one scale, where a track's handles can cross and count from a moving start.
+has two thumbs on one scale, where a track's handles can cross and count from a moving start, and
+a range of taps has three that carry each other along.
 Zoomable scales a whole picture and pans on a drag, where the timeline fits itself to its runs.
 The list keys move along one row or column, where the batch's tiles are a grid.
