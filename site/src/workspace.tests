@@ -1,4 +1,5 @@
 import test_tabs { css, open_tab, wait }
+import ./reading { enter, vary }
 
 with test_tabs
 
@@ -66,4 +67,13 @@ test "a resize that keeps the layout leaves an entry unfinished" {
   tab.resize(1194, 834)
   wait(50ms)
   expect tab.is_focused("Name") and tab.value("Name") == "Cab" and tab.is_disabled("Undo")
+}
+
+test "the longest times fit in a range's fields" {
+  tab = open_tab("/")
+  vary(tab, "Continue")
+  enter(tab, "Earliest tap", "60000")
+  for field in ["Earliest tap", "Your tap", "Latest tap"] {
+    expect not tab.overflows_horizontally(css("input[aria-label='{field}']"))
+  }
 }

@@ -14,3 +14,5 @@
 /* That puts the story above the link that covers its row, which still has to get the clicks. */
 .story { pointer-events: none }
 .story :global(button) { pointer-events: auto }
+/* A run may be taller than the list, whose number and share have to be seen beside its first line. */
+.failures :global(td) { vertical-align: top }
