@@ -94,8 +94,9 @@ of the layout.
   above the button, took it that way as far as any other did, and is the highest of those that tie.
 - Every placeholder or error that shows for less than the limit is listed. The list has only these
   and the moves, in order of time.
-- Each button that's set to be tapped, and appears, gets your tap. It lands where the button's middle
-  was at the aim, on whatever shows there by then. If it misses, a move of that button is listed.
+- Each button that's set to be tapped, and appears, gets your tap. It lands where the button's
+  middle was at the aim, on whatever shows there by then. If it misses, a move of that button is
+  listed.
 - The taps of a range aim and land in the same way. Just those that don't land on the button are
   its misses, each once, with what it hits, and a run's counts are of those. A share is rounded
   halves up. Adding up the counts of several runs or buttons, and their order, are only tested.
