@@ -31,6 +31,21 @@ shows its error once the screen has settled. The batch counts those runs, in all
 and puts a cross on their tiles. "What counts" limits their share, which starts at 25%. Each kiosk
 names its blocks that end in an error, but that doesn't withhold the all-clear.
 
+### Blocks that appear together
+
+A block's "Appears with the block above" joins it to whichever block is above it now, and does
+nothing on the top one. Two or more that are joined in a row are a *group*. The switch is off for
+new blocks, the examples and older screens.
+
+- A group's blocks show their content at the same moment, as soon as all of them can. Until then
+  each is still waiting, even if it needs no response, and shows its placeholder at the usual delay.
+- A placeholder that has appeared holds its whole group for its minimum time. Another may appear
+  meanwhile, and hold the group in turn. One whose delay ties with the group's moment doesn't show.
+- A block whose wait times out drops out for that run, and plays as it would alone. The others stop
+  waiting for it at that timeout, even if its placeholder puts off its error, and stay together.
+- The timeline brackets each group, and marks how long the group holds back each block in your run.
+  Its key explains those marks, and a range and its misses.
+
 ### Passengers who vary
 
 A tapped button is tried at one time, *your tap*, unless its "Passengers vary" is on. Then every
