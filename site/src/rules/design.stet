@@ -72,6 +72,8 @@ pub data Block {
   placeholder: Placeholder? = none,
   // Whether it takes its full height even before its content has come.
   keeps_space: Bool = false,
+  // Whether it appears with whichever block is above it, if there is one.
+  joins_above: Bool = false,
   // How long after a button appears the passenger taps it, if they do.
   tap_after: Ms? = none,
   // If passengers vary, all of these taps are tried, and `tap_after` is the one that's played.

@@ -64,3 +64,9 @@ test "a screen from before there was a limit on errors opens with 25%, from a fi
 test "a screen that's saved in the browser still opens if it has an unknown field" {
   expect read_design(json.encode(check_in).replace(`"aim"`, `"colour":1,"aim"`)) == check_in
 }
+
+test "a screen from before there were groups opens with none, from a file or the browser" {
+  text = json.encode(check_in).replace(`,"joins_above":false`, "")
+  expect not text.contains("joins_above")
+  expect read_file(text) == check_in and read_design(text) == check_in
+}

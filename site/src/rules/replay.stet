@@ -1,11 +1,12 @@
 // Plays a design once, under one set of response times.
 import ./design { Block, Design, Id, Ms }
+import ./groups
 import ./network { Exchange }
 import ./outcome { Outcome }
 import ./promises
 import ./schedule { Phase, Schedule }
 
-// One block's part in a replay.
+// One block's part in a replay. `wait` is for its own responses, whatever its group does.
 pub type Lane {
   pub readonly block: Block,
   pub readonly wait: Outcome,
@@ -40,13 +41,25 @@ pub fn play(design: Design, delays: [Ms]) -> Replay {
   claim every lane in result.lanes { network.names_allowed_request(lane.wait, design.requests) }
 
   exchanges = network.exchange_all(design.requests, delays)
-  lanes = design.blocks.map(block => play_block(block, exchanges))
-  Replay { exchanges, lanes }
+  waits = design.blocks.map(block => network.wait_for(block.needs, exchanges))
+  Replay { exchanges, lanes: play_blocks(design.blocks, waits) }
 }
 
-fn play_block(block: Block, exchanges: [Exchange]) -> Lane {
-  wait = network.wait_for(block.needs, exchanges)
-  Lane { block, wait, schedule: Schedule(block.placeholder, wait) }
+fn play_blocks(blocks: [Block], waits: [Outcome]) -> List<Lane> {
+  require blocks.size == waits.size
+
+  var lanes = List<Lane>(), moment = 0
+  for i, block in blocks {
+    if i == 0 or not block.joins_above { moment = groups.band_at(blocks, i).moment(blocks, waits) }
+
+    // A block whose wait times out drops out of its group.
+    wait = waits[i]
+    schedule =
+      Schedule(block.placeholder, if wait is :on_time(_) { :on_time(moment) } else { wait })
+    lanes.push(Lane { block, wait, schedule })
+  }
+
+  lanes
 }
 
 // The moment after which nothing on the screen changes.

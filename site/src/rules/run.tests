@@ -202,6 +202,15 @@ test "so are those of busy screens, where buttons move and taps miss" {
     and missed.count(it => it.latest > it.earliest) > 100
 }
 
+test "so are those of screens with groups" {
+  var rng = random.new(3), found = List<Finding>()
+  for _ in 0..500 {
+    found.extend(expect_as_filmed(samples.grouped(edit rng), Checks { blink: 4, aim: 8 }).findings)
+  }
+
+  expect found.count(it => it.distance != 0) > 50 and found.count(it => it.distance == 0) > 50
+}
+
 test "so are those of a timeout that makes some blocks grow and others shrink" (
   above: [(design.Height, Bool); 3],
 ) {
@@ -212,6 +221,7 @@ test "so are those of a timeout that makes some blocks grow and others shrink" (
     placeholder: none,
     height: 56,
     keeps_space: false,
+    joins_above: false,
     tap_after: 6,
     spread: each(none, (6, 6)),
   }

@@ -22,6 +22,7 @@ pub data BlockSketch {
   placeholder: (design.Style, Tiny, Tiny)?,
   height: design.Height,
   keeps_space: Bool,
+  joins_above: Bool,
   tap_after: Tiny?,
   // How much earlier and later than that the other passengers tap.
   spread: (Tiny, Tiny)?,
@@ -78,6 +79,7 @@ pub fn Sketch.design(self, checks: Checks = Checks {}) -> Design {
         minimum,
       }),
       keeps_space: it.keeps_space,
+      joins_above: it.joins_above,
       tap_after: it.tap_after.map(n => Ms(n)),
       tap_range: if it.tap_after is some(tap) and it.spread is some((earlier, later)) {
         TapRange { earliest: max(0, tap - earlier), latest: tap + later }
@@ -107,6 +109,13 @@ pub fn busy(edit rng: random.Rng) -> Sketch {
   }
 }
 
+// A busy sketch in which most blocks appear with the one above.
+pub fn grouped(edit rng: random.Rng) -> Sketch {
+  var sketch = busy(edit rng)
+  for edit block in sketch.blocks { block.joins_above = rng.below(3) > 0 }
+  sketch
+}
+
 fn busy_request(edit rng: random.Rng) -> RequestSketch {
   RequestSketch {
     id: u8(rng.below(60)),
@@ -126,6 +135,7 @@ fn busy_block(edit rng: random.Rng) -> BlockSketch {
     placeholder: if rng.below(3) > 0 { (style, rng.below(8), rng.below(8)) } else { none },
     height: [40, 57, 72, 73, 156, 170][rng.below(6)],
     keeps_space: rng.below(6) == 0,
+    joins_above: false,
     tap_after: if rng.below(6) > 0 { rng.below(13) } else { none },
     spread: if rng.below(2) == 0 { (rng.below(13), rng.below(13)) } else { none },
   }
