@@ -47,7 +47,7 @@ pub view Help() {
         <ol>
           <li>
             <b>"Lay out the blocks. "</b>
-            "Add them under the timeline, and drag their grips to reorder them. Click a name to give it a placeholder."
+            "Add them under the timeline, and drag their grips to reorder them. Click a name to give it a placeholder, or to have it appear with the block above."
           </li>
           <li>
             <b>"Draw the requests. "</b>

@@ -63,6 +63,12 @@ pub fn vary(tab: BrowserTab, button: Str) {
   tab.click("Passengers vary")
 }
 
+// Flips a block's "Appears with the block above".
+pub fn join(tab: BrowserTab, block: Str) {
+  tab.click("Edit {block}")
+  tab.click("Appears with the block above")
+}
+
 // The earliest tap, your tap and the latest, as the inspector has them.
 pub fn tap_times(tab: BrowserTab) -> Text {
   "{tab.value("Earliest tap")} {tab.value("Your tap")} {tab.value("Latest tap")}"

@@ -3,6 +3,7 @@ import text_search
 import widgets/combobox
 import ../marks { KindIcon }
 import ../rules/design { Block, Id, Placeholder, Style, max_height, min_height }
+import ../rules/groups
 import ../rules/tapping
 import ../state/document
 import ./controls { NameField, RemoveButton, SideBySide, Switch, TimeField }
@@ -20,6 +21,14 @@ pub view BlockForm(block: Block) {
     <RemoveButton part={:block(block.id)} name={block.name}/>
   </header>
   <Needs block={block}/>
+  <Switch
+    label="Appears with the block above"
+    is_on={block.joins_above}
+    on.flip={change(block.id, it => it.joins_above = value)}
+  />
+  if block.joins_above and document.design.blocks.first()?.id == block.id {
+    <small class="muted">"This does nothing while it's the top block."</small>
+  }
   <PlaceholderFields block={block}/>
   <Switch
     label="Keep its space while it waits"
@@ -48,14 +57,19 @@ fn option_for(request: Id) -> combobox.Option {
 view Needs(block: Block) {
   var typed = ""
   live matches = document.design.requests.filter(it => text_search.contains(it.name, @typed))
+  live hint = if not block.needs.is_empty() {
+    "Add a request"
+  } else if groups.members(document.design.blocks, block.id).is_empty() {
+    "Nothing, so it shows at once"
+  } else {
+    "Nothing but its group"
+  }
 
   <div class="stack" style.--gap="5px">
     <label for="needs">"Waits for"</label>
     <combobox.MultiSelect
       id="needs"
-      placeholder={
-        if block.needs.is_empty() { "Nothing, so it shows at once" } else { "Add a request" }
-      }
+      placeholder={@hint}
       no_options="No other requests"
       chosen={block.needs.map(id => option_for(id))}
       options={@matches.map(it => option_for(it.id))}

@@ -1,12 +1,10 @@
 // Finds the blocks that appear together, and when they do.
-import ./design { Block }
+import ./design { Block, Id }
 import ./outcome { Outcome }
 
 // The blocks at the positions from `first` to just before `end`. One that's in no group has a band
 // to itself.
 pub data Band { first: Size, end: Size }
-
-pub fn Band.is_group(self) -> Bool { @end - @first > 1 }
 
 // The band of the block at this position.
 pub fn band_at(blocks: [Block], index: Size) -> Band {
@@ -16,6 +14,12 @@ pub fn band_at(blocks: [Block], index: Size) -> Band {
   while first > 0 and blocks[first].joins_above { first -= 1 }
   while end < blocks.size and blocks[end].joins_above { end += 1 }
   Band { first, end }
+}
+
+// The blocks of this block's group, from the top down. It's empty if the block is in no group.
+pub fn members(blocks: [Block], id: Id) -> [Block] {
+  band = band_at(blocks, blocks.find_where(block => block.id == id) else return [])
+  if band.end - band.first > 1 { blocks[band.first..band.end] } else { [] }
 }
 
 // The first moment at which all of a band's blocks can show their content, leaving out any whose
