@@ -18,6 +18,12 @@ pub type Lane {
 
 pub fn Lane.phase_at(self, time: Int) -> Phase { @schedule.phase_at(time) }
 
+// If its group holds its content back, when that would have come alone, and when it does.
+pub fn Lane.held_back(self) -> (Int, Int)? {
+  (alone, joined) = (try Schedule(@block.placeholder, @wait).content_at, try @schedule.content_at)
+  if alone < joined { (alone, joined) } else { none }
+}
+
 // These are in the order of the design's requests and blocks.
 pub data Replay { exchanges: List<Exchange>, lanes: List<Lane> }
 

@@ -4,6 +4,7 @@ import ../rules/design { Block, TapRange, max_ms }
 import ../rules/replay { Lane }
 import ../state/runs
 import ../words
+import ./group_marks { GroupMarks }
 import ./handle { Handle }
 import ./wires { Joints }
 
@@ -27,6 +28,7 @@ pub view BlockTrack(lane: Lane) {
         style.--until={found.until}
       ></i>
     }
+    <GroupMarks lane={lane}/>
     <Joints block={lane.block}/>
     if lane.schedule.content_at is some(appears) and lane.block.tap_after is some(after) {
       <Taps block={lane.block} appears={appears} yours={after}/>

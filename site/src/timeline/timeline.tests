@@ -1,5 +1,5 @@
-import test_tabs { css, open_tab }
-import ../reading { clock, drawn, enter, open_with, phases, vary }
+import test_tabs { BrowserTab, css, open_tab }
+import ../reading { clock, drawn, enter, join, open_with, phases, vary }
 import ../rules/design { Design, Request }
 
 with test_tabs
@@ -77,4 +77,51 @@ test "a button's track has its range, and marks the taps that miss in your run" 
     enter(tab, "Your tap", time)
     expect tab.count(css(".tap.missed")) == missed
   }
+}
+
+// What each mark of this kind says, from the top down. The check-in's blocks have the ids 1 to 6.
+fn labels(tab: BrowserTab, mark: Str) -> List<Text> {
+  [1, 2, 3, 4, 5, 6]
+    .map(id => "[data-lane='{id}'] {mark}")
+    .filter(selector => tab.count(css(selector)) > 0)
+    .filter_map(selector => tab.attribute(css(selector), "aria-label"))
+}
+
+test "each group has a bracket, and a block's track marks how long its group holds it back" {
+  tab = open_tab("/")
+  join(tab, "Choose your seat")
+  expect tab.count(css(".track .bracket, .track .held")) == 0
+  for block in ["Passenger", "Upgrade", "Continue"] { join(tab, block) }
+  expect labels(tab, ".bracket.first") == [
+    "Flight is in the group from Flight to Passenger",
+    "Seat map is in the group from Seat map to Continue",
+  ]
+
+  expect labels(tab, ".bracket.last") == [
+    "Passenger is in the group from Flight to Passenger",
+    "Continue is in the group from Seat map to Continue",
+  ]
+
+  // Flight is kept back only by its own skeleton's minimum time.
+  expect tab.count(css(".track .bracket")) == 5
+    and labels(tab, ".held") == [
+      "Passenger waits for its group from 380 to 500 ms",
+      "Upgrade waits for its group from 900 to 1,680 ms",
+      "Continue waits for its group from 380 to 1,680 ms",
+    ]
+
+  expect drawn(tab, "[data-lane='5'] .held") == "900 1680"
+}
+
+test "the bracket says which block drops out, and the others wait until its timeout" {
+  tab = open_tab("/")
+  for block in ["Upgrade", "Continue"] { join(tab, block) }
+  tab.click("Edit Offers")
+  enter(tab, "In your run", "3000")
+  expect labels(tab, ".dropped")
+    == ["Upgrade times out, and drops out of the group from Seat map to Continue"]
+  expect labels(tab, ".held") == [
+    "Seat map waits for its group from 1,680 to 2,500 ms",
+    "Continue waits for its group from 380 to 2,500 ms",
+  ]
 }
