@@ -77,3 +77,12 @@ test "the longest times fit in a range's fields" {
     expect not tab.overflows_horizontally(css("input[aria-label='{field}']"))
   }
 }
+
+test "the timeline's key leaves room for all of the example's lines" {
+  (width, height) = each((1280, 720), (1440, 900))
+  tab = open_tab("/")
+  tab.resize(width, height)
+  wait(50ms)
+  last = tab.bounding_box("Add block")
+  expect last.y + last.height / 2.0 < F64(height) - 10.0
+}

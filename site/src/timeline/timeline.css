@@ -12,9 +12,14 @@
 header { display: flex; flex-wrap: wrap; align-items: center; justify-content: space-between; gap: 6px 16px; padding: 8px var(--end) 8px 12px }
 .prompt { display: flex; align-items: center; gap: 4px; margin: 0; font-size: 0.8125rem; font-weight: 600 }
 .prompt i { width: 14px; height: 14px; border: 3px solid var(--primary); border-radius: 50%; background: white }
-.legend { display: flex; gap: 14px; margin: 0; padding: 0; color: var(--muted-foreground); font-size: 0.75rem }
+.legend { color: var(--muted-foreground); font-size: 0.75rem; line-height: 15px }
+.legend ul { display: flex; flex-wrap: wrap; justify-content: space-between; gap: 0 10px; margin: 0; padding: 0 }
 .legend li { display: flex; align-items: center; gap: 5px }
 .legend i { width: 16px; height: 10px; border-radius: 2px }
+.legend .group-sample { width: 7px; height: 12px; border: 2px solid var(--foreground); border-right: 0; border-radius: 0 }
+.legend .held { width: 18px; height: 6px }
+.legend .range-sample { border-inline: 2px solid var(--foreground); border-radius: 0; background: linear-gradient(var(--foreground) 0 0) center / 100% 2px no-repeat }
+.legend .miss-sample { height: 6px; border-radius: 3px; background: var(--shift) }
 .legend b { color: var(--failure) }
 
 .scroller { overflow: hidden auto }
@@ -31,7 +36,7 @@ input:focus-visible + .cursor { outline: 2px solid var(--ring); outline-offset: 
 .playhead { width: 2px; height: 100%; background: #e5ae12 }
 
 @container (width < 880px) {
-  .legend { gap: 8px }
+  .legend ul { column-gap: 8px }
 }
 
 @container (width < 640px) {

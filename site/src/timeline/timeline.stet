@@ -32,12 +32,28 @@ pub view Timeline() {
 }
 
 view Legend() {
-  <ul class="legend">
-    <li><i data-phase="placeholder" class="spell"></i>"Placeholder"</li>
-    <li><i data-phase="content" class="spell"></i>"Content"</li>
-    <li><i data-phase="error" class="spell"></i>"Error"</li>
-    <li><b>"▼"</b>"Timeout"</li>
-  </ul>
+  <div class="legend">
+    <ul>
+      <li><i data-phase="placeholder" class="spell"></i>"Placeholder"</li>
+      <li><i data-phase="content" class="spell"></i>"Content"</li>
+      <li><i data-phase="error" class="spell"></i>"Error"</li>
+      <li><b>"▼"</b>"Timeout"</li>
+    </ul>
+    <ul>
+      <li data-tip="Blocks that appear together. It's red beside one that times out, and drops out.">
+        <i class="group-sample"></i>"Group"
+      </li>
+      <li data-tip="The block would have its content by now, but another in its group isn't ready.">
+        <i class="held"></i>"Waits for group"
+      </li>
+      <li data-tip="Every tap that's tried on a button, from the earliest to the latest.">
+        <i class="range-sample"></i>"Tap range"
+      </li>
+      <li data-tip="The taps in a range that don't land on their button in your run.">
+        <i class="miss-sample"></i>"Misses"
+      </li>
+    </ul>
+  </div>
 }
 
 view Ruler() {

@@ -125,3 +125,8 @@ test "the bracket says which block drops out, and the others wait until its time
     "Continue waits for its group from 380 to 2,500 ms",
   ]
 }
+
+test "the key explains a group's marks, and a range and its misses" {
+  expect open_tab("/").texts(css(".legend li"))[4..]
+    == ["Group", "Waits for group", "Tap range", "Misses"]
+}
