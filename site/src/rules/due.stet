@@ -42,6 +42,7 @@ pub spec fn ready_at(requests: [Request], delays: [Ms], r: Int) -> Int? {
 pub spec fn timeout_at(requests: [Request], delays: [Ms], r: Int) -> Int? {
   require 0 <= r < requests.size == delays.size
   decreases r
+  claim if result is some(at) { at >= 0 }
   claim if result is none { ready_at(requests, delays, r) is not none }
 
   if leader(requests, r) is some(before) and timeout_at(requests, delays, before) is some(at) {

@@ -48,8 +48,8 @@ pub spec fn placeholder_stays(lane: Lane) -> Bool {
   }
 }
 
-// A block that's still waiting at its placeholder's delay shows it, until the wait and the minimum
-// time are both over. No other block ever shows one.
+// Of a block that plays alone: if it's still waiting at its placeholder's delay it shows that,
+// until the wait and the minimum time are both over. Otherwise it never shows one.
 pub spec fn placeholder_shows(design: Design, delays: [Ms], lane: Lane) -> Bool {
   every time: Size {
     (lane.phase_at(time) == :placeholder)
@@ -97,13 +97,84 @@ pub spec fn no_false_alarm(design: Design, delays: [Ms], lane: Lane) -> Bool {
   }
 }
 
-// Content shows just when all of its responses can be used, unless a placeholder's minimum time
-// keeps it back.
+// Of a block that plays alone: content shows just when all of its responses can be used, unless a
+// placeholder's minimum time keeps it back.
 pub spec fn no_needless_wait(design: Design, delays: [Ms], lane: Lane) -> Bool {
   every time: Size {
     (lane.phase_at(time) == :content)
       == (is_answered(design, delays, lane.block, time)
         and not is_held(design, delays, lane.block, time))
+  }
+}
+
+// Whether the blocks at these positions are in one group, or are the same block.
+pub spec fn are_joined(blocks: [Block], a: Int, b: Int) -> Bool {
+  require 0 <= a < blocks.size and 0 <= b < blocks.size
+
+  every lower in min(a, b) + 1..=max(a, b) { blocks[lower].joins_above }
+}
+
+// A block plays alone if it's in no group, or if its wait times out.
+pub spec fn plays_alone(design: Design, delays: [Ms], index: Int) -> Bool {
+  require 0 <= index < design.blocks.size
+
+  times_out(design, delays, design.blocks[index]) or every other in 0..design.blocks.size {
+    other == index or not are_joined(design.blocks, index, other)
+  }
+}
+
+// Any other block shows its content from the first moment at which its whole group can. Until then
+// it's waiting, and shows its placeholder from the usual delay.
+pub spec fn waits_for_group(design: Design, delays: [Ms], index: Int, lane: Lane) -> Bool {
+  require 0 <= index < design.blocks.size
+
+  lane.schedule.content_at is some(moment)
+    and moment >= 0
+    and group_can_show(design, delays, index, moment)
+    and (every sooner in 0..moment { not group_can_show(design, delays, index, sooner) })
+    and every time: Size {
+      (lane.phase_at(time) == :placeholder)
+        == (lane.block.placeholder is some(chosen) and chosen.delay <= time < moment)
+    }
+}
+
+// Each block of the group has dropped out by now, or else has its responses and wouldn't be cutting
+// a placeholder short.
+pub spec fn group_can_show(design: Design, delays: [Ms], index: Int, time: Int) -> Bool {
+  require 0 <= index < design.blocks.size
+
+  every other, block in design.blocks {
+    if are_joined(design.blocks, index, other) { lets_group_show(design, delays, block, time) }
+  }
+}
+
+pub spec fn lets_group_show(design: Design, delays: [Ms], block: Block, time: Int) -> Bool {
+  has_timed_out(design, delays, block, time)
+    or (is_answered(design, delays, block, time)
+      and not (block.placeholder is some(it) and it.delay < time < it.delay + it.minimum))
+}
+
+// The harm is a group that still comes in one by one. At no moment does one of its blocks show its
+// content without another, unless one of the two times out.
+pub spec fn groups_come_together(design: Design, delays: [Ms], lanes: [Lane]) -> Bool {
+  require lanes.size == design.blocks.size
+
+  every a, one in lanes {
+    every b, other in lanes {
+      if are_joined(design.blocks, a, b)
+          and not times_out(design, delays, one.block)
+          and not times_out(design, delays, other.block) {
+        every time: Int {
+          (one.phase_at(time) == :content) == (other.phase_at(time) == :content)
+        }
+      }
+    }
+  }
+}
+
+pub spec fn times_out(design: Design, delays: [Ms], block: Block) -> Bool {
+  any r, request in design.requests {
+    block.needs.has(request.id) and not due.is_in_time(design.requests, delays, r)
   }
 }
 

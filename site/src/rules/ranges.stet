@@ -3,7 +3,9 @@ import ./batch { Trial }
 import ./clearance
 import ./design { Block, Checks, Design, Ms }
 import ./findings { Finding }
+import ./groups
 import ./misses { Tally }
+import ./outcome { Outcome }
 import ./replay { Lane }
 import ./run { Run }
 import ./sight
@@ -58,6 +60,7 @@ pub proof fn steady_trials_are_never_missed(screen: Design, seed: Int) {
 spec fn widens(narrow: Block, wide: Block) -> Bool {
   (narrow.id, narrow.height, narrow.needs, narrow.placeholder, narrow.keeps_space)
       == (wide.id, wide.height, wide.needs, wide.placeholder, wide.keeps_space)
+    and narrow.joins_above == wide.joins_above
     and (narrow.tap_after is none) == (wide.tap_after is none)
     and every after: Int {
       if tries(narrow, after) { tries(wide, after) }
