@@ -46,6 +46,8 @@ pub fn Band.moment(self, blocks: [Block], waits: [Outcome]) -> Int {
     before = at
     for i in @first..@end {
       invariant at >= before
+
+      // A pass that changes nothing has found every block ready.
       invariant if at == before {
         every k in @first..i { is_ready(blocks[k], waits[k], at) }
       }

@@ -3,7 +3,6 @@ import ./batch { Trial }
 import ./clearance
 import ./design { Block, Checks, Design, Ms }
 import ./findings { Finding }
-import ./groups
 import ./misses { Tally }
 import ./outcome { Outcome }
 import ./replay { Lane }

@@ -50,10 +50,7 @@ proof fn plays_alike(narrow: Design, wide: Design, delays: [Ms]) {
   if replay.play(narrow, delays) returns before and replay.play(wide, delays) returns after {
     spec waits = before.lanes.map(lane => lane.wait)
     prove before.exchanges == after.exchanges
-    prove every i, lane in before.lanes { lane.wait == after.lanes[i].wait }
     prove waits == after.lanes.map(lane => lane.wait)
-    prove every i, lane in before.lanes { replay.is_played(narrow.blocks, waits, i, lane) }
-    prove every i, lane in after.lanes { replay.is_played(wide.blocks, waits, i, lane) }
     prove every i, lane in before.lanes {
       lane.wait == after.lanes[i].wait and lane.schedule == after.lanes[i].schedule
     } by {
@@ -75,10 +72,6 @@ proof fn lane_is_alike(
   require replay.is_played(narrow, waits, index, before)
     and replay.is_played(wide, waits, index, after)
   claim before.wait == after.wait and before.schedule == after.schedule
-
-  prove every time: Int {
-    groups.are_ready(narrow, waits, index, time) == groups.are_ready(wide, waits, index, time)
-  }
 }
 
 proof fn findings_stay(

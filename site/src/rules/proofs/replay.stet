@@ -64,8 +64,6 @@ proof fn lane_keeps_promises(
   require is_played(design.blocks, waits, index, lane) and lane.wait.wait_ends() >= 0
   claim keeps_promises(design, delays, index, lane)
 
-  prove is_due(design, delays, lane.block, lane.wait)
-
   if promises.plays_alone(design, delays, index) {
     if lane.wait is :on_time(_) { lone_block_is_unchanged(design.blocks, waits, index, lane) }
   } else {
@@ -78,16 +76,6 @@ proof fn member_waits(design: Design, delays: [Ms], waits: [Outcome], index: Siz
   require every i, block in design.blocks { is_due(design, delays, block, waits[i]) }
   require is_played(design.blocks, waits, index, lane) and lane.wait is :on_time(_)
   claim promises.waits_for_group(design, delays, index, lane)
-
-  prove every time in 0..=lane.schedule.error_at {
-    promises.group_can_show(design, delays, index, time)
-      == groups.are_ready(design.blocks, waits, index, time)
-  } by {
-    prove every i, block in design.blocks {
-      promises.lets_group_show(design, delays, block, time)
-        == groups.is_ready(block, waits[i], time)
-    }
-  }
 }
 
 proof fn lone_block_is_unchanged(blocks: [Block], waits: [Outcome], index: Size, lane: Lane) {
@@ -107,6 +95,7 @@ proof fn joined_share_a_moment(blocks: [Block], waits: [Outcome], a: Size, b: Si
   require groups.is_moment(blocks, waits, a, at)
   claim groups.is_moment(blocks, waits, b, at)
 
+  // The two are joined to just the same blocks.
   prove every other in 0..blocks.size {
     promises.are_joined(blocks, a, other) == promises.are_joined(blocks, b, other)
   }
