@@ -124,6 +124,11 @@ test "a placeholder that appears while another holds the group holds it in turn"
   ]) == ["content 600", "placeholder 399, content 600", "placeholder 50, content 600"]
 }
 
+test "24 placeholders can each hold the group until the one above has appeared" {
+  expect stories(List.filled_by(24, i => member([1], delay: (23 - i) * 1000, minimum: 1001)))
+    == List.filled_by(24, i => "placeholder {(23 - i) * 1000}, content 24001")
+}
+
 test "a group waits for a block's timeout, and not for its placeholder or its error" {
   expect stories([member([1]), member([2], delay: 400, minimum: 300), member([])])
     == ["content 500", "placeholder 400, error 700", "content 500"]
