@@ -89,7 +89,12 @@ Of **the replay**, for every design, set of response times and moment.
 works out when things are due from the design and the delays alone.
 
 - Content never appears before all the responses it needs. Once they're in, and each is in time or
-  allowed, only a placeholder's minimum time keeps it back.
+  allowed, only a placeholder's minimum time or its group keeps it back.
+- The blocks of a group that don't time out show their content at the same moment. It's the first at
+  which each block of the group has either timed out, or has its responses and wouldn't be cutting
+  a placeholder short. Until then they're waiting.
+- A block that's in no group, or that times out, waits for no other. What it shows at each moment is
+  fixed by its own requests and placeholder, under the same claims as before there were groups.
 - A block that's still waiting at its placeholder's delay shows it, and no other block does. It
   stays until the wait is over, and for its minimum time even if a timeout comes meanwhile.
 - A response that arrives after its timeout never replaces the error screen, unless the designer
@@ -175,7 +180,7 @@ of what the page draws, or of which design and moment it passes to them.
   earlier screens. Examples cover full storage.
 - Examples and page tests cover the fast and slow versions, the batch's counts and shares, the
   spread of its delays, when the page shows the all-clear and which buttons that names, saving,
-  undo, files, dragging, the keys, the timeline's ticks and what the page draws.
+  undo, files, dragging, the keys, the timeline's ticks, a group's marks and what the page draws.
 - [test/edit_time.py](test/edit_time.py) checks that an edit of 24 blocks with the widest ranges
   takes at most three times as long as with none. Its cases take 1.1 to 1.8 times as long.
 
@@ -213,6 +218,11 @@ of what the page draws, or of which design and moment it passes to them.
   the moment of the move. Your tap's handle is colored when it misses, with or without a range.
 - If a run has more than a dozen problems and some come from a range, its list shows the first four
   until you unfold it.
+- A block whose late response is allowed has still timed out, so it doesn't rejoin its group.
+- The top block keeps its switch, which joins it again if it's moved down. New content goes above
+  the last buttons, so it takes a joined button away from the block that was above it.
+- A group's bracket is red beside a block that drops out in your run. Dots run from when a block
+  would have had its content alone to when its group does.
 - A waiting block takes no room, a spinner or an error up to 72 px, and a skeleton the block's full
   height. One that keeps its space always takes its full height. The kiosk grows to fit its blocks.
 - The first block starts 16 px down, and each that takes room has a gap of 12 px below it.
