@@ -36,6 +36,7 @@ input:focus-visible + .cursor { outline: 2px solid var(--ring); outline-offset: 
 .playhead { width: 2px; height: 100%; background: #e5ae12 }
 
 @container (width < 880px) {
+  .legend { display: flex; flex-wrap: wrap; column-gap: 8px }
   .legend ul { column-gap: 8px }
 }
 
