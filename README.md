@@ -84,58 +84,61 @@ the browser can't keep a screen, the page asks before replacing it.
 
 ### Proved
 
-Of **the replay**, for every design, set of response times and moment.
-[promises.stet](site/src/rules/promises.stet) states them, and [due.stet](site/src/rules/due.stet)
-works out when things are due from the design and the delays alone.
+These hold for every design, set of response times and moment. They're proved of the functions in
+rules/ that work out the answers. That the page passes those the right screen, and draws and words
+their answers rightly, is only tested.
+
+Of **the replay.** [promises.stet](site/src/rules/promises.stet) states them, and
+[due.stet](site/src/rules/due.stet) works out when things are due from the design and the delays.
 
 - Content never appears before all the responses it needs. Once they're in, and each is in time or
   allowed, only a placeholder's minimum time or its group keeps it back.
 - The blocks of a group that don't time out show their content at the same moment. It's the first at
   which each block of the group has either timed out, or has its responses and wouldn't be cutting
   a placeholder short. Until then they're waiting.
-- A block that's in no group, or that times out, waits for no other. What it shows at each moment is
-  fixed by its own requests and placeholder, under the same claims as before there were groups.
-- A block that's still waiting at its placeholder's delay shows it, and no other block does. It
-  stays until the wait is over, and for its minimum time even if a timeout comes meanwhile.
+- A block that's in no group, or that times out, waits for no other. What it shows depends only on
+  its placeholder, its requests and those that they follow.
+- A placeholder appears at its delay if its block is still waiting, and otherwise never. It stays
+  until the wait is over, and for its minimum time even if a timeout comes meanwhile.
 - A response that arrives after its timeout never replaces the error screen, unless the designer
   has allowed that for its request.
-- The error appears at the first timeout among a block's requests and those that they follow. Only
-  a placeholder's minimum time can put it off.
+- A block's error appears at the first timeout among its requests and those that they follow. Only
+  a placeholder's minimum time can put it off, or hide it until an allowed late response has come.
 - If those requests are in time, the block shows no error and gets its content, however late the
   rest of the screen is.
 - A request is sent exactly its pause after the screen opens, or after the response that it follows.
   It's never sent if that response never comes, or is late and not allowed.
 
-Of **what's found in a run**, against [sight.stet](site/src/rules/sight.stet), which has its own copy
-of the layout.
+Of **what's found in a run,** against [sight.stet](site/src/rules/sight.stet), which has its own
+copy of the layout. Only buttons that are set to be tapped are judged, in the runs where they
+appear. Any other button can move without being listed, even on a cleared screen.
 
-- Every move of a button that catches your tap, or any tap of its range, is listed with its moment
-  and distance, and with just the taps of the range that it catches. The block that's blamed is
-  above the button, took it that way as far as any other did, and is the highest of those that tie.
+- Every move of a button between an aim and its tap is listed, with its moment and distance. That
+  goes for your tap and for each tap of a range, and the list says which of the range's it catches.
+- The block that's blamed for a move is the one above the button that takes it furthest that way, or
+  the highest if they tie.
 - Every placeholder or error that shows for less than the limit is listed. The list has only these
   and the moves, in order of time.
-- Each button that's set to be tapped, and appears, gets your tap. It lands where the button's
-  middle was at the aim, on whatever shows there by then. If it misses, a move of that button is
-  listed.
-- The taps of a range aim and land in the same way. Just those that don't land on the button are
-  its misses, each once, with what it hits, and a run's counts are of those. A share is rounded
-  halves up. Adding up the counts of several runs or buttons, and their order, are only tested.
+- Your tap, and each tap of a range, lands where the button's middle was at the aim, on whatever
+  shows there by then. If your tap misses, a move of that button is listed.
+- A button's misses in a run are just the taps that don't land on it, each counted once, with what
+  it hits. Shares are rounded halves up. Adding up and ordering the shares that the batch shows is
+  only tested.
 - Each block has the place and height that are described below, and fits on the kiosk. It never
   moves if all those above it keep their space.
-- The stretches that are worked out for a block's track agree with the replay at every moment.
-- A batch has 200 runs, each judged in that way on its own delays, which are between each request's
-  fastest and slowest times.
-- After a fix, no response times bring that problem back. Another block may still move the button,
-  or another request flash the error, and that's listed as a problem of its own.
+- A block's track has its placeholder, error and content just when the replay does.
+- Each run of a batch is judged in that way, on delays between each request's fastest and slowest
+  times. That the delays are spread over those times is only tested.
+- After a fix, no response times bring that problem back, though a later edit can. Another block may
+  still move the button, or another request flash the error, and that's listed as its own problem.
+  That a fix changes nothing else is only tested.
 
 Of **ranges,** in [ranges.stet](site/src/rules/ranges.stet).
 
-- In a run that has no problem, on a kiosk or in a batch, every tap in every range lands on its
-  button.
-- Turning on or widening a range leaves every problem of every run listed, with the same blame. If
-  a batch is cleared with the wider range, it's cleared with the narrower one.
-- Without a range, a move is listed just when it comes between your aim and your tap, as it was
-  before there were ranges.
+- In a steady run, on a kiosk or in a batch, every tap in every range lands on its button.
+- Adding or widening a range hides no problem, and changes no blame. If a batch is cleared with the
+  wider range, it's cleared with the narrower one.
+- Without a range, a move is listed just when it comes between your aim and your tap.
 
 Of **the all-clear,** which [clearance.stet](site/src/rules/clearance.stet) decides.
 
@@ -143,32 +146,34 @@ Of **the all-clear,** which [clearance.stet](site/src/rules/clearance.stet) deci
 - A screen is cleared just when the kiosks are steady, no run of the batch goes wrong, and the share
   that ends in an error is within the limit. Finding whether the kiosks are steady is only tested.
 - So in a cleared screen's batch, at most that share leaves a block waiting for a response that can
-  never be used.
+  never be used. Delays that the batch didn't try may still go wrong.
 
-Of **every design** that the page can hold, whether it was edited, saved or opened from a file.
+Of **adding, removing and moving** blocks and requests.
 
-- Its ids are distinct, a block waits only for requests that are there, and a request follows only
-  one above it. It has at most 24 blocks and 12 requests.
-- Removing a request unties nothing else from a block, and moving a block loses none.
+- They keep a design's rules: its ids are distinct, a block waits only for requests that are there,
+  a request follows only one above it, and there are at most 24 blocks and 12 requests.
+- After a request is removed, each block still waits for its other requests. That those which
+  followed it now follow whatever it did is only tested.
+- Moving a block loses none. Where it ends up is only tested.
 
-Of **the list of earlier screens.**
+Of **the list of earlier screens.** That New, Open and Undo keep the right screen, and save the list
+or else say so, is only tested.
 
 - Keeping a screen puts it first, once, and leaves the rest in order. It drops none of the newest
-  nine, and none at all if another is being chosen. Taking one off removes no other. That New and
-  Open keep the right screen, or else ask, is only tested.
+  nine, and none at all while a listed screen is being chosen.
+- Taking a screen off the list removes no other.
 
 ### Checked as it runs
 
-Adding, removing and moving parts are proved to keep a design's rules. A change to one part is
-checked on every call instead, and stopped with an error if it would break one, or leave your tap
-outside its range. A file or a saved screen is checked as it's read, and refused. A file is also
-refused for an unknown field at any depth, or a null in place of a list or a switch, and the message
-names the field. A refused file changes nothing, which is only tested.
+A change to one block or request is checked on every call, and stopped with an error if it would
+break a design's rules, or leave your tap outside its range. A file or a saved screen that breaks
+them is refused as it's read. A file is also refused for an unknown field at any depth, or a null in
+place of a list or a switch, and the message names the field. A refused file changes nothing, which
+is only tested.
 
 ### Only tested
 
-The proofs stop at the plain functions in rules/, and are about calls that return. They say nothing
-of what the page draws, or of which design and moment it passes to them.
+The proofs don't rule out a crash or a hang, and they stop short of the page itself.
 
 - Generated designs, whose ids aren't their positions, are compared with a kiosk that ticks through
   every millisecond and a film of it that has its own layout, on which each tap of a range is tried
