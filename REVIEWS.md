@@ -52,3 +52,54 @@ been typed without Enter. They happen at both 1,194 × 834 and 834 × 1,194.
 Two limits that the owner has already accepted are as README.md says. A spinner that blinks only in
 the last 200 ms of a 10 s range was cleared by 22 of 150 batches. A screen is cleared although your
 run ends in an error, if its response is beyond both its slowest time and its timeout.
+
+## 2027-01-08, second review, of 80b7c5d
+
+The code is the same as in the review above, whose bugs and questions are still open.
+
+### What was tried
+
+This looked where that review didn't, again on the built page in Chromium.
+
+- The batch's totals, for 60 random screens and so 12,000 runs, were compared with a separate model
+  that tries each tap by itself. That covered every tile, each button's shares and hits, each
+  block's errors, the all-clear, and where replaying each run puts your tap. The blocks that the
+  middle kiosk draws were measured too. All agreed.
+- Sorting, filtering and paging the list of runs, reordering 24 blocks by mouse and keys, "Waits
+  for", and "Sent after" through a removal and Undo.
+- An unfinished entry followed by 13 kinds of mouse action, Undo or a resize during a drag, Back
+  after another tab's edit, a frozen tab, and names with emoji or control characters.
+- Dots that are close together, scrolling with a finger, a phone's width, dark mode and the speeds.
+
+No wrong replay, count or share was seen. Both bugs make an edit that wasn't asked for, and Undo
+takes it back.
+
+### Bugs
+
+**1. A click on one dot changes the dot beside it, so a block stops waiting for a response.**
+
+- *Input:* In the check-in at 1,440 × 900, click Offers and enter 450 for "In your run". Click
+  Upgrade. Its track has Booking's hollow dot and Offers' filled one, side by side and both in full
+  view. Click the very middle of the hollow one with a mouse.
+- *Right answer:* Upgrade waits for Booking as well as Offers. README.md says "click the hollow dots
+  to choose the blocks that wait".
+- *What it did:* Upgrade waits for nothing, and the runs that go wrong fall from 100 to 79. The same
+  happens with Offers left at 900 ms and its "Slowest" at 30,000 ms. In the untouched check-in with
+  Continue's range on, a click on the middle or left of Continue's dot for Offers does nothing.
+
+**2. Scrolling with a finger from the empty track adds a request, and doesn't scroll.**
+
+- *Input:* Open the check-in on an emulated touch screen, at 390 × 800 or 834 × 1,194. Put a finger
+  on "Drag along this line to draw a request", and swipe 200 px up, drifting 5 px to the right.
+- *Right answer:* The page scrolls and the screen is unchanged, as for the same swipe from a block's
+  track. A request is drawn by a drag *along* the track.
+- *What it did:* The page stays still, and a fourth request is added and saved: 100 ms long on the
+  phone, and 40 ms on the tablet. A drift of 2 px is enough. With none, it still doesn't scroll.
+
+### For the owner to decide
+
+1. **Should dragging a faint handle to the right shorten its time?** Set Booking's timeout to
+   30,000 ms, and drag its handle 10 px to the right. It becomes 5,000 ms, the end of the timeline.
+   Continue's latest tap goes from 60,000 to 4,620 ms in the same way, so far fewer taps are tried.
+   The code means such a handle to be dragged from that end, but README.md says only that it's drawn
+   there.
