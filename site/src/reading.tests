@@ -2,6 +2,7 @@
 import json
 import test_tabs { BrowserTab, css, open_blank_tab, wait }
 import ./rules/design { Design }
+import ./rules/examples
 
 // Opens the page in a browser that has this screen saved.
 pub fn open_with(screen: Design) -> BrowserTab {
@@ -85,4 +86,58 @@ pub fn hold_and_move(tab: BrowserTab, track: Str, from: Int, to: Int) {
   tab.pointer_down()
   point_at_time(tab, track, to)
   wait(50ms)
+}
+
+// A new tab on the check-in, in a window of this size.
+pub fn open_at(width: Int, height: Int) -> BrowserTab {
+  tab = open_blank_tab()
+  tab.resize(width, height)
+  tab.visit("/")
+  tab
+}
+
+// The screen that the browser has saved.
+pub fn stored_screen(tab: BrowserTab) -> Design {
+  text = tab.stored(:local, "design") else return copy examples.check_in
+  json.try_decode<Design>(text) else panic("it can't be read")
+}
+
+pub type Pointer = mouse | finger
+
+// Clicks or taps a point of an element, whatever is on top there.
+pub fn press_at(tab: BrowserTab, pointer: Pointer, target: Str, x: F64, y: F64) {
+  if pointer == :mouse {
+    tab.point_at(target, x, y)
+    tab.pointer_down()
+    tab.pointer_up()
+  } else {
+    tab.finger_down(target, x, y)
+    tab.finger_up()
+  }
+}
+
+// Drags something by its middle, this many pixels across and down, and lets go.
+pub fn drag_by(tab: BrowserTab, pointer: Pointer, target: Str, across: F64, down: F64 = 0.0) {
+  box = tab.bounding_box(target)
+  (x, y) = (box.x + box.width / 2.0, box.y + box.height / 2.0)
+
+  // The thing itself moves, so the points are measured from the page.
+  page = tab.bounding_box(css(".app"))
+  if pointer == :mouse {
+    tab.point_at(css(".app"), x - page.x, y - page.y)
+    tab.pointer_down()
+    tab.point_at(css(".app"), x + across - page.x, y + down - page.y)
+    wait(50ms)
+    tab.pointer_up()
+  } else {
+    tab.finger_down(css(".app"), x - page.x, y - page.y)
+    tab.finger_move(css(".app"), x + across - page.x, y + down - page.y)
+    wait(50ms)
+    tab.finger_up()
+  }
+}
+
+// How many pixels of a track this much time takes.
+pub fn pixels(tab: BrowserTab, time: Int) -> F64 {
+  tab.bounding_box(css("#axis")).width * F64(time) / F64(number_in(tab, ".timeline", "--span"))
 }
