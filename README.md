@@ -183,6 +183,7 @@ The proofs don't rule out a crash or a hang, and they stop short of the page its
   a range's ends carry your tap along, and where replaying a run puts it.
 - A drawn series of edits, New, Open and reloads in two tabs is compared with a model of the list of
   earlier screens. Examples cover full storage.
+- Drawn clicks and taps on a crowded track are compared with a model of what's on top.
 - Examples and page tests cover the fast and slow versions, the batch's counts and shares, the
   spread of its delays, when the page shows the all-clear and which buttons that names, saving,
   undo, files, dragging, the keys, the timeline's ticks, a group's marks and what the page draws.
@@ -200,6 +201,10 @@ The proofs don't rule out a crash or a hang, and they stop short of the page its
 - The slowest edit that's known is only just within three times: changing the time from aim to tap,
   on a screen that has no problem without its ranges and hundreds of moves in each run with them.
   That takes about 90 ms in place of 30, which `test/edit_time.py --worst` measures.
+- A click or tap on any part of a dot that's in view changes that dot alone. Where dots or handles
+  overlap, the one that's drawn on top takes it. From the top down, that's the selected request's
+  dot, your tap, a range's ends, and the other dots, last request first. "Waits for" reaches a dot
+  that's hidden, and the inspector's fields reach a handle.
 - A screen has at most 24 blocks and 12 requests, and each time is at most 60 seconds.
 
 ## Where the brief was silent

@@ -1,23 +1,23 @@
 .spell { height: 14px; border-radius: 3px }
 .flag { min-width: 4px; height: 20px; border: 2px solid; border-radius: 5px; color: var(--blink) }
 .flag.shift { background: color-mix(in srgb, currentColor 35%, transparent); color: var(--shift) }
-.tap {
-  z-index: 2;
-  display: grid;
-  place-items: center;
-  width: 22px;
-  height: 22px;
-  border-radius: 50%;
-  background: var(--foreground);
-  color: var(--background);
-  font-size: 12px;
-}
-.tap.missed { background: var(--shift) }
 .tap-range { height: 2px; background: var(--foreground) }
 .miss { min-width: 3px; height: 6px; border-radius: 3px; background: var(--shift) }
 
+/* A press goes to whatever is seen under it. So each dot and handle is drawn by its ::before, on
+   layers 2 to 4, above all the unseen margins on layer 1. The element itself has no z-index or
+   translate, which would put both on one layer. */
+.tap, .range-end { height: 22px; margin-top: -11px; translate: none }
+.tap::before, .range-end::before { content: ""; position: absolute; inset: 0; background: var(--foreground) }
+.track .tap::after, .track .range-end::after { inset-block: -2px; z-index: 1 }
+
+.tap { display: grid; place-items: center; width: 22px; margin-left: -11px; border-radius: 50%; color: var(--background); font-size: 12px }
+.tap::before, .tap > :global(svg) { z-index: 3; border-radius: 50% }
+.tap.missed::before { background: var(--shift) }
+
 /* An end has a tab outside the range, by which it can be caught when your tap is on top of it. */
-.range-end { z-index: 1; width: 19px; height: 22px; --ink: linear-gradient(var(--foreground) 0 0) }
-.earliest { background: var(--ink) right / 2px 100% no-repeat, var(--ink) center / 100% 8px no-repeat; translate: -100% -50% }
-.latest { background: var(--ink) left / 2px 100% no-repeat, var(--ink) center / 100% 8px no-repeat; translate: 0 -50% }
+.range-end { width: 19px }
+.range-end::before { z-index: 2; clip-path: polygon(0 0, 2px 0, 2px 7px, 100% 7px, 100% 15px, 2px 15px, 2px 100%, 0 100%) }
+.earliest { margin-left: -19px }
+.earliest::before { scale: -1 1 }
 .range-end ~ .tap::after { inset-inline: 0 }

@@ -4,9 +4,12 @@
   border-inline-start: 1px solid var(--hue);
   translate: -50% 0;
 }
-.joint { z-index: 1; width: 12px; height: 12px; min-height: 0; padding: 0; border: 1.5px solid var(--hue); border-radius: 50%; background: var(--background); transition: scale 0.1s }
-.joint[aria-pressed="true"] { background: var(--hue) }
+/* The dot that's seen is ::before, and ::after is its margin. block_track.css gives their layers. */
+.joint { width: 12px; height: 12px; min-height: 0; margin: -6px; padding: 0; border: 0; border-radius: 50%; translate: none; transition: box-shadow 0.1s }
+.joint::before { content: ""; position: absolute; inset: 0; z-index: 2; border: 1.5px solid var(--hue); border-radius: 50%; background: var(--background) }
+.joint::after { content: ""; position: absolute; inset: -6px; z-index: 1 }
+.joint[aria-pressed="true"]::before { background: var(--hue) }
 /* Two responses may arrive together, and the selected one has to be within reach. */
-.front { z-index: 3 }
-.joint:hover { scale: 1.35 }
-.joint::after { content: ""; position: absolute; inset: -7px }
+.front::before { z-index: 4 }
+/* It grows behind its neighbors, so that it hides none of them. */
+.joint:hover { box-shadow: 0 0 0 2px var(--hue) }
