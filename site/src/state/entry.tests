@@ -1,5 +1,6 @@
 import test_tabs { BrowserTab, css, wait }
-import ../reading { drag_by, open_at, pixels }
+import ../reading { Pointer, drag_by, enter, open_at, pixels, stored_screen, vary }
+import ../rules/design { Design }
 
 with test_tabs
 
@@ -38,5 +39,51 @@ test "a finger's drag of a response comes after a time that's being typed for it
   for time in ["1,780 ms", "900 ms", "1,300 ms"] {
     expect tab.texts(css(".reading"))[1] == time
     tab.press("ctrl+z")
+  }
+}
+
+// Everything whose drag edits the screen, and a part and a field to be typing in meanwhile.
+const drags = [
+  ("Pause before Seats", "Seats", "And a pause of"),
+  ("Seats response", "Seats", "In your run"),
+  ("Seats timeout", "Seats", "Times out after"),
+  ("Earliest tap on Continue", "Continue", "Earliest tap"),
+  ("Your tap on Continue", "Continue", "Your tap"),
+  ("Latest tap on Continue", "Continue", "Latest tap"),
+  ("#drawing", "Seats", "Fastest"),
+  ("Move Flight", "Passenger", "Appears after"),
+  ("Height", "Passenger", "Stays at least"),
+]
+
+test "any drag is the step after the entry, with a finger as with a mouse" {
+  set_time_limit(3m)
+  (dragged, part, time_field) = drags[each(0..drags.size)]
+  target = if dragged.starts_with("#") { css(dragged) } else { Text(dragged) }
+  (across, down) = if dragged == "Move Flight" { (0.0, 70.0) } else { (40.0, 0.0) }
+  tab = open_at(1440, 900)
+  tab.set_frame_rate(10)
+  vary(tab, "Continue")
+  before = stored_screen(tab)
+  for field in [time_field, "Name"] {
+    tab.click("Edit {part}")
+    enter(tab, field, "700")
+    entered = stored_screen(tab)
+    tab.click("Undo")
+
+    var results = List<Design>()
+    for pointer in [Pointer.mouse, Pointer.finger] {
+      tab.click("Edit {part}")
+      tab.type(field, "700")
+      drag_by(tab, pointer, target, across, down: down)
+      results.push(stored_screen(tab))
+
+      // Leaving the field now adds no step, so two are undone.
+      for step in [entered, before] {
+        tab.click("Undo")
+        expect stored_screen(tab) == step
+      }
+    }
+
+    expect results[0] == results[1] and results[0] != entered
   }
 }
