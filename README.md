@@ -26,6 +26,9 @@ been tried only in Chromium.
    wrong are listed. Click one to replay it, or take the fix beside a problem. The screen is cleared
    once the batch and all three kiosks are steady, and few enough runs end in an error.
 
+With a finger as with a mouse, an entry that's been typed without Enter is taken before a drag
+changes anything. It's a step of Undo by itself, and the drag is the later edit.
+
 A run *goes wrong* if something blinks or a button moves. It *ends in an error* if a block still
 shows its error once the screen has settled. The batch counts those runs, in all and for each block,
 and puts a cross on their tiles. "What counts" limits their share, which starts at 25%. Each kiosk
@@ -183,7 +186,8 @@ The proofs don't rule out a crash or a hang, and they stop short of the page its
   a range's ends carry your tap along, and where replaying a run puts it.
 - A drawn series of edits, New, Open and reloads in two tabs is compared with a model of the list of
   earlier screens. Examples cover full storage.
-- Drawn clicks and taps on a crowded track are compared with a model of what's on top.
+- Drawn clicks and taps on a crowded track are compared with a model of what's on top. Each kind of
+  drag is tried on an unfinished entry, with a finger and a mouse.
 - Examples and page tests cover the fast and slow versions, the batch's counts and shares, the
   spread of its delays, when the page shows the all-clear and which buttons that names, saving,
   undo, files, dragging, the keys, the timeline's ticks, a group's marks and what the page draws.
@@ -241,6 +245,8 @@ The proofs don't rule out a crash or a hang, and they stop short of the page its
   choice is undone.
 - If the window changes between the page's two layouts, an unfinished entry is taken as it would be
   on leaving its field.
+- A drag counts from where an unfinished entry puts its handle, and does nothing if the entry takes
+  that handle away.
 
 ## The code
 

@@ -126,7 +126,10 @@ pub fn drag_by(tab: BrowserTab, pointer: Pointer, target: Str, across: F64, down
   if pointer == :mouse {
     tab.point_at(css(".app"), x - page.x, y - page.y)
     tab.pointer_down()
-    tab.point_at(css(".app"), x + across - page.x, y + down - page.y)
+    for part in [0.2, 0.6, 1.0] {
+      tab.point_at(css(".app"), x + across * part - page.x, y + down * part - page.y)
+    }
+
     wait(50ms)
     tab.pointer_up()
   } else {

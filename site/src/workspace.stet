@@ -1,9 +1,9 @@
 // Arranges the page's four panels: in panes on a large window, and otherwise down the page.
-import browser
 import extra/panes { Pane, Panes }
 import ./inspector/inspector { Inspector }
 import ./report/report { Report }
 import ./stage/stage { Stage }
+import ./state/entry
 import ./timeline/timeline { Timeline }
 
 const large_window = "(min-width: 1180px) and (min-height: 600px)"
@@ -21,11 +21,7 @@ task follow_window {
     if @is_large == Window.matches_media(large_window) { continue }
 
     // The other layout has fields of its own, and one that's removed never reports its entry.
-    if document.query_selector("main input:focus")?.as<HTMLElement>() is some(field) {
-      field.blur()
-    }
-
-    await next_draw()
+    await entry.finish()
     @is_large = Window.matches_media(large_window)
   }
 }

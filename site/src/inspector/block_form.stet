@@ -6,6 +6,7 @@ import ../rules/design { Block, Id, Placeholder, Style, max_height, min_height }
 import ../rules/groups
 import ../rules/tapping
 import ../state/document
+import ../state/entry
 import ./controls { NameField, RemoveButton, SideBySide, Switch, TimeField }
 
 const usual_placeholder = Placeholder { style: :spinner, delay: 200, minimum: 0 }
@@ -44,7 +45,10 @@ pub view BlockForm(block: Block) {
       max={max_height}
       step="2"
       value={block.height}
-      on.input={change(block.id, it => it.height = value, source: "height {block.id}")}
+      on.input={
+        await entry.finish()
+        change(block.id, it => it.height = value, source: "height {block.id}")
+      }
     />
   </label>
   if block.kind == :button { <TapFields block={block}/> }

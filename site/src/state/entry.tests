@@ -34,12 +34,22 @@ test "a finger's drag of a response comes after a time that's being typed for it
   tab.tap("Edit Seats")
   tab.type("In your run", "900")
   drag_by(tab, :finger, "Seats response", 60.0)
-  expect tab.value("In your run") == "1780"
+  expect tab.value("In your run") == "1380"
   tab.tap("Edit Flight")
-  for time in ["1,780 ms", "900 ms", "1,300 ms"] {
+  for time in ["1,380 ms", "900 ms", "1,300 ms"] {
     expect tab.texts(css(".reading"))[1] == time
     tab.press("ctrl+z")
   }
+}
+
+test "a drag does nothing if the entry takes its handle away" {
+  tab = open_at(1194, 834)
+  tab.tap("Edit Booking")
+  tab.type("Times out after", "100")
+  drag_by(tab, :finger, "Seats response", 60.0)
+  expect tab.is_visible("Never sent, because Booking failed")
+  tab.tap("Undo")
+  expect tab.texts(css(".reading")) == ["380 ms", "1,300 ms", "900 ms"] and tab.is_disabled("Undo")
 }
 
 // Everything whose drag edits the screen, and a part and a field to be typing in meanwhile.
@@ -59,7 +69,7 @@ test "any drag is the step after the entry, with a finger as with a mouse" {
   set_time_limit(3m)
   (dragged, part, time_field) = drags[each(0..drags.size)]
   target = if dragged.starts_with("#") { css(dragged) } else { Text(dragged) }
-  (across, down) = if dragged == "Move Flight" { (0.0, 70.0) } else { (40.0, 0.0) }
+  (across, down) = if dragged == "Move Flight" { (0.0, 52.0) } else { (40.0, 0.0) }
   tab = open_at(1440, 900)
   tab.set_frame_rate(10)
   vary(tab, "Continue")

@@ -1,6 +1,7 @@
 // An empty track, on which a drag draws a new request from its sending to its response.
 import extra/sortable/dragging
 import ../rules/design { Ms, round_ms }
+import ../state/entry
 import ../state/parts
 import ../state/runs
 import ../words
@@ -30,9 +31,13 @@ fn follow() {
   if @stroke is some(stroke) { reach(stroke.start) }
 }
 
-fn finish() {
+action finish() {
+  queue if running
+
   drawn = replace(edit @stroke, none) else return
-  if drawn.delay > 0 { parts.add_request(drawn.pause, drawn.delay) }
+  if drawn.delay == 0 { return }
+  await entry.finish()
+  parts.add_request(drawn.pause, drawn.delay)
 }
 
 task cancel_at_escape {

@@ -4,6 +4,7 @@ import extra/sortable/dragging
 import ../rules/design { Ms, max_ms, round_ms }
 import ../rules/knobs { Knob }
 import ../state/document
+import ../state/entry
 import ../state/playback
 import ../state/runs
 import ../words
@@ -11,10 +12,14 @@ import ../words
 // A knob's value counts from `origin` on the timeline, and stops at `least` and `most`.
 data Grip { knob: Knob, origin: Int, value: Ms, least: Ms, most: Ms, pressed_x: F64 }
 
+data Press { knob: Knob, x: F64 }
+
+// A press that has become a drag waits here, until its handle makes a grip of it.
+var lifted: Press? = none
 var held: Grip? = none
 
-live drag = dragging.drag<Grip>(
-  on.lift: lift(value),
+live drag = dragging.drag<Press>(
+  on.lift: @lifted = value,
   on.follow: follow(),
   on.drop: drop(),
   on.cancel: let_go(),
@@ -31,11 +36,6 @@ fn dragged_value(grip: Grip) -> Ms {
   round_ms(min(wanted, F64(runs.scale.span - grip.origin))).clamp(grip.least, grip.most)
 }
 
-fn lift(grip: Grip) {
-  @held = grip
-  follow()
-}
-
 fn follow() {
   grip = @held else return
   value = dragged_value(grip)
@@ -44,7 +44,7 @@ fn follow() {
 }
 
 fn drop() {
-  grip = @held else return
+  grip = @held else return let_go()
   value = dragged_value(grip)
   document.change(it => grip.knob.set(edit it, value))
   let_go()
@@ -52,6 +52,7 @@ fn drop() {
 }
 
 fn let_go() {
+  @lifted = none
   @held = none
   document.set_preview(none)
 }
@@ -78,6 +79,16 @@ pub view Handle(
   // beyond its end waits there, and is dragged from there.
   live at = min(origin + value, runs.scale.span)
 
+  // An unfinished entry may move this handle. Only a task sees where it is after that.
+  task take_hold {
+    run while @lifted?.knob == knob
+
+    await entry.finish()
+    press = replace(edit @lifted, none) else return
+    @held = Grip { knob, origin, value: max(0, @at - origin), least, most, pressed_x: press.x }
+    follow()
+  }
+
   fn nudge(key: KeyEvent) {
     direction = match key.key {
       "ArrowRight" | "ArrowUp" => 1
@@ -102,11 +113,7 @@ pub view Handle(
     data-tip={if @held is none { "{label}: {words.ms(value)}" } else { none }}
     class.beyond={@at < origin + value}
     style.--at={@at}
-    on.pointerdown={@drag.begin(
-      Grip { knob, origin, value: max(0, @at - origin), least, most, pressed_x: event.client_x },
-      event.handle,
-      on_handle: true,
-    )}
+    on.pointerdown={@drag.begin(Press { knob, x: event.client_x }, event.handle, on_handle: true)}
     on.keydown={nudge(event)}
     ...
   >

@@ -1,0 +1,11 @@
+// What's been typed in a field, and not yet taken.
+import browser
+
+// Takes it, by leaving the field. A mouse's press does that by itself, but a finger's drag doesn't.
+pub fn finish() {
+  field = document.query_selector("main input:focus:read-write")?.as<HTMLElement>() else return
+  field.blur()
+
+  // The field reports its entry after the current handler, from what's drawn by then.
+  await next_draw()
+}
