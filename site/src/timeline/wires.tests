@@ -136,3 +136,15 @@ test "however dots and handles crowd, a press changes the dot that's seen there 
     expect stored_screen(tab) == screen
   }
 }
+
+test "a dot takes its press even if the entry that's being typed then moves it" {
+  pointer = each(Pointer.mouse, Pointer.finger)
+  tab = open_at(1440, 900)
+  tab.click("Edit Offers")
+  tab.type("In your run", "380")
+  expect press_dot(tab, pointer, 4, "Seat map waits for Offers") == ["Offers", "Seats"]
+  tab.click("Undo")
+  expect needs_of(tab, 4) == ["Seats"] and tab.value("In your run") == "380"
+  tab.click("Undo")
+  expect tab.value("In your run") == "900" and tab.is_disabled("Undo")
+}
