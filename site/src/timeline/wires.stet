@@ -3,6 +3,7 @@ import ../marks
 import ../rules/design { Block, Request }
 import ../rules/edits
 import ../state/document
+import ../state/entry
 import ../state/runs
 import ../state/selection
 
@@ -30,7 +31,10 @@ fn has_joint(block: Block, request: Request) -> Bool {
     or selection.part == :block(block.id)
 }
 
-fn toggle(block: design.Id, request: design.Id) {
+action toggle(block: design.Id, request: design.Id) {
+  queue if running
+
+  await entry.finish()
   document.change(it => it.change_block(block, found => edits.toggle_need(edit found, request)))
 
   // With one of the two selected, an emptied joint stays in sight to be clicked again.
@@ -50,6 +54,8 @@ pub view Joints(block: Block) {
       data-tip={if is_tied { "Stop waiting for {request.name}" } else { "Wait for {request.name}" }}
       data-hue={marks.hue(request.id)}
       style.--at={sent + request.delay}
+      // Leaving a field now could move the dot away before its click.
+      on.mousedown={if entry.is_open() { event.prevent_default() }}
       on.click={toggle(block.id, request.id)}
     ></button>
   }
