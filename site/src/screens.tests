@@ -1,6 +1,6 @@
 import random
-import test_tabs { BrowserTab, css, open_blank_tab, open_tab, wait }
-import ./reading { enter, phases, tap_times, verdict }
+import test_tabs { BrowserTab, css, open_blank_tab, open_tab, role, wait }
+import ./reading { enter, phases, stored_screen, tap_times, verdict }
 import ./rules/design { Block }
 
 with test_tabs
@@ -316,6 +316,52 @@ test "a tab whose save failed keeps its own screen, and any that another tab has
   if is_overtaken { rename_heading(open_tab("/"), "Other") }
   start(tab, "Blank screen")
   expect listed(tab) == if is_overtaken { ["Never saved", "Other"] } else { ["Never saved"] }
+}
+
+test "so does its next edit, though two tabs whose saves succeed list nothing" {
+  has_failed = each(true, false)
+  tab = open_tab("/")
+  rename_heading(tab, "First")
+  tab.set_storage_full(has_failed)
+  rename_heading(tab, "Unsaved")
+  tab.set_storage_full(false)
+  rename_heading(open_tab("/"), "Other")
+  for _ in 0..2 { tab.press_in("Booking response", "right") }
+  tab.reload()
+  expect block_names(tab)[0] == if has_failed { "Unsaved" } else { "Other" }
+  expect tab.texts(css(".reading"))[0] == "400 ms"
+  expect listed(tab) == if has_failed { ["Other"] } else { [] }
+}
+
+// Chromium has room for 5 Mi characters. This leaves enough for one screen, but not for a second.
+fn leave_room_for_one(tab: BrowserTab) {
+  tab.store(:local, "padding", none)
+  used = tab.stored_keys(:local).sum(key => key.size + (tab.stored(:local, key) else "").size)
+  tab.store(:local, "padding", "x".repeat(5 * 1024 * 1024 - used - 200))
+}
+
+test "if the other tab's screen can't be kept it stays saved, and this tab says that it isn't" {
+  set_time_limit(2m)
+  tab = open_tab("/")
+  tab.set_storage_full(true)
+  rename_heading(tab, "Unsaved")
+  tab.set_storage_full(false)
+  tab.click("Dismiss")
+  rename_heading(open_tab("/"), "Other")
+  leave_room_for_one(tab)
+  rename_heading(tab, "Later")
+  for (step, shown) in [("Undo", "Unsaved"), ("Redo", "Later")] {
+    expect stored_screen(tab).blocks[0].name == "Other" and listed(tab).is_empty()
+    expect tab.has_text(role(:alert), "This tab's changes weren't saved")
+    tab.click(step)
+    expect block_names(tab)[0] == shown
+  }
+
+  tab.store(:local, "padding", none)
+  tab.press_in("Booking response", "right")
+  expect not tab.has_text(css("body"), "weren't saved")
+  tab.reload()
+  expect block_names(tab)[0] == "Later" and listed(tab) == ["Other"]
 }
 
 test "a range outlasts a reload, Export and Open, and a file that leaves your tap out is refused" {
