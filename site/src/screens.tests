@@ -1,7 +1,8 @@
 import random
 import test_tabs { BrowserTab, css, open_blank_tab, open_tab, role, wait }
-import ./reading { enter, phases, stored_screen, tap_times, verdict }
+import ./reading { enter, open_with, phases, stored_screen, tap_times, verdict }
 import ./rules/design { Block }
+import ./rules/shelf { Shelf }
 
 with test_tabs
 
@@ -362,6 +363,66 @@ test "if the other tab's screen can't be kept it stays saved, and this tab says 
   expect not tab.has_text(css("body"), "weren't saved")
   tab.reload()
   expect block_names(tab)[0] == "Later" and listed(tab) == ["Other"]
+}
+
+fn stored_names(tab: BrowserTab) -> List<Text> {
+  text = tab.stored(:local, "earlier") else return []
+  found = json.try_decode<Shelf>(text) else panic("it can't be read")
+  found.kept.map(kept => kept.screen.blocks[0].name)
+}
+
+type Room = plenty | for_one | full
+
+test "however saves fail, no tab writes over a screen that it hasn't shown without listing it" {
+  set_time_limit(8m)
+  tabs = [open_with(titled("S")), open_tab("/")]
+  var rng = random.new(1), room = Room.plenty, rescues = 0, refusals = 0
+  var shown_in: List<List<Text>> = [[], []]
+  for number in 0..90 {
+    if number % 3 == 0 {
+      room = Room.all[rng.below(3)]
+      for tab in tabs { tab.set_storage_full(false) }
+      if room == :for_one {
+        leave_room_for_one(tabs[0])
+      } else {
+        tabs[0].store(:local, "padding", none)
+      }
+
+      for tab in tabs { tab.set_storage_full(room == :full) }
+    }
+
+    which = rng.below(2)
+    tab = tabs[which]
+    (shown, saved, kept) =
+      (block_names(tab)[0], stored_screen(tab).blocks[0].name, stored_names(tab))
+    shown_in[which].push(shown)
+    match rng.below(4) {
+      0 if tab.is_enabled("Undo") => tab.click("Undo")
+      1 if tab.is_enabled("Redo") => tab.click("Redo")
+      else => {
+        rename_heading(tab, "S{number}")
+        expect block_names(tab)[0] == "S{number}"
+      }
+    }
+
+    is_saved = stored_screen(tab).blocks[0].name == block_names(tab)[0]
+    if room == :plenty { expect is_saved }
+    if shown == saved { expect stored_names(tab) == kept }
+    if not is_saved {
+      expect tab.has_text(css("body"), "be saved") or tab.has_text(css("body"), "weren't saved")
+    }
+
+    if shown_in[which].has(saved) { continue }
+    if is_saved {
+      expect stored_names(tab).first() == saved
+      rescues += 1
+    } else {
+      expect stored_screen(tab).blocks[0].name == saved
+      if room == :for_one { refusals += 1 }
+    }
+  }
+
+  expect rescues > 2 and refusals > 2
 }
 
 test "a range outlasts a reload, Export and Open, and a file that leaves your tap out is refused" {
