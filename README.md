@@ -83,6 +83,11 @@ under New, newest first. Choosing one takes it off the list, and keeps the scree
 An unchanged example or blank screen isn't kept, and one that's already listed moves to the top. If
 the browser can't keep a screen, the page asks before replacing it.
 
+A tab whose save has failed goes on showing its own screen. If another tab has saved one since, that
+is kept among the earlier screens before an edit, Undo or Redo is saved over it. If the browser
+can't keep it, it stays saved, and this tab warns that its changes weren't. They still show, and the
+next edit tries again.
+
 ## The rules
 
 ### Proved
@@ -185,7 +190,8 @@ The proofs don't rule out a crash or a hang, and they stop short of the page its
 - Generated designs also check that an edit or a fix changes its own setting and nothing else, how
   a range's ends carry your tap along, and where replaying a run puts it.
 - A drawn series of edits, New, Open and reloads in two tabs is compared with a model of the list of
-  earlier screens. Examples cover full storage.
+  earlier screens. Another, of edits, Undo and Redo while the storage fills and empties, checks that
+  neither tab erases the other's screen. Examples cover New and Open with full storage.
 - Drawn clicks and taps on a crowded track are compared with a model of what's on top. Each kind of
   drag is tried on an unfinished entry, with a finger and a mouse.
 - Examples and page tests cover the fast and slow versions, the batch's counts and shares, the
@@ -243,6 +249,7 @@ The proofs don't rule out a crash or a hang, and they stop short of the page its
 - Opening the screen that's already open replaces nothing, so nothing is kept. A chosen screen
   stays listed if the browser can't save it as the open one, and goes back on the list if its
   choice is undone.
+- After a failed save, a screen that another tab has changed and then put back counts as unchanged.
 - If the window changes between the page's two layouts, an unfinished entry is taken as it would be
   on leaving its field.
 - A drag counts from where an unfinished entry puts its handle, and does nothing if the entry takes

@@ -39,6 +39,11 @@ pub view Toolbar() {
       </button>
     </div>
   </header>
+  if document.is_withheld {
+    <p class="alert warning" role="alert">
+      "This tab's changes weren't saved, because another tab has saved a screen that this browser can't also keep. To keep them in a file, choose Export."
+    </p>
+  }
   if document.is_unreadable {
     <p class="alert warning" role="alert">
       "The screen saved in this browser couldn't be read, so this is the example."

@@ -20,6 +20,9 @@ live store = storage.slot(
 // What the browser had before this tab's saves began to fail.
 var last_stored: Text? = none
 
+// This tab's screen, while saving it would erase another tab's that the browser can't keep.
+var withheld: Design? = none
+
 var history = undo.History<Design>.new()
 
 // The control that made the latest change, for a moment after it did.
@@ -28,9 +31,10 @@ var last_source: Text? = none
 // A drag in progress. It's laid over the saved design, so canceling it leaves nothing to undo.
 var preview: (Knob, Ms)? = none
 
-pub live saved = @store.value
+pub live saved = @withheld else @store.value
 pub live design = with_preview(@saved, @preview)
 pub live is_unreadable = @store.is_unreadable
+pub live is_withheld = @withheld is not none
 pub live can_undo = @history.can_undo()
 pub live can_redo = @history.can_redo()
 
@@ -53,24 +57,38 @@ pub fn change(make_change: fn(edit Design), source: Text? = none) {
 }
 
 fn save(screen: Design) {
+  if saved_meanwhile() is some(other) and other != screen and not earlier.keep(other) {
+    @withheld = screen
+  } else {
+    overwrite(screen)
+  }
+}
+
+fn overwrite(screen: Design) {
+  @withheld = none
   if not @store.has_failed { @last_stored = Storage.get(:local, storage_key) }
   @store.set(screen)
 }
 
-// What opening a screen would replace. That's the latest one, even if this tab hasn't heard of it.
-// After a failed save, this tab may be showing one screen while another tab has saved a second.
-pub fn at_stake() -> List<Design> {
-  @store.read_again()
-  stored = Storage.get(:local, storage_key)
-  if not @store.has_failed or stored == @last_stored { return [@saved] }
-  if stored is some(text) and read_design(text) is some(other) { [other, @saved] } else { [@saved] }
+// After a failed save, this tab goes on showing its own screen while another tab may save a second.
+fn saved_meanwhile() -> Design? {
+  if not @store.has_failed { return none }
+  stored = try Storage.get(:local, storage_key)
+  if stored == @last_stored { none } else { read_design(stored) }
 }
 
-// Opens a screen as a step of its own, and returns whether the browser has saved it.
+// What opening a screen would replace. That's the latest one, even if this tab hasn't heard of it.
+pub fn at_stake() -> List<Design> {
+  @store.read_again()
+  if saved_meanwhile() is some(other) { [other, @saved] } else { [@saved] }
+}
+
+// Opens a screen as a step of its own, and returns whether the browser has saved it. The caller has
+// kept what's at stake, or been told that it may go.
 pub fn open(screen: Design) -> Bool {
   @history.record(@saved)
   @last_source = none
-  save(screen)
+  overwrite(screen)
   not @store.has_failed
 }
 
