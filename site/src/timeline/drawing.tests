@@ -1,5 +1,5 @@
-import test_tabs { css, open_tab }
-import ../reading { drawn, hold_and_move, open_with }
+import test_tabs { BrowserTab, css, open_tab, wait }
+import ../reading { drawn, hold_and_move, open_at, open_with, pixels }
 import ../rules/design { Design, Request }
 
 with test_tabs
@@ -50,6 +50,38 @@ test "a click, or a drag that's canceled, draws nothing" {
   tab.press("escape")
   tab.pointer_up()
   expect tab.count(css("[data-request]")) == 3 and tab.is_disabled("Undo")
+}
+
+const hint = "Drag along this line to draw a request"
+
+// Swipes from a point of the empty track, and returns how far up the page has gone.
+fn swipe(tab: BrowserTab, x: F64, y: F64, path: [(F64, F64)]) -> F64 {
+  track = tab.bounding_box(css("#drawing"))
+  tab.finger_down(css("#drawing"), x, y)
+  for (across, down) in path { tab.finger_move(css("#drawing"), x + across, y + down) }
+  tab.finger_up()
+  wait(50ms)
+  track.y - tab.bounding_box(css("#drawing")).y
+}
+
+test "a swipe up from the empty track scrolls the page, and draws nothing" {
+  set_time_limit(2m)
+
+  // A negative start counts from the right end.
+  (width, height, start) =
+    each((390, 800, -120.0), (390, 800, -60.0), (834, 1194, 100.0), (834, 1194, -60.0))
+  tab = open_at(width, height)
+  track = tab.bounding_box(css("#drawing"))
+  x = if start < 0.0 { track.width + start } else { start }
+  expect swipe(tab, x, track.height / 2.0, [(5.0, -200.0)]) > 100.0
+  expect tab.count(css("[data-request]")) == 3 and tab.is_disabled("Undo")
+  expect tab.texts(css("#drawing")) == [hint]
+}
+
+test "a finger that drifts as it goes along the track draws" {
+  tab = open_at(834, 1194)
+  expect swipe(tab, pixels(tab, 500), 13.0, [(pixels(tab, 700), 5.0)]) == 0.0
+  expect drawn(tab, "[data-request='4'] .bar") == "500 1200"
 }
 
 test "a joint ties a block to a new request, and unties it" {
