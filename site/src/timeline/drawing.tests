@@ -1,6 +1,9 @@
+import json
+import random
 import test_tabs { BrowserTab, css, open_tab, wait }
 import ../reading { drawn, hold_and_move, open_at, open_with, pixels }
-import ../rules/design { Design, Request }
+import ../rules/design { Design, Request, TapRange }
+import ../rules/examples { check_in }
 
 with test_tabs
 
@@ -56,12 +59,12 @@ const hint = "Drag along this line to draw a request"
 
 // Swipes from a point of the empty track, and returns how far up the page has gone.
 fn swipe(tab: BrowserTab, x: F64, y: F64, path: [(F64, F64)]) -> F64 {
-  track = tab.bounding_box(css("#drawing"))
+  top = tab.bounding_box(css("h1")).y
   tab.finger_down(css("#drawing"), x, y)
   for (across, down) in path { tab.finger_move(css("#drawing"), x + across, y + down) }
   tab.finger_up()
   wait(50ms)
-  track.y - tab.bounding_box(css("#drawing")).y
+  top - tab.bounding_box(css("h1")).y
 }
 
 test "a swipe up from the empty track scrolls the page, and draws nothing" {
@@ -82,6 +85,44 @@ test "a finger that drifts as it goes along the track draws" {
   tab = open_at(834, 1194)
   expect swipe(tab, pixels(tab, 500), 13.0, [(pixels(tab, 700), 5.0)]) == 0.0
   expect drawn(tab, "[data-request='4'] .bar") == "500 1200"
+}
+
+test "wherever a finger starts and however it wobbles, it draws only if it goes mostly sideways" {
+  set_time_limit(4m)
+  (width, height) = each((390, 800), (834, 1194))
+  tab = open_at(width, height)
+
+  // Handles touch the track from above and from below.
+  var button = copy check_in.blocks[5]
+  button.tap_range = TapRange { earliest: 500, latest: 4000 }
+  screen = Design(requests: check_in.requests, blocks: [button] + check_in.blocks[..5])
+  tab.store(:local, "design", json.encode(screen))
+  track = tab.bounding_box(css("#drawing"))
+  var rng = random.new(1)
+  for time in [100, 380, 880, 1880, 2500, 4380] {
+    for y in [1.0, track.height / 2.0, track.height - 2.0] {
+      wobble = (F64(rng.below(11) - 5), F64(rng.below(11) - 5))
+      along = if time < 2500 { 90.0 } else { -90.0 }
+      drift = rng.float() * 1.2 - 0.6
+      match rng.below(4) {
+        0 => {
+          expect swipe(tab, pixels(tab, time), y, [wobble, (along, along * drift)]) == 0.0
+          expect tab.count(css("[data-request]")) == 4
+          tab.press("ctrl+z")
+        }
+
+        // Once a finger has set off sideways, the browser won't scroll.
+        1 => _ = swipe(tab, pixels(tab, time), y, [(along / 3.0, 0.0), (along / 3.0, -90.0)])
+        else => {
+          expect swipe(tab, pixels(tab, time), y, [wobble, (90.0 * drift, -90.0)]) > 40.0
+          tab.scroll_by(css("#drawing"), 0.0, -500.0)
+          wait(50ms)
+        }
+      }
+
+      expect tab.is_disabled("Undo") and tab.texts(css("#drawing")) == [hint]
+    }
+  }
 }
 
 test "a joint ties a block to a new request, and unties it" {
