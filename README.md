@@ -18,7 +18,8 @@ been tried only in Chromium.
 1. **Lay out the blocks.** Add them at the foot of the timeline, and reorder them by their grips.
    Click a name to give it a placeholder, with an appearance delay and a minimum time.
 2. **Draw the requests.** Drag along the empty track, and then click the hollow dots to choose the
-   blocks that wait. A request can follow another that's above it.
+   blocks that wait. A request can follow another that's above it. A finger that goes further up or
+   down than sideways draws nothing, and scrolls the page.
 3. **Drag a response,** or a timeout, a bar, a tap or an end of its range. The middle kiosk follows,
    and replays when you let go, between a fast version and a slow one. The arrow keys move them too,
    and Escape cancels. One that's beyond the end of the timeline is drawn faintly at that end.
@@ -193,7 +194,8 @@ The proofs don't rule out a crash or a hang, and they stop short of the page its
   earlier screens. Another, of edits, Undo and Redo while the storage fills and empties, checks that
   neither tab erases the other's screen. Examples cover New and Open with full storage.
 - Drawn clicks and taps on a crowded track are compared with a model of what's on top. Each kind of
-  drag is tried on an unfinished entry, with a finger and a mouse.
+  drag is tried on an unfinished entry, with a finger and a mouse, and drawn swipes start from all
+  over the empty track. Touch is only emulated.
 - Examples and page tests cover the fast and slow versions, the batch's counts and shares, the
   spread of its delays, when the page shows the all-clear and which buttons that names, saving,
   undo, files, dragging, the keys, the timeline's ticks, a group's marks and what the page draws.
@@ -249,6 +251,9 @@ The proofs don't rule out a crash or a hang, and they stop short of the page its
 - Opening the screen that's already open replaces nothing, so nothing is kept. A chosen screen
   stays listed if the browser can't save it as the open one, and goes back on the list if its
   choice is undone.
+- A finger or a pen stops drawing for good once it's over 8 px above or below where it began, and
+  less far to the side. If it set off sideways, the browser won't scroll either. A mouse draws
+  whichever way it goes.
 - After a failed save, a screen that another tab has changed and then put back counts as unchanged.
 - If the window changes between the page's two layouts, an unfinished entry is taken as it would be
   on leaving its field.

@@ -1,5 +1,5 @@
 // An empty track, on which a drag draws a new request from its sending to its response.
-import extra/sortable/dragging
+import extra/sortable/dragging { Point }
 import ../rules/design { Ms, round_ms }
 import ../state/entry
 import ../state/parts
@@ -7,33 +7,62 @@ import ../state/runs
 import ../words
 import ./handle { time_at }
 
-// The moment at which the drag began, and the request that it would make if it ended now.
-data Stroke { start: F64, pause: Ms, delay: Ms }
+// A finger may stray this many pixels before it's clear which way it's going.
+const wobble = 8.0
 
+// Where the drag began, in the window and on the timeline. A mouse's drag can't scroll the page.
+data Press { at: Point, moment: F64, can_scroll: Bool }
+
+// The request that the drag would make if it ended now.
+data Stroke { pause: Ms, delay: Ms }
+
+var press: Press? = none
 var stroke: Stroke? = none
 
-live drag = dragging.drag<F64>(
-  on.lift: reach(value),
+live drag = dragging.drag<Press>(
+  on.lift: lift(value),
   on.follow: follow(),
   on.drop: finish(),
-  on.cancel: @stroke = none,
+  on.cancel: let_go(),
 )
 
 fn moment_at(client_x: F64) -> F64 { min(time_at(client_x), F64(runs.scale.span)) }
 
-fn reach(start: F64) {
-  end = moment_at(@drag.pointer.x)
-  pause = round_ms(min(start, end))
-  @stroke = Stroke { start, pause, delay: round_ms(max(start, end) - F64(pause)) }
+fn begin(pointer: PointerEvent) {
+  at = Point { x: pointer.client_x, y: pointer.client_y }
+  pressed = Press { at, moment: moment_at(at.x), can_scroll: pointer.touch or pointer.pen }
+  @drag.begin(pressed, pointer.handle, on_handle: true)
+}
+
+fn lift(start: Press) {
+  @press = start
+  follow()
 }
 
 fn follow() {
-  if @stroke is some(stroke) { reach(stroke.start) }
+  start = @press else return
+  down = (@drag.pointer.y - start.at.y).abs()
+  if start.can_scroll and down > (@drag.pointer.x - start.at.x).abs() {
+    // The page can't scroll until the drag has been stopped.
+    if down > wobble { let_go() } else { @stroke = none }
+    return
+  }
+
+  end = moment_at(@drag.pointer.x)
+  pause = round_ms(min(start.moment, end))
+  @stroke = Stroke { pause, delay: round_ms(max(start.moment, end) - F64(pause)) }
+}
+
+fn let_go() {
+  @drag.stop()
+  @press = none
+  @stroke = none
 }
 
 action finish() {
   queue if running
 
+  @press = none
   drawn = replace(edit @stroke, none) else return
   if drawn.delay == 0 { return }
   await entry.finish()
@@ -41,19 +70,14 @@ action finish() {
 }
 
 task cancel_at_escape {
-  run while @stroke is not none
+  run while @press is not none
 
   await Window.wait_for_key("Escape")
-  @drag.stop()
-  @stroke = none
+  let_go()
 }
 
 pub view DrawingTrack() {
-  <div
-    class="track"
-    id="drawing"
-    on.pointerdown={@drag.begin(moment_at(event.client_x), event.handle, on_handle: true)}
-  >
+  <div class="track" id="drawing" on.pointerdown={begin(event)}>
     if @stroke is some(stroke) {
       <span
         class="stretch stroke"
