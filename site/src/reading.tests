@@ -47,7 +47,7 @@ pub fn drawn(tab: BrowserTab, selector: Str) -> Text {
 }
 
 // Puts the pointer on a track at a moment.
-fn point_at_time(tab: BrowserTab, track: Str, time: Int) {
+pub fn point_at_time(tab: BrowserTab, track: Str, time: Int) {
   width = tab.bounding_box(css(track)).width
   span = number_in(tab, ".timeline", "--span")
   tab.point_at(css(track), width * F64(time) / F64(span), 13.0)

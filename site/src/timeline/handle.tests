@@ -1,6 +1,7 @@
 import test_tabs { css, open_tab, wait }
 import ../reading {
-  clock, drawn, enter, hold_and_move, number_in, open_with, phases, tap_times, vary, verdict,
+  clock, drag_by, drawn, enter, hold_and_move, number_in, open_at, open_with, phases, pixels,
+  point_at_time, tap_times, vary, verdict,
 }
 import ../rules/examples { check_in }
 import ../rules/tapping
@@ -200,4 +201,33 @@ test "a distant end lengthens neither the timeline nor the replay, and is dragge
   hold_and_move(tab, continue_track, 5020, 4020)
   tab.pointer_up()
   expect tap_times(tab) == "500 1500 3620" and tab.count(css(".beyond")) == 0
+}
+
+test "a faint timeout that's dragged to the right keeps its time, and leaves nothing to undo" {
+  tab = open_at(1440, 900)
+  tab.click("Edit Booking")
+  enter(tab, "Times out after", "30000")
+  drag_by(tab, :mouse, "Booking timeout", 10.0)
+  expect tab.value("Times out after") == "30000"
+  tab.click("Undo")
+  expect tab.value("Times out after") == "3000"
+  tab.click("Redo")
+  drag_by(tab, :mouse, "Booking timeout", -pixels(tab, 1000))
+  expect tab.value("Times out after") == "4000"
+}
+
+test "so does a faint end of a range, even if it's been dragged back along the track meanwhile" {
+  tab = open_at(1440, 900)
+  vary(tab, "Continue")
+  enter(tab, "Latest tap", "60000")
+  drag_by(tab, :mouse, "Latest tap on Continue", 10.0)
+  expect tap_times(tab) == "500 1500 60000"
+
+  hold_and_move(tab, continue_track, 5020, 1020)
+  expect tap_times(tab) == "500 620 620"
+  point_at_time(tab, continue_track, 5060)
+  tab.pointer_up()
+  expect tap_times(tab) == "500 1500 60000"
+  tab.click("Undo")
+  expect tap_times(tab) == "500 1500 4000"
 }
