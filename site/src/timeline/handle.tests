@@ -1,7 +1,9 @@
+import json
+import random
 import test_tabs { css, open_tab, wait }
 import ../reading {
-  clock, drag_by, drawn, enter, hold_and_move, number_in, open_at, open_with, phases, pixels,
-  point_at_time, tap_times, vary, verdict,
+  Pointer, clock, stored_screen, drag_by, drawn, enter, hold_and_move, number_in, open_at,
+  open_with, phases, pixels, point_at_time, tap_times, vary, verdict,
 }
 import ../rules/examples { check_in }
 import ../rules/tapping
@@ -230,4 +232,34 @@ test "so does a faint end of a range, even if it's been dragged back along the t
   expect tap_times(tab) == "500 1500 60000"
   tab.click("Undo")
   expect tap_times(tab) == "500 1500 4000"
+}
+
+test "a handle takes the time where it's dropped, unless it was beyond the end and still is" {
+  set_time_limit(4m)
+  (knob, label) =
+    each((Knob.timeout(2), "Seats timeout"), (Knob.latest_tap(6), "Latest tap on Continue"))
+  pointer = each(Pointer.mouse, Pointer.finger)
+  tab = open_at(1440, 900)
+  tab.set_frame_rate(10)
+  var rng = random.new(1)
+  for beyond in [-100, 0, 1, 10, 5000, 55_000] {
+    // Both count from Booking's response, which needn't be at a round time.
+    origin = 380 + rng.below(10)
+    (end, time) = (5000 - origin, 5000 - origin + beyond)
+    var screen = copy check_in
+    screen.change_block(6, button => tapping.set_varied(edit button, true))
+    Knob.response(1).set(edit screen, origin)
+    knob.set(edit screen, time)
+    for (moved, down) in [(0, 12.0), (60, 0.0), (-500, 0.0)] {
+      tab.store(:local, "design", json.encode(screen))
+      drag_by(tab, pointer, label, pixels(tab, moved), down: down)
+      if beyond > 0 and moved >= 0 {
+        expect stored_screen(tab) == screen and tab.is_disabled("Undo")
+      } else {
+        // It's rounded to 10 ms, from a pointer that's placed to the pixel.
+        dropped = tab.attribute(label, "aria-valuenow")?.to_int() else panic("it has a time")
+        expect (dropped - min(min(time, end) + moved, end)).abs() <= 10
+      }
+    }
+  }
 }
