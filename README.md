@@ -23,6 +23,7 @@ been tried only in Chromium.
 3. **Drag a response,** or a timeout, a bar, a tap or an end of its range. The middle kiosk follows,
    and replays when you let go, between a fast version and a slow one. The arrow keys move them too,
    and Escape cancels. One that's beyond the end of the timeline is drawn faintly at that end.
+   It keeps its time if it's dropped at or beyond the end, and otherwise takes the time there.
 4. **Clear the batch.** After every edit, 200 sets of made-up delays are tried, and those that go
    wrong are listed. Click one to replay it, or take the fix beside a problem. The screen is cleared
    once the batch and all three kiosks are steady, and few enough runs end in an error.

@@ -31,22 +31,25 @@ pub fn time_at(client_x: F64) -> F64 {
   (client_x - box.x) / box.width * F64(runs.scale.span)
 }
 
-fn dragged_value(grip: Grip) -> Ms {
-  wanted = F64(grip.value) + time_at(@drag.pointer.x) - time_at(grip.pressed_x)
-  round_ms(min(wanted, F64(runs.scale.span - grip.origin))).clamp(grip.least, grip.most)
+// It's none if the handle came from beyond the end of the timeline, and is at that end.
+fn dragged_value(grip: Grip) -> Ms? {
+  end = runs.scale.span - grip.origin
+  moved = time_at(@drag.pointer.x) - time_at(grip.pressed_x)
+  value = round_ms(min(F64(min(grip.value, end)) + moved, F64(end)))
+  if grip.value > end and value == round_ms(F64(end)) { return none }
+  value.clamp(grip.least, grip.most)
 }
 
 fn follow() {
   grip = @held else return
   value = dragged_value(grip)
-  document.set_preview((grip.knob, value))
-  playback.seek(grip.origin + value)
+  document.set_preview(value.map(it => (grip.knob, it)))
+  playback.seek(if value is some(time) { grip.origin + time } else { runs.scale.span })
 }
 
 fn drop() {
   grip = @held else return let_go()
-  value = dragged_value(grip)
-  document.change(it => grip.knob.set(edit it, value))
+  if dragged_value(grip) is some(value) { document.change(it => grip.knob.set(edit it, value)) }
   let_go()
   playback.restart()
 }
@@ -85,7 +88,7 @@ pub view Handle(
 
     await entry.finish()
     press = replace(edit @lifted, none) else return
-    @held = Grip { knob, origin, value: max(0, @at - origin), least, most, pressed_x: press.x }
+    @held = Grip { knob, origin, value, least, most, pressed_x: press.x }
     follow()
   }
 
