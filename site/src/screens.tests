@@ -358,6 +358,11 @@ test "if the other tab's screen can't be kept it stays saved, and this tab says 
     expect block_names(tab)[0] == shown
   }
 
+  tab.resize(390, 800)
+  wait(50ms)
+  tab.focus("Height")
+  expect tab.bounding_box(css("h1")).y < 0.0 and tab.bounding_box(css(".withheld")).y == 0.0
+
   tab.store(:local, "padding", none)
   tab.press_in("Booking response", "right")
   expect not tab.has_text(css("body"), "weren't saved")

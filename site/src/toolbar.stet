@@ -40,7 +40,7 @@ pub view Toolbar() {
     </div>
   </header>
   if document.is_withheld {
-    <p class="alert warning" role="alert">
+    <p class="alert warning withheld" role="alert">
       "This tab's changes weren't saved, because another tab has saved a screen that this browser can't also keep. To keep them in a file, choose Export."
     </p>
   }
