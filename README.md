@@ -29,7 +29,8 @@ been tried only in Chromium.
    once the batch and all three kiosks are steady, and few enough runs end in an error.
 
 With a finger as with a mouse, an entry that's been typed without Enter is taken before a drag
-changes anything. It's a step of Undo by itself, and the drag is the later edit.
+changes anything. It's a step of Undo by itself, and the drag is the later edit. The same goes for a
+click on a dot.
 
 A run *goes wrong* if something blinks or a button moves. It *ends in an error* if a block still
 shows its error once the screen has settled. The batch counts those runs, in all and for each block,
@@ -217,7 +218,8 @@ The proofs don't rule out a crash or a hang, and they stop short of the page its
 - A click or tap on any part of a dot that's in view changes that dot alone. Where dots or handles
   overlap, the one that's drawn on top takes it. From the top down, that's the selected request's
   dot, your tap, a range's ends, and the other dots, last request first. "Waits for" reaches a dot
-  that's hidden, and the inspector's fields reach a handle.
+  that's hidden, and the inspector's fields reach a handle. A timeout is so thin that it also
+  takes the 11 px of its request's bar on either side.
 - A screen has at most 24 blocks and 12 requests, and each time is at most 60 seconds.
 
 ## Where the brief was silent
@@ -234,7 +236,7 @@ The proofs don't rule out a crash or a hang, and they stop short of the page its
 - A tap comes a set time after its button appears, and doesn't end the replay. Nobody aims at a
   button before it's there.
 - A range whose ends meet is only one time, so the all-clear names its button too, and offers to
-  widen it. It doesn't name a button that never appears.
+  widen it. It doesn't name a button that never appears, or that nobody taps.
 - Turning a button's tap back on doesn't bring its range back, though Undo does.
 - Runs and hits are ordered by their exact shares. A run that has no taps says so, and comes last.
 - A move that doesn't catch your tap is a narrow mark on the track, and a click on its line goes to
@@ -243,7 +245,8 @@ The proofs don't rule out a crash or a hang, and they stop short of the page its
   until you unfold it.
 - A block whose late response is allowed has still timed out, so it doesn't rejoin its group.
 - The top block keeps its switch, which joins it again if it's moved down. New content goes above
-  the last buttons, so it takes a joined button away from the block that was above it.
+  the last buttons, so it takes a joined button away from the block that was above it, and may split
+  a group.
 - A group's bracket is red beside a block that drops out in your run. Dots run from when a block
   would have had its content alone to when its group does.
 - A waiting block takes no room, a spinner or an error up to 72 px, and a skeleton the block's full
@@ -251,7 +254,7 @@ The proofs don't rule out a crash or a hang, and they stop short of the page its
 - The first block starts 16 px down, and each that takes room has a gap of 12 px below it.
 - Opening the screen that's already open replaces nothing, so nothing is kept. A chosen screen
   stays listed if the browser can't save it as the open one, and goes back on the list if its
-  choice is undone.
+  choice is undone. That may drop the oldest of ten.
 - A finger or a pen stops drawing for good once it's over 8 px above or below where it began, and
   less far to the side. If it set off sideways, the browser won't scroll either. A mouse draws
   whichever way it goes.
@@ -264,8 +267,8 @@ The proofs don't rule out a crash or a hang, and they stop short of the page its
 ## The code
 
 In site/src, rules/ has the plain functions and their claims, and state/ has the design, its
-history, the earlier screens and the clock. stage/, timeline/, inspector/ and report/ are the four
-panels.
+history, the earlier screens, any unfinished entry and the clock. stage/, timeline/, inspector/ and
+report/ are the four panels.
 
 It uses Stet's look, icons, data table, sortable list and its dragging, panes, undo, MultiSelect,
 menus, dialog, toasts, tooltips, shortcuts and file button. Four parts that might have fitted are
