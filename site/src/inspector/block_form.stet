@@ -2,7 +2,7 @@
 import text_search
 import widgets/combobox
 import ../marks { KindIcon }
-import ../rules/design { Block, Id, Placeholder, Style, max_height, min_height }
+import ../rules/design { Block, Height, Id, Placeholder, Style, max_height, min_height }
 import ../rules/groups
 import ../rules/tapping
 import ../state/document
@@ -13,6 +13,13 @@ const usual_placeholder = Placeholder { style: :spinner, delay: 200, minimum: 0 
 
 fn change(id: Id, make_change: fn(edit Block), source: Text? = none) {
   document.change(it => it.change_block(id, make_change), source: source)
+}
+
+action set_height(id: Id, height: Height) {
+  queue if running
+
+  await entry.finish()
+  change(id, it => it.height = height, source: "height {id}")
 }
 
 pub view BlockForm(block: Block) {
@@ -45,10 +52,7 @@ pub view BlockForm(block: Block) {
       max={max_height}
       step="2"
       value={block.height}
-      on.input={
-        await entry.finish()
-        change(block.id, it => it.height = value, source: "height {block.id}")
-      }
+      on.input={set_height(block.id, value)}
     />
   </label>
   if block.kind == :button { <TapFields block={block}/> }
