@@ -1,5 +1,6 @@
-import test_tabs { css, open_tab }
-import ./reading { clock, hold_and_move }
+import test_tabs { open_tab }
+import ./pointing { hold_and_move }
+import ./reading { clock, response_times }
 
 with test_tabs
 
@@ -26,8 +27,8 @@ test "undoing a request while its response is held leaves the others alone" {
   tab = open_tab("/")
   tab.click("Add request")
   hold_and_move(tab, "[data-request='4']", 800, 1200)
-  expect tab.texts(css(".reading"))[3] == "1,200 ms"
+  expect response_times(tab)[3] == "1,200 ms"
   tab.press("ctrl+z")
   tab.pointer_up()
-  expect tab.texts(css(".reading")) == ["380 ms", "1,300 ms", "900 ms"]
+  expect response_times(tab) == ["380 ms", "1,300 ms", "900 ms"]
 }

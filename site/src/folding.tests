@@ -1,5 +1,6 @@
 import test_tabs { css }
-import ./reading { open_with, verdict }
+import ./driving { open_with }
+import ./reading { verdict }
 import ./rules/design { Block, Design, Placeholder, Request, TapRange }
 
 with test_tabs

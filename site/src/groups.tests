@@ -1,6 +1,7 @@
 // Works groups through the page: the switch, the kiosks, the tracks and the batch.
 import test_tabs { BrowserTab, css, open_tab, role }
-import ./reading { drawn, enter, join, number_in, open_with, phases, vary, verdict }
+import ./driving { choose_file, enter, join, open_with, vary }
+import ./reading { drawn, number_in, phases, tile_counts, verdict }
 import ./rules/design { Id }
 import ./rules/examples
 
@@ -20,8 +21,6 @@ fn change_at(tab: BrowserTab, kiosk: Str, time: Int) -> List<Text> {
   tab.type("Playhead", "{time}")
   [before, phases(tab, kiosk)]
 }
-
-fn key(tab: BrowserTab) -> Text { tab.texts(css(".key li")).join(", ") }
 
 fn open_with_three_joined() -> BrowserTab {
   tab = open_tab("/")
@@ -46,7 +45,7 @@ test "Seat map, Upgrade and Continue come in together, and no tap misses" {
   ]
 
   if each(false, true) { vary(tab, "Continue") }
-  expect key(tab) == "136 steady, 64 only flicker, 0 only move a button, 0 have a miss"
+  expect tile_counts(tab) == "136 steady, 64 only flicker, 0 only move a button, 0 have a miss"
   expect tab.has_text(css(".report"), "25 runs end in an error")
 }
 
@@ -88,14 +87,9 @@ test "Continue can be joined to Upgrade alone, and Seat map still moves them" {
     "content content content placeholder error content",
   ]
 
-  expect key(tab) == "120 steady, 66 only flicker, 0 only move a button, 14 have a miss"
+  expect tile_counts(tab) == "120 steady, 66 only flicker, 0 only move a button, 14 have a miss"
   expect tab.texts(css(".misses p, .misses li"))
     == ["Continue: 7.0% of taps miss", "7.0% hit Upgrade"]
-}
-
-fn open_file(tab: BrowserTab, contents: [u8]) {
-  tab.add_file("screen.json", "application/json", contents)
-  tab.type(css("input[type=file]"), "screen.json")
 }
 
 test "after a removal the switch joins the next block up, and it's undone, saved and exported" {
@@ -114,9 +108,9 @@ test "after a removal the switch joins the next block up, and it's undone, saved
   older =
     file.replace(`"joins_above":true`, `"joins_above":false`).replace(`,"joins_above":false`, "")
   expect not older.contains("joins_above")
-  open_file(tab, older)
+  choose_file(tab, older)
   expect appears(tab, 6) == 380
-  open_file(tab, file)
+  choose_file(tab, file)
   expect appears(tab, 6) == 900
 }
 

@@ -1,7 +1,8 @@
 // In the examples, a part's id is one more than its position. Here the check-in has other ids, as
 // it may after parts have been removed and reordered, and has to read and work just the same.
 import test_tabs { css, role }
-import ./reading { drawn, open_with, style, vary, verdict }
+import ./driving { open_with, vary }
+import ./reading { drawn, response_times, style, verdict }
 import ./rules/batch
 import ./rules/design { Block, Design, Id, Request }
 import ./rules/examples { check_in }
@@ -80,7 +81,7 @@ test "the batch names the right parts, and replays and fixes them" {
   expect tab.texts(css(".delays span"))[..3]
     == ["Booking: {delays[0]}", "Seats: {delays[1]}", "Offers: {delays[2]}"]
   tab.click("Replay run {pushed[0].number}")
-  expect tab.texts(css(".reading")).map(it => Text(it.cut(' ').0)) == delays
+  expect response_times(tab).map(it => Text(it.cut(' ').0)) == delays
 
   expect tab.attribute("Keep error: Upgrade flashes an error when Offers is late", "data-tip")
     == "A late response to Offers will be ignored."

@@ -1,16 +1,8 @@
-// Ways for the page tests to work the page and read it back.
+// Ways for the page tests to read the page back. None of them changes it.
 import json
-import test_tabs { BrowserTab, css, open_blank_tab, wait }
+import test_tabs { BrowserTab, css }
 import ./rules/design { Design }
 import ./rules/examples
-
-// Opens the page in a browser that has this screen saved.
-pub fn open_with(screen: Design) -> BrowserTab {
-  tab = open_blank_tab()
-  tab.store(:local, "design", json.encode(screen))
-  tab.visit("/")
-  tab
-}
 
 // `kiosk` is "fast", "own" or "slow".
 pub fn verdict(tab: BrowserTab, kiosk: Str) -> List<Text> { tab.texts(css("#{kiosk} .verdict li")) }
@@ -46,54 +38,9 @@ pub fn drawn(tab: BrowserTab, selector: Str) -> Text {
   "{number_in(tab, selector, "--from")} {number_in(tab, selector, "--until")}"
 }
 
-// Puts the pointer on a track at a moment.
-pub fn point_at_time(tab: BrowserTab, track: Str, time: Int) {
-  width = tab.bounding_box(css(track)).width
-  span = number_in(tab, ".timeline", "--span")
-  tab.point_at(css(track), width * F64(time) / F64(span), 13.0)
-}
-
-pub fn enter(tab: BrowserTab, field: Str, text: Str) {
-  tab.type(field, text)
-  tab.press("enter")
-}
-
-// Flips a button's "Passengers vary".
-pub fn vary(tab: BrowserTab, button: Str) {
-  tab.click("Edit {button}")
-  tab.click("Passengers vary")
-}
-
-// Flips a block's "Appears with the block above".
-pub fn join(tab: BrowserTab, block: Str) {
-  tab.click("Edit {block}")
-  tab.click("Appears with the block above")
-}
-
 // The earliest tap, your tap and the latest, as the inspector has them.
 pub fn tap_times(tab: BrowserTab) -> Text {
   "{tab.value("Earliest tap")} {tab.value("Your tap")} {tab.value("Latest tap")}"
-}
-
-pub fn set_error_limit(tab: BrowserTab, percent: Int) {
-  tab.click("What counts")
-  tab.type("Runs that may end in an error", "{percent}")
-  tab.press("escape")
-}
-
-pub fn hold_and_move(tab: BrowserTab, track: Str, from: Int, to: Int) {
-  point_at_time(tab, track, from)
-  tab.pointer_down()
-  point_at_time(tab, track, to)
-  wait(50ms)
-}
-
-// A new tab on the check-in, in a window of this size.
-pub fn open_at(width: Int, height: Int) -> BrowserTab {
-  tab = open_blank_tab()
-  tab.resize(width, height)
-  tab.visit("/")
-  tab
 }
 
 // The screen that the browser has saved.
@@ -102,45 +49,10 @@ pub fn stored_screen(tab: BrowserTab) -> Design {
   json.try_decode<Design>(text) else panic("it can't be read")
 }
 
-pub type Pointer = mouse | finger
+pub fn block_names(tab: BrowserTab) -> List<Text> { tab.texts(css(".blocks .name")) }
 
-// Clicks or taps a point of an element, whatever is on top there.
-pub fn press_at(tab: BrowserTab, pointer: Pointer, target: Str, x: F64, y: F64) {
-  if pointer == :mouse {
-    tab.point_at(target, x, y)
-    tab.pointer_down()
-    tab.pointer_up()
-  } else {
-    tab.finger_down(target, x, y)
-    tab.finger_up()
-  }
-}
+// What's written beside each response, as in "380 ms" or "1,300 ms, late and ignored".
+pub fn response_times(tab: BrowserTab) -> List<Text> { tab.texts(css(".reading")) }
 
-// Drags something by its middle, this many pixels across and down, and lets go.
-pub fn drag_by(tab: BrowserTab, pointer: Pointer, target: Str, across: F64, down: F64 = 0.0) {
-  box = tab.bounding_box(target)
-  (x, y) = (box.x + box.width / 2.0, box.y + box.height / 2.0)
-
-  // The thing itself moves, so the points are measured from the page.
-  page = tab.bounding_box(css(".app"))
-  if pointer == :mouse {
-    tab.point_at(css(".app"), x - page.x, y - page.y)
-    tab.pointer_down()
-    for part in [0.2, 0.6, 1.0] {
-      tab.point_at(css(".app"), x + across * part - page.x, y + down * part - page.y)
-    }
-
-    wait(50ms)
-    tab.pointer_up()
-  } else {
-    tab.finger_down(css(".app"), x - page.x, y - page.y)
-    tab.finger_move(css(".app"), x + across - page.x, y + down - page.y)
-    wait(50ms)
-    tab.finger_up()
-  }
-}
-
-// How many pixels of a track this much time takes.
-pub fn pixels(tab: BrowserTab, time: Int) -> F64 {
-  tab.bounding_box(css("#axis")).width * F64(time) / F64(number_in(tab, ".timeline", "--span"))
-}
+// How many of the batch's tiles are of each kind, as their key has it.
+pub fn tile_counts(tab: BrowserTab) -> Text { tab.texts(css(".key li")).join(", ") }

@@ -1,6 +1,7 @@
 import random
 import test_tabs { BrowserTab, css, open_blank_tab, open_tab, role, wait }
-import ./reading { enter, open_with, phases, stored_screen, tap_times, verdict }
+import ./driving { choose_file, enter, open_with }
+import ./reading { block_names, response_times, stored_screen, tap_times, verdict }
 import ./rules/design { Block }
 import ./rules/shelf { Shelf }
 
@@ -11,13 +12,8 @@ fn start(tab: BrowserTab, choice: Str) {
   tab.click(choice)
 }
 
-fn choose_file(tab: BrowserTab, contents: [u8]) {
-  tab.add_file("screen.json", "application/json", contents)
-  tab.type(css("input[type=file]"), "screen.json")
-}
-
 // The names of the earlier screens that the New menu lists.
-fn listed(tab: BrowserTab) -> List<Text> {
+fn earlier_screens(tab: BrowserTab) -> List<Text> {
   tab.click("New")
   names = tab.texts(css(".earlier span"))
   tab.press("escape")
@@ -28,8 +24,6 @@ fn go_back_to(tab: BrowserTab, name: Str) {
   tab.click("New")
   tab.click(css(".earlier span", text: name))
 }
-
-fn block_names(tab: BrowserTab) -> List<Text> { tab.texts(css(".blocks .name")) }
 
 fn rename_heading(tab: BrowserTab, name: Str) {
   tab.click("Edit {block_names(tab)[0]}")
@@ -59,7 +53,7 @@ test "an exported screen opens again" {
   tab.click("Export")
   start(tab, "Blank screen")
   choose_file(tab, tab.downloads()[0].body)
-  expect tab.texts(css(".blocks .name"))[3] == "Cabin"
+  expect block_names(tab)[3] == "Cabin"
 }
 
 test "a file that isn't a screen is refused, and changes nothing" {
@@ -73,11 +67,11 @@ test "a replaced screen outlasts a reload, and the one that it replaces is kept 
   enter(tab, "Name", "Cabin")
   for choice in ["Bag drop example", "Blank screen", "Check-in example"] { start(tab, choice) }
   tab.reload()
-  expect listed(tab) == ["Choose your seat"]
+  expect earlier_screens(tab) == ["Choose your seat"]
 
   rename_heading(tab, "Second")
   go_back_to(tab, "Choose your seat")
-  expect block_names(tab)[3] == "Cabin" and listed(tab) == ["Second"]
+  expect block_names(tab)[3] == "Cabin" and earlier_screens(tab) == ["Second"]
 }
 
 fn titled(name: Str) -> Design {
@@ -138,7 +132,7 @@ test "whatever two tabs edit, start, open and choose, the last ten replaced scre
     wait(1s)
     reader = tabs[rng.below(2)]
     expect block_names(reader) == model.open.blocks.map(block => block.name)
-    expect listed(reader) == model.earlier.map(screen => screen.blocks[0].name)
+    expect earlier_screens(reader) == model.earlier.map(screen => screen.blocks[0].name)
   }
 
   expect model.pushed_off > 3
@@ -154,15 +148,15 @@ test "the list has the last ten screens, and each only once" {
 
   start(tab, "Blank screen")
   down_to_s3 = List.filled_by(9, i => "S{11 - i}")
-  expect listed(tab) == down_to_s3 + ["S2"]
+  expect earlier_screens(tab) == down_to_s3 + ["S2"]
   go_back_to(tab, "S2")
-  expect listed(tab) == down_to_s3
+  expect earlier_screens(tab) == down_to_s3
 
   tab.click("Export")
   start(tab, "Blank screen")
   choose_file(tab, tab.downloads()[0].body)
   start(tab, "Blank screen")
-  expect listed(tab) == ["S2"] + down_to_s3
+  expect earlier_screens(tab) == ["S2"] + down_to_s3
 }
 
 test "a screen with no blocks is listed too, and each says when it was replaced" {
@@ -175,7 +169,7 @@ test "a screen with no blocks is listed too, and each says when it was replaced"
   wait(90s)
   start(tab, "Blank screen")
   wait(1h)
-  expect listed(tab) == ["Later", "Screen with no blocks"]
+  expect earlier_screens(tab) == ["Later", "Screen with no blocks"]
   tab.click("New")
   expect tab.texts(css(".earlier small")) == ["Mar 1, 2027, 9:01:30 AM", "Mar 1, 2027, 9:00:00 AM"]
 }
@@ -197,7 +191,7 @@ test "if the browser can't keep a screen, every way of replacing it asks first" 
 
     expect block_names(tab)[0] == "Second"
     tab.click(answer)
-    expect block_names(tab)[0] == shown and listed(tab) == ["First"]
+    expect block_names(tab)[0] == shown and earlier_screens(tab) == ["First"]
   }
 
   tab.click("Undo")
@@ -212,7 +206,7 @@ test "a chosen screen stays listed if it can't be saved as the open one" {
   go_back_to(tab, "First")
   expect block_names(tab)[0] == "First"
   tab.reload()
-  expect listed(tab) == ["First"]
+  expect earlier_screens(tab) == ["First"]
 }
 
 test "a screen that another tab saves while the page is asking is kept" {
@@ -223,14 +217,14 @@ test "a screen that another tab saves while the page is asking is kept" {
   tab.set_storage_full(false)
   rename_heading(open_tab("/"), "Second")
   tab.click("Replace")
-  expect block_names(tab).is_empty() and listed(tab) == ["Second"]
+  expect block_names(tab).is_empty() and earlier_screens(tab) == ["Second"]
 }
 
 test "so is one that this tab never heard of" {
   tab = open_tab("/")
   tab.store(:local, "design", json.encode(titled("Unheard")), is_heard: false)
   start(tab, "Blank screen")
-  expect listed(tab) == ["Unheard"]
+  expect earlier_screens(tab) == ["Unheard"]
 }
 
 test "a list that can't be read is set aside, and a new one is begun" {
@@ -238,7 +232,7 @@ test "a list that can't be read is set aside, and a new one is begun" {
   tab.store(:local, "earlier", "nonsense")
   rename_heading(tab, "First")
   start(tab, "Blank screen")
-  expect listed(tab) == ["First"] and tab.stored(:local, "earlier.unread") == "nonsense"
+  expect earlier_screens(tab) == ["First"] and tab.stored(:local, "earlier.unread") == "nonsense"
 }
 
 test "a chosen screen isn't lost if the choice is undone" {
@@ -248,7 +242,7 @@ test "a chosen screen isn't lost if the choice is undone" {
   go_back_to(tab, "First")
   tab.click("Undo")
   start(tab, "Bag drop example")
-  expect tab.is_disabled("Redo") and listed(tab) == ["First"]
+  expect tab.is_disabled("Redo") and earlier_screens(tab) == ["First"]
 }
 
 test "nor if it was open already, and an older step is then undone or redone" {
@@ -257,11 +251,11 @@ test "nor if it was open already, and an older step is then undone or redone" {
   start(tab, "Blank screen")
   tab.click("Undo")
   go_back_to(tab, "First")
-  expect listed(tab).is_empty()
+  expect earlier_screens(tab).is_empty()
   key = each("ctrl+z", "ctrl+shift+z")
   for _ in 0..2 { tab.press(key) }
   tab.reload()
-  expect block_names(tab).has("First") or listed(tab) == ["First"]
+  expect block_names(tab).has("First") or earlier_screens(tab) == ["First"]
 }
 
 test "Undo says so if the browser can't put a chosen screen back" {
@@ -302,7 +296,7 @@ test "a field that's added to any object in a file is named, and the refusal cha
     expect (tab.stored(:local, "design"), tab.stored(:local, "earlier")) == saved
   }
 
-  expect block_names(tab)[0] == "Second" and listed(tab) == ["First"]
+  expect block_names(tab)[0] == "Second" and earlier_screens(tab) == ["First"]
   tab.click("Undo")
   expect block_names(tab)[0] == "Drop your bag"
 }
@@ -316,7 +310,8 @@ test "a tab whose save failed keeps its own screen, and any that another tab has
   is_overtaken = each(false, true)
   if is_overtaken { rename_heading(open_tab("/"), "Other") }
   start(tab, "Blank screen")
-  expect listed(tab) == if is_overtaken { ["Never saved", "Other"] } else { ["Never saved"] }
+  expect earlier_screens(tab)
+    == if is_overtaken { ["Never saved", "Other"] } else { ["Never saved"] }
 }
 
 test "so does its next edit, though two tabs whose saves succeed list nothing" {
@@ -330,8 +325,8 @@ test "so does its next edit, though two tabs whose saves succeed list nothing" {
   for _ in 0..2 { tab.press_in("Booking response", "right") }
   tab.reload()
   expect block_names(tab)[0] == if has_failed { "Unsaved" } else { "Other" }
-  expect tab.texts(css(".reading"))[0] == "400 ms"
-  expect listed(tab) == if has_failed { ["Other"] } else { [] }
+  expect response_times(tab)[0] == "400 ms"
+  expect earlier_screens(tab) == if has_failed { ["Other"] } else { [] }
 }
 
 // Chromium has room for 5 Mi characters. This leaves enough for one screen, but not for a second.
@@ -352,7 +347,7 @@ test "if the other tab's screen can't be kept it stays saved, and this tab says 
   leave_room_for_one(tab)
   rename_heading(tab, "Later")
   for (step, shown) in [("Undo", "Unsaved"), ("Redo", "Later")] {
-    expect stored_screen(tab).blocks[0].name == "Other" and listed(tab).is_empty()
+    expect stored_screen(tab).blocks[0].name == "Other" and earlier_screens(tab).is_empty()
     expect tab.has_text(role(:alert), "This tab's changes weren't saved")
     tab.click(step)
     expect block_names(tab)[0] == shown
@@ -367,7 +362,7 @@ test "if the other tab's screen can't be kept it stays saved, and this tab says 
   tab.press_in("Booking response", "right")
   expect not tab.has_text(css("body"), "weren't saved")
   tab.reload()
-  expect block_names(tab)[0] == "Later" and listed(tab) == ["Other"]
+  expect block_names(tab)[0] == "Later" and earlier_screens(tab) == ["Other"]
 }
 
 fn stored_names(tab: BrowserTab) -> List<Text> {

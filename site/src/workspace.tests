@@ -1,5 +1,5 @@
 import test_tabs { css, open_tab, wait }
-import ./reading { enter, vary }
+import ./driving { enter, vary }
 
 with test_tabs
 

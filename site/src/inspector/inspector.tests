@@ -1,5 +1,6 @@
 import test_tabs { css, open_tab, role }
-import ../reading { drawn, enter, style, tap_times, vary, verdict }
+import ../driving { enter, vary }
+import ../reading { drawn, style, tap_times, verdict }
 
 with test_tabs
 

@@ -1,5 +1,6 @@
 import test_tabs { css, open_tab }
-import ../reading { set_error_limit, verdict }
+import ../driving { set_error_limit }
+import ../reading { verdict }
 
 with test_tabs
 

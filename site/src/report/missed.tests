@@ -1,5 +1,6 @@
-import test_tabs { BrowserTab, css, becomes_true, open_tab, wait }
-import ../reading { enter, open_with, set_error_limit, tap_times, vary }
+import test_tabs { BrowserTab, becomes_true, css, open_tab, wait }
+import ../driving { enter, open_with, set_error_limit, vary }
+import ../reading { response_times, tap_times, tile_counts }
 import ../rules/batch
 import ../rules/design { Block, Design, Height, Ms, Request, TapRange }
 import ../rules/examples
@@ -9,15 +10,12 @@ with test_tabs
 // Each button's share of misses, and then its split.
 fn misses(tab: BrowserTab) -> List<Text> { tab.texts(css(".misses p, .misses li")) }
 
-// The counts of the tiles.
-fn key(tab: BrowserTab) -> Text { tab.texts(css(".key li")).join(", ") }
-
 test "the check-in's misses are counted for its one tap, and then for its range" {
   tab = open_tab("/")
-  expect key(tab) == "100 steady, 52 only flicker, 0 only move a button, 48 have a miss"
+  expect tile_counts(tab) == "100 steady, 52 only flicker, 0 only move a button, 48 have a miss"
   expect misses(tab) == ["Continue: 24.0% of taps miss", "20.0% hit Upgrade", "4.0% hit Seat map"]
   vary(tab, "Continue")
-  expect key(tab) == "1 steady, 0 only flicker, 0 only move a button, 199 have a miss"
+  expect tile_counts(tab) == "1 steady, 0 only flicker, 0 only move a button, 199 have a miss"
   expect misses(tab) == ["Continue: 18.5% of taps miss", "13.2% hit Upgrade", "5.3% hit Seat map"]
 }
 
@@ -25,7 +23,7 @@ test "so are the bag drop's, where Cancel has no share since nobody taps it" {
   tab = open_with(examples.bag_drop)
   expect misses(tab) == ["Print tag: 11.0% of taps miss", "11.0% hit Cancel"]
   vary(tab, "Print tag")
-  expect key(tab) == "93 steady, 5 only flicker, 0 only move a button, 102 have a miss"
+  expect tile_counts(tab) == "93 steady, 5 only flicker, 0 only move a button, 102 have a miss"
   expect misses(tab) == ["Print tag: 5.4% of taps miss", "5.4% hit Cancel"]
 }
 
@@ -71,7 +69,7 @@ test "a range that stops just short of a move is cleared" {
 test "one more millisecond at either end is a miss in every run" {
   (earliest, latest, share): (Ms, Ms, Str) = each((0, 1000, "0.1%"), (1499, 60_000, "under 0.1%"))
   tab = open_with(pushed(earliest, latest))
-  expect key(tab) == "0 steady, 0 only flicker, 0 only move a button, 200 have a miss"
+  expect tile_counts(tab) == "0 steady, 0 only flicker, 0 only move a button, 200 have a miss"
   expect misses(tab) == ["Go: {share} of taps miss", "{share} hit Notice"]
 }
 
@@ -83,12 +81,12 @@ test "a taller button's misses hit nothing, and a taller one yet moves but is ne
   tab.click("Edit Go")
   tab.type("Height", "200")
   expect misses(tab) == ["Go: 0.0% of taps miss"] and not tab.is_visible("Cleared for takeoff")
-  expect key(tab) == "0 steady, 0 only flicker, 200 only move a button, 0 have a miss"
+  expect tile_counts(tab) == "0 steady, 0 only flicker, 200 only move a button, 0 have a miss"
   expect tab.count(css(".tiles [data-verdict='shift']")) == 200
 }
 
 // The runs on the list's page, each with its share of misses.
-fn listed(tab: BrowserTab) -> List<Text> {
+fn listed_runs(tab: BrowserTab) -> List<Text> {
   (runs, shares) = (tab.texts(css(".row-link")), tab.texts(css(".failures .share")))
   List.filled_by(runs.size, i => "{runs[i].replace("▸ ", "")}: {shares[i]}")
 }
@@ -98,12 +96,12 @@ fn sort_by_misses(tab: BrowserTab) { tab.click(css(".failures th button", text: 
 test "each listed run has its share of misses, and one click puts the worst first" {
   tab = open_tab("/")
   vary(tab, "Continue")
-  by_number = listed(tab)
+  by_number = listed_runs(tab)
   expect by_number.has("2: 14.3%")
   sort_by_misses(tab)
-  expect listed(tab)[..3] == ["116: 37.4%", "51: 37.1%", "61: 36.6%"]
+  expect listed_runs(tab)[..3] == ["116: 37.4%", "51: 37.1%", "61: 36.6%"]
   sort_by_misses(tab)
-  expect listed(tab) == by_number
+  expect listed_runs(tab) == by_number
 }
 
 test "runs that tie are in order of number on every page, and those with no taps come last" {
@@ -127,7 +125,7 @@ test "runs that tie are in order of number on every page, and those with no taps
   sort_by_misses(tab)
   for i, part in wanted.chunks(25) {
     if i > 0 { tab.click(css(".pages button", text: "{i + 1}")) }
-    expect listed(tab) == part
+    expect listed_runs(tab) == part
   }
 }
 
@@ -136,14 +134,15 @@ test "replaying a run plays its earliest miss, and one Undo takes it all back" {
   tab = open_tab("/")
   tab.set_frame_rate(10)
   vary(tab, "Continue")
-  counts = (key(tab), misses(tab), listed(tab))
+  counts = (tile_counts(tab), misses(tab), listed_runs(tab))
   tab.click("Replay run 2")
-  expect tap_times(tab) == "500 770 4000" and (key(tab), misses(tab), listed(tab)) == counts
+  expect tap_times(tab) == "500 770 4000"
+    and (tile_counts(tab), misses(tab), listed_runs(tab)) == counts
   expect becomes_true(5s, () => tab.texts(css("#own .finger")) == ["Missed! Tapped Upgrade"])
 
   tab.click("Undo")
   expect tap_times(tab) == "500 1500 4000"
-  expect tab.texts(css(".reading")) == ["380 ms", "1,300 ms", "900 ms"]
+  expect response_times(tab) == ["380 ms", "1,300 ms", "900 ms"]
 }
 
 test "replaying a run that has no miss plays the earliest tap that's caught, if any is" {

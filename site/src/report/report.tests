@@ -1,5 +1,6 @@
 import test_tabs { BrowserTab, css, open_tab, role }
-import ../reading { enter, open_with, set_error_limit, verdict }
+import ../driving { enter, open_with, set_error_limit }
+import ../reading { response_times, verdict }
 import ../rules/design { Block, Checks, Design, Request }
 import ../rules/examples { check_in }
 
@@ -43,7 +44,7 @@ test "a problem narrows the list, and a listed run replays with its own delays" 
   tab.click("Seat map moves Continue {pushed.size} runs")
   expect tab.texts(css(".delays span"))[1] == "Seats: {first.delays[1].with_commas()}"
   tab.click("Replay run {first.number}")
-  expect tab.texts(css(".reading"))[1] == "{first.delays[1].with_commas()} ms"
+  expect response_times(tab)[1] == "{first.delays[1].with_commas()} ms"
   expect verdict(tab, "own").has("Continue moves 98 px, {1500 - first.delays[1]} ms before the tap")
   expect tab.attribute(css(".tiles .current"), "data-tip") == "Replay run {first.number}"
 }
@@ -127,7 +128,7 @@ test "the keyboard can replay a steady run, which the table doesn't list" {
   tab = open_tab("/")
   tab.focus("What counts")
   for key in ["tab", "enter"] { tab.press(key) }
-  expect tab.texts(css(".reading"))[0] == "{first.delays[0].with_commas()} ms"
+  expect response_times(tab)[0] == "{first.delays[0].with_commas()} ms"
 }
 
 fn tile(number: Int) -> Text { css(".tiles [data-tip='Replay run {number}']") }
@@ -141,7 +142,7 @@ test "the arrows reach every tile, and Enter replays the run that a click would"
     expect tab.is_focused(tile(trial.number))
     if trial.number % 40 == 0 {
       tab.press("enter")
-      expect tab.texts(css(".reading")).map(it => Text(it.cut(' ').0))
+      expect response_times(tab).map(it => Text(it.cut(' ').0))
         == trial.delays.map(delay => delay.with_commas())
     }
 

@@ -1,5 +1,6 @@
 import test_tabs { css, open_tab, wait }
-import ../reading { enter, open_with, phases, style, vary, verdict }
+import ../driving { enter, open_with, vary }
+import ../reading { phases, style, verdict }
 import ../rules/design { Block, Design }
 import ../rules/examples
 

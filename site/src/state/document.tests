@@ -1,8 +1,9 @@
 import test_tabs { BrowserTab, css, open_blank_tab, open_tab, role, wait }
+import ../reading { response_times }
 
 with test_tabs
 
-fn booking(tab: BrowserTab) -> Text { tab.texts(css(".reading"))[0] }
+fn booking(tab: BrowserTab) -> Text { response_times(tab)[0] }
 
 test "a burst of nudges is one step to undo and redo" {
   tab = open_tab("/")

@@ -1,5 +1,7 @@
-import test_tabs { BrowserTab, css, wait }
-import ../reading { Pointer, drag_by, enter, open_at, pixels, stored_screen, vary }
+import test_tabs { BrowserTab, css }
+import ../driving { enter, open_at, vary }
+import ../pointing { Pointer, drag_by, pixels }
+import ../reading { response_times, stored_screen }
 import ../rules/design { Design }
 
 with test_tabs
@@ -15,9 +17,9 @@ test "a time that's being typed is taken before a finger draws a request" {
   tab.tap("Edit Seats")
   tab.type("Times out after", "900")
   draw_request(tab)
-  expect tab.texts(css(".reading")) == ["380 ms", "1,300 ms, late and ignored", "900 ms", "700 ms"]
+  expect response_times(tab) == ["380 ms", "1,300 ms, late and ignored", "900 ms", "700 ms"]
   tab.tap("Undo")
-  expect tab.texts(css(".reading")) == ["380 ms", "1,300 ms, late and ignored", "900 ms"]
+  expect response_times(tab) == ["380 ms", "1,300 ms, late and ignored", "900 ms"]
   tab.tap("Undo")
   expect tab.attribute("Seats timeout", "aria-valuenow") == "2500" and tab.is_disabled("Undo")
 }
@@ -37,7 +39,7 @@ test "a finger's drag of a response comes after a time that's being typed for it
   expect tab.value("In your run") == "1380"
   tab.tap("Edit Flight")
   for time in ["1,380 ms", "900 ms", "1,300 ms"] {
-    expect tab.texts(css(".reading"))[1] == time
+    expect response_times(tab)[1] == time
     tab.press("ctrl+z")
   }
 }
@@ -49,7 +51,7 @@ test "a drag does nothing if the entry takes its handle away" {
   drag_by(tab, :finger, "Seats response", 60.0)
   expect tab.is_visible("Never sent, because Booking failed")
   tab.tap("Undo")
-  expect tab.texts(css(".reading")) == ["380 ms", "1,300 ms", "900 ms"] and tab.is_disabled("Undo")
+  expect response_times(tab) == ["380 ms", "1,300 ms", "900 ms"] and tab.is_disabled("Undo")
 }
 
 // Everything whose drag edits the screen, and a part and a field to be typing in meanwhile.

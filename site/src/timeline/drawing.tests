@@ -1,7 +1,9 @@
 import json
 import random
 import test_tabs { BrowserTab, css, open_tab, wait }
-import ../reading { drawn, hold_and_move, open_at, open_with, pixels }
+import ../driving { open_at, open_with }
+import ../pointing { hold_and_move, pixels }
+import ../reading { drawn }
 import ../rules/design { Design, Request, TapRange }
 import ../rules/examples { check_in }
 

@@ -1,9 +1,10 @@
 import json
 import random
 import test_tabs { css, open_tab, wait }
+import ../driving { enter, open_at, open_with, vary }
+import ../pointing { Pointer, drag_by, hold_and_move, pixels, point_at_time }
 import ../reading {
-  Pointer, clock, stored_screen, drag_by, drawn, enter, hold_and_move, number_in, open_at,
-  open_with, phases, pixels, point_at_time, tap_times, vary, verdict,
+  clock, drawn, number_in, phases, response_times, stored_screen, tap_times, verdict,
 }
 import ../rules/examples { check_in }
 import ../rules/tapping
@@ -17,7 +18,7 @@ test "the kiosks follow a dragged response, and replay when it's dropped" {
   expect verdict(tab, "own") == ["Passenger blinks for 130 ms"]
   tab.pointer_up()
   expect tab.is_visible("Pause") and clock(tab) < 500
-  expect tab.texts(css(".reading")) == ["380 ms", "620 ms", "900 ms"]
+  expect response_times(tab) == ["380 ms", "620 ms", "900 ms"]
   expect verdict(tab, "slow") == ["Continue moves 84 px, 400 ms before the tap"]
 }
 
@@ -27,8 +28,7 @@ test "a response that's dragged past its timeout replaces the error only where t
   tab.pointer_up()
   hold_and_move(tab, "[data-request='3']", 900, 3500)
   tab.pointer_up()
-  expect tab.texts(css(".reading"))[1..]
-    == ["3,120 ms, late and ignored", "3,500 ms, late but allowed"]
+  expect response_times(tab)[1..] == ["3,120 ms, late and ignored", "3,500 ms, late but allowed"]
   expect drawn(tab, "[data-request='2'] .bar") == "380 2880"
   expect drawn(tab, "[data-request='2'] .overdue") == "2880 3500"
   tab.type("Playhead", "3000")

@@ -1,9 +1,7 @@
-import test_tabs { BrowserTab, css, open_tab, role }
-import ../reading { drawn, verdict }
+import test_tabs { css, open_tab, role }
+import ../reading { block_names, drawn, verdict }
 
 with test_tabs
-
-fn block_names(tab: BrowserTab) -> List<Text> { tab.texts(css(".blocks .name")) }
 
 test "a new block goes above the button, with a name of its own, and is selected" {
   tab = open_tab("/")

@@ -1,5 +1,6 @@
 import test_tabs { BrowserTab, css, open_tab }
-import ../reading { clock, drawn, enter, join, open_with, phases, vary }
+import ../driving { enter, join, open_with, vary }
+import ../reading { clock, drawn, phases, response_times }
 import ../rules/design { Design, Request }
 
 with test_tabs
@@ -10,7 +11,7 @@ test "a request's track counts from when it's sent" {
   expect drawn(tab, "[data-request='2'] .range") == "530 3580"
   expect drawn(tab, "[data-request='2'] .response") == "1680"
   expect drawn(tab, "[data-request='2'] .deadline") == "2880"
-  expect tab.texts(css(".reading")) == ["380 ms", "1,300 ms", "900 ms"]
+  expect response_times(tab) == ["380 ms", "1,300 ms", "900 ms"]
 }
 
 test "a block's track has its spells, what it waits for and what goes wrong" {
@@ -38,7 +39,7 @@ test "a response that ties with its timeout isn't drawn as late" {
   (timeout, reading, overdue) =
     each(("1300", "1,300 ms", 0), ("1299", "1,300 ms, late and ignored", 1))
   enter(tab, "Times out after", timeout)
-  expect tab.texts(css(".reading"))[1] == reading and tab.count(css(".overdue")) == overdue
+  expect response_times(tab)[1] == reading and tab.count(css(".overdue")) == overdue
 }
 
 test "nudging a pause takes the playhead to when the request is sent" {

@@ -1,9 +1,9 @@
 import json
 import random
 import test_tabs { BoundingBox, BrowserTab, css }
-import ../reading {
-  Pointer, drag_by, drawn, enter, open_at, pixels, press_at, stored_screen, tap_times, vary,
-}
+import ../driving { enter, open_at, vary }
+import ../pointing { Pointer, drag_by, pixels, press_at }
+import ../reading { drawn, stored_screen, tap_times }
 import ../rules/design { Block, Design, Id, Request, TapRange }
 import ../rules/edits
 
