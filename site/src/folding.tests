@@ -1,5 +1,6 @@
 import test_tabs { css }
 import ./driving { open_with }
+import ./pointing { press_at }
 import ./reading { verdict }
 import ./rules/design { Block, Design, Placeholder, Request, TapRange }
 
@@ -55,9 +56,7 @@ test "a click on a listed run's lines replays it, but one on its button only unf
   tab.resize(1440, 1200)
   for (part, replays) in [(".unfold", false), (".finding:first-child", true)] {
     (row, spot) = (tab.bounding_box(css(first_run)), tab.bounding_box(css("{first_run} {part}")))
-    tab.point_at(css(first_run), spot.x - row.x + 8.0, spot.y - row.y + 8.0)
-    tab.pointer_down()
-    tab.pointer_up()
+    press_at(tab, :mouse, css(first_run), (spot.x - row.x + 8.0, spot.y - row.y + 8.0))
     expect tab.count(css("{first_run} .finding")) == 13 and tab.is_visible("Pause") == replays
   }
 }

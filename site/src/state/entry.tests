@@ -1,15 +1,13 @@
 import test_tabs { BrowserTab, css }
 import ../driving { enter, open_at, vary }
-import ../pointing { Pointer, drag_by, pixels }
+import ../pointing { Pointer, drag_by, drag_through, spot_at }
 import ../reading { response_times, stored_screen }
 import ../rules/design { Design }
 
 with test_tabs
 
 fn draw_request(tab: BrowserTab) {
-  tab.finger_down(css("#drawing"), pixels(tab, 500), 13.0)
-  tab.finger_move(css("#drawing"), pixels(tab, 1200), 13.0)
-  tab.finger_up()
+  drag_through(tab, :finger, css("#drawing"), [spot_at(tab, 500), spot_at(tab, 1200)])
 }
 
 test "a time that's being typed is taken before a finger draws a request" {

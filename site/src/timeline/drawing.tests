@@ -2,7 +2,7 @@ import json
 import random
 import test_tabs { BrowserTab, css, open_tab, wait }
 import ../driving { open_at, open_with }
-import ../pointing { hold_and_move, pixels }
+import ../pointing { drag_through, hold_and_move, pixels }
 import ../reading { drawn }
 import ../rules/design { Design, Request, TapRange }
 import ../rules/examples { check_in }
@@ -62,9 +62,8 @@ const hint = "Drag along this line to draw a request"
 // Swipes from a point of the empty track, and returns how far up the page has gone.
 fn swipe(tab: BrowserTab, x: F64, y: F64, path: [(F64, F64)]) -> F64 {
   top = tab.bounding_box(css("h1")).y
-  tab.finger_down(css("#drawing"), x, y)
-  for (across, down) in path { tab.finger_move(css("#drawing"), x + across, y + down) }
-  tab.finger_up()
+  spots = path.map(((across, down)) => (x + across, y + down))
+  drag_through(tab, :finger, css("#drawing"), [(x, y)] + spots)
   wait(50ms)
   top - tab.bounding_box(css("h1")).y
 }

@@ -2,7 +2,7 @@ import json
 import random
 import test_tabs { css, open_tab, wait }
 import ../driving { enter, open_at, open_with, vary }
-import ../pointing { Pointer, drag_by, hold_and_move, pixels, point_at_time }
+import ../pointing { Pointer, drag_by, hold, hold_and_move, move_to, pixels, spot_at }
 import ../reading {
   clock, drawn, number_in, phases, response_times, stored_screen, tap_times, verdict,
 }
@@ -67,10 +67,7 @@ test "the arrow keys move each kind of handle" {
 
 test "a finger drags a response, and a touch that's interrupted puts it back" {
   tab = open_tab("/")
-  track = css("[data-request='3']")
-  second = tab.bounding_box(track).width / 5.0
-  tab.finger_down(track, 0.9 * second, 13.0)
-  tab.finger_move(track, 2.0 * second, 13.0)
+  hold(tab, :finger, css("[data-request='3']"), [spot_at(tab, 900), spot_at(tab, 2000)])
   expect drawn(tab, "[data-request='3'] .response") == "2000"
   tab.cancel_touch()
   expect drawn(tab, "[data-request='3'] .response") == "900" and tab.is_disabled("Undo")
@@ -227,7 +224,7 @@ test "so does a faint end of a range, even if it's been dragged back along the t
 
   hold_and_move(tab, continue_track, 5020, 1020)
   expect tap_times(tab) == "500 620 620"
-  point_at_time(tab, continue_track, 5060)
+  move_to(tab, :mouse, css(continue_track), spot_at(tab, 5060))
   tab.pointer_up()
   expect tap_times(tab) == "500 1500 60000"
   tab.click("Undo")

@@ -13,7 +13,7 @@ with test_tabs
 fn press_dot(tab: BrowserTab, pointer: Pointer, block: Id, dot: Str) -> List<Text> {
   track = css("[data-lane='{block}']")
   (line, box) = (tab.bounding_box(track), tab.bounding_box(dot))
-  press_at(tab, pointer, track, box.x + box.width / 2.0 - line.x, line.height / 2.0)
+  press_at(tab, pointer, track, (box.x + box.width / 2.0 - line.x, line.height / 2.0))
   needs_of(tab, block)
 }
 
@@ -125,7 +125,7 @@ test "however dots and handles crowd, a press changes the dot that's seen there 
     tab.click(if selected is some(id) { "Edit R{id}" } else { "Edit Go" })
     (x, y, seen) = aim(edit rng, layers(tab, screen, selected))
     track = tab.bounding_box(css("[data-lane]"))
-    press_at(tab, pointer, css("[data-lane]"), x - track.x, y - track.y)
+    press_at(tab, pointer, css("[data-lane]"), (x - track.x, y - track.y))
     if seen is some(id) {
       screen.change_block(1, button => edits.toggle_need(edit button, id))
       on_dots += 1
