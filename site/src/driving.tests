@@ -1,7 +1,8 @@
 // Ways for the page tests to open the page and work its controls. pointing.tests has the drags.
 import json
 import test_tabs { BrowserTab, css, open_blank_tab }
-import ./rules/design { Design }
+import ./reading { block_names }
+import ./rules/design { Block, Design }
 
 // Opens the page in a browser that has this screen saved.
 pub fn open_with(screen: Design) -> BrowserTab {
@@ -46,4 +47,34 @@ pub fn set_error_limit(tab: BrowserTab, percent: Int) {
 pub fn choose_file(tab: BrowserTab, contents: [u8]) {
   tab.add_file("screen.json", "application/json", contents)
   tab.type(css("input[type=file]"), "screen.json")
+}
+
+// Chooses one of the screens that New offers.
+pub fn start(tab: BrowserTab, choice: Str) {
+  tab.click("New")
+  tab.click(choice)
+}
+
+// Chooses an earlier screen from New.
+pub fn go_back_to(tab: BrowserTab, name: Str) {
+  tab.click("New")
+  tab.click(css(".earlier span", text: name))
+}
+
+// The names of the earlier screens that New lists. It opens the menu, and closes it again.
+pub fn earlier_screens(tab: BrowserTab) -> List<Text> {
+  tab.click("New")
+  names = tab.texts(css(".earlier span"))
+  tab.press("escape")
+  names
+}
+
+pub fn rename_heading(tab: BrowserTab, name: Str) {
+  tab.click("Edit {block_names(tab)[0]}")
+  enter(tab, "Name", name)
+}
+
+// A screen that has only a heading, by which it's listed.
+pub fn titled(name: Str) -> Design {
+  Design(blocks: [Block { id: 1, name, kind: :heading, height: 44 }])
 }

@@ -125,24 +125,3 @@ test "wherever a finger starts and however it wobbles, it draws only if it goes 
     }
   }
 }
-
-test "a joint ties a block to a new request, and unties it" {
-  tab = open_tab("/")
-  tab.click("Add request")
-  tab.click("Choose your seat waits for Request")
-  expect drawn(tab, "[data-lane='1'] .spell") == "800 5000"
-  tab.click("Choose your seat waits for Request")
-  expect drawn(tab, "[data-lane='1'] .spell") == "0 5000"
-}
-
-test "of two responses that arrive together, the selected one's joint takes the click" {
-  tab = open_tab("/")
-  tab.click("Add request")
-  tab.click("Add request")
-  tab.click("Flight waits for Request 2")
-  tab.click("Edit Request")
-  joint = "Flight waits for Request"
-  expect tab.bounding_box(joint).overlaps(tab.bounding_box("Flight waits for Request 2"))
-  tab.click(joint)
-  expect tab.attribute(joint, "aria-pressed") == "true"
-}

@@ -1,6 +1,6 @@
 import json
 import random
-import test_tabs { BoundingBox, BrowserTab, css }
+import test_tabs { BoundingBox, BrowserTab, css, open_tab }
 import ../driving { enter, open_at, vary }
 import ../pointing { Pointer, drag_by, pixels, press_at }
 import ../reading { drawn, stored_screen, tap_times }
@@ -147,4 +147,25 @@ test "a dot takes its press even if the entry that's being typed then moves it" 
   expect needs_of(tab, 4) == ["Seats"] and tab.value("In your run") == "380"
   tab.click("Undo")
   expect tab.value("In your run") == "900" and tab.is_disabled("Undo")
+}
+
+test "a joint ties a block to a new request, and unties it" {
+  tab = open_tab("/")
+  tab.click("Add request")
+  tab.click("Choose your seat waits for Request")
+  expect drawn(tab, "[data-lane='1'] .spell") == "800 5000"
+  tab.click("Choose your seat waits for Request")
+  expect drawn(tab, "[data-lane='1'] .spell") == "0 5000"
+}
+
+test "of two responses that arrive together, the selected one's joint takes the click" {
+  tab = open_tab("/")
+  tab.click("Add request")
+  tab.click("Add request")
+  tab.click("Flight waits for Request 2")
+  tab.click("Edit Request")
+  joint = "Flight waits for Request"
+  expect tab.bounding_box(joint).overlaps(tab.bounding_box("Flight waits for Request 2"))
+  tab.click(joint)
+  expect tab.attribute(joint, "aria-pressed") == "true"
 }
