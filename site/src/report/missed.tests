@@ -19,7 +19,7 @@ test "the check-in's misses are counted for its one tap, and then for its range"
   expect misses(tab) == ["Continue: 18.5% of taps miss", "13.2% hit Upgrade", "5.3% hit Seat map"]
 }
 
-test "so are the bag drop's, where Cancel has no share since nobody taps it" {
+test "the bag drop's misses are counted, and Cancel has no share since nobody taps it" {
   tab = open_with(examples.bag_drop)
   expect misses(tab) == ["Print tag: 11.0% of taps miss", "11.0% hit Cancel"]
   vary(tab, "Print tag")
@@ -66,7 +66,7 @@ test "a range that stops just short of a move is cleared" {
   expect tab.is_visible("Cleared for takeoff") and misses(tab) == ["Go: 0.0% of taps miss"]
 }
 
-test "one more millisecond at either end is a miss in every run" {
+test "a range that reaches a move by one millisecond, at either end, has a miss in every run" {
   (earliest, latest, share): (Ms, Ms, Str) = each((0, 1000, "0.1%"), (1499, 60_000, "under 0.1%"))
   tab = open_with(pushed(earliest, latest))
   expect tile_counts(tab) == "0 steady, 0 only flicker, 0 only move a button, 200 have a miss"
@@ -185,7 +185,7 @@ test "the all-clear names a button that was tried at one time, and its offer fin
   }
 }
 
-test "it names a range of one tap too, but not a button that's never tapped or never appears" {
+test "the all-clear names a range of one tap, but no button that's untapped or never appears" {
   button = Block { id: 0, name: "Once", kind: :button, height: 56, tap_after: 6000 }
   lost = Request { id: 1, name: "Lost", delay: 9, fast: 9, slow: 9, timeout: 0 }
   tab = open_with(Design(requests: [lost], blocks: [

@@ -91,12 +91,12 @@ test "a replay agrees at every millisecond with a kiosk that ticks" (sketch: Ske
   expect_as_ticked(sketch)
 }
 
-test "so does that of a busy screen" {
+test "a busy screen's replay agrees with a kiosk that ticks" {
   var rng = random.new(2)
   for _ in 0..1000 { expect_as_ticked(samples.busy(edit rng)) }
 }
 
-test "so does that of a screen with groups" {
+test "the replay of a screen with groups agrees with a kiosk that ticks" {
   var rng = random.new(3)
   for _ in 0..1000 { expect_as_ticked(samples.grouped(edit rng)) }
 }

@@ -182,7 +182,7 @@ test "the findings and taps are those of someone who watches every millisecond" 
 }
 
 // Few generated sketches move a button, so these are drawn to be busy, and counted.
-test "so are those of busy screens, where buttons move and taps miss" {
+test "the findings and taps are as filmed on busy screens, where buttons move and taps miss" {
   var rng = random.new(1), found = List<Finding>(), tapped = List<Tap>(), missed = List<Miss>()
   for _ in 0..1000 {
     run = expect_as_filmed(samples.busy(edit rng), Checks { blink: 4, aim: 8 })
@@ -202,7 +202,7 @@ test "so are those of busy screens, where buttons move and taps miss" {
     and missed.count(it => it.latest > it.earliest) > 100
 }
 
-test "so are those of screens with groups" {
+test "the findings and taps are as filmed on screens with groups" {
   var rng = random.new(3), found = List<Finding>()
   for _ in 0..500 {
     found.extend(expect_as_filmed(samples.grouped(edit rng), Checks { blink: 4, aim: 8 }).findings)
@@ -211,7 +211,7 @@ test "so are those of screens with groups" {
   expect found.count(it => it.distance != 0) > 50 and found.count(it => it.distance == 0) > 50
 }
 
-test "so are those of a timeout that makes some blocks grow and others shrink" (
+test "the findings and taps are as filmed if a timeout grows some blocks and shrinks others" (
   above: [(design.Height, Bool); 3],
 ) {
   late = RequestSketch { id: 0, follows: none, pause: 0, delay: 9, timeout: 5, allows_late: false }

@@ -17,7 +17,7 @@ test "a replaced screen outlasts a reload, and the one that it replaces is kept 
   expect block_names(tab)[3] == "Cabin" and earlier_screens(tab) == ["Second"]
 }
 
-// The screen that should be open, and those that should be listed, in the ticket's words.
+// The screen that should be open, and those that should be listed, by the rules in README.md.
 data Model { open: Design, earlier: List<Design> = [], pushed_off: Int = 0 }
 
 fn Model.replace_with(edit self, next: Design) {
@@ -142,7 +142,7 @@ test "a chosen screen isn't lost if the choice is undone" {
   expect tab.is_disabled("Redo") and earlier_screens(tab) == ["First"]
 }
 
-test "nor if it was open already, and an older step is then undone or redone" {
+test "a chosen screen that was open already isn't lost if an older step is undone or redone" {
   tab = open_tab("/")
   rename_heading(tab, "First")
   start(tab, "Blank screen")

@@ -22,7 +22,7 @@ test "a time that's being typed is taken before a finger draws a request" {
   expect tab.attribute("Seats timeout", "aria-valuenow") == "2500" and tab.is_disabled("Undo")
 }
 
-test "so is a name" {
+test "a name that's being typed is taken before a finger draws a request" {
   tab = open_at(1194, 834)
   tab.type("Name", "Cabin")
   draw_request(tab)

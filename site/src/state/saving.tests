@@ -45,14 +45,14 @@ test "a screen that another tab saves while the page is asking is kept" {
   expect block_names(tab).is_empty() and earlier_screens(tab) == ["Second"]
 }
 
-test "so is one that this tab never heard of" {
+test "New keeps a saved screen that this tab never heard of" {
   tab = open_tab("/")
   tab.store(:local, "design", json.encode(titled("Unheard")), is_heard: false)
   start(tab, "Blank screen")
   expect earlier_screens(tab) == ["Unheard"]
 }
 
-test "a tab whose save failed keeps its own screen, and any that another tab has saved since" {
+test "after a failed save, New keeps this tab's screen and any that another has saved since" {
   tab = open_tab("/")
   rename_heading(tab, "First")
   tab.set_storage_full(true)
@@ -65,7 +65,7 @@ test "a tab whose save failed keeps its own screen, and any that another tab has
     == if is_overtaken { ["Never saved", "Other"] } else { ["Never saved"] }
 }
 
-test "so does its next edit, though two tabs whose saves succeed list nothing" {
+test "an edit after a failed save keeps another tab's screen, but without one it lists nothing" {
   has_failed = each(true, false)
   tab = open_tab("/")
   rename_heading(tab, "First")

@@ -215,7 +215,7 @@ test "a faint timeout that's dragged to the right keeps its time, and leaves not
   expect tab.value("Times out after") == "4000"
 }
 
-test "so does a faint end of a range, even if it's been dragged back along the track meanwhile" {
+test "a range's faint end keeps its time if it's dragged along the track and back to the end" {
   tab = open_at(1440, 900)
   vary(tab, "Continue")
   enter(tab, "Latest tap", "60000")
