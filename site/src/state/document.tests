@@ -1,4 +1,5 @@
 import test_tabs { BrowserTab, css, open_blank_tab, open_tab, role, wait }
+import ../driving { open_at }
 import ../reading { response_times }
 
 with test_tabs
@@ -17,6 +18,22 @@ test "a burst of nudges is one step to undo and redo" {
   expect booking(tab) == "380 ms" and tab.is_disabled("Undo")
   tab.click("Redo")
   expect booking(tab) == "410 ms"
+}
+
+test "quick nudges of two handles are two steps, and a new batch is neither a step nor saved" {
+  tab = open_at(1440, 900)
+  for key in ["up", "shift+down"] { tab.press_in("Booking response", key) }
+  tab.press_in("Offers response", "up")
+  expect response_times(tab) == ["290 ms", "1,300 ms", "910 ms"]
+  tab.click("Undo")
+  expect response_times(tab) == ["290 ms", "1,300 ms", "900 ms"]
+  tab.click("Undo")
+  expect response_times(tab) == ["380 ms", "1,300 ms", "900 ms"]
+
+  tab.press("n")
+  expect tab.is_visible("101 of 200 runs go wrong") and tab.is_disabled("Undo")
+  tab.reload()
+  expect tab.is_visible("100 of 200 runs go wrong")
 }
 
 test "an edit that changes nothing isn't a step" {

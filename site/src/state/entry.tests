@@ -1,6 +1,6 @@
 import test_tabs { BrowserTab, css }
 import ../driving { enter, open_at, vary }
-import ../pointing { Pointer, drag_by, drag_through, spot_at }
+import ../pointing { Pointer, drag_by, drag_through, hold, spot_at }
 import ../reading { response_times, stored_screen }
 import ../rules/design { Design }
 
@@ -48,6 +48,29 @@ test "a drag does nothing if the entry takes its handle away" {
   tab.type("Times out after", "100")
   drag_by(tab, :finger, "Seats response", 60.0)
   expect tab.is_visible("Never sent, because Booking failed")
+  tab.tap("Undo")
+  expect response_times(tab) == ["380 ms", "1,300 ms", "900 ms"] and tab.is_disabled("Undo")
+}
+
+test "a bad entry is dropped when a finger draws a request, and isn't a step" {
+  tab = open_at(1194, 834)
+  tab.tap("Edit Seats")
+  tab.type("Times out after", "999999")
+  draw_request(tab)
+  expect response_times(tab) == ["380 ms", "1,300 ms", "900 ms", "700 ms"]
+  expect tab.attribute("Seats timeout", "aria-valuenow") == "2500"
+  tab.tap("Undo")
+  expect response_times(tab) == ["380 ms", "1,300 ms", "900 ms"] and tab.is_disabled("Undo")
+}
+
+test "an entry that a drag has taken stays if the touch is then interrupted" {
+  tab = open_at(1194, 834)
+  tab.tap("Edit Seats")
+  tab.type("Times out after", "900")
+  hold(tab, :finger, css("[data-request='3']"), [spot_at(tab, 900), spot_at(tab, 2000)])
+  expect response_times(tab)[2] == "2,000 ms"
+  tab.cancel_touch()
+  expect response_times(tab) == ["380 ms", "1,300 ms, late and ignored", "900 ms"]
   tab.tap("Undo")
   expect response_times(tab) == ["380 ms", "1,300 ms", "900 ms"] and tab.is_disabled("Undo")
 }

@@ -3,9 +3,10 @@ import json
 import random
 import test_tabs { BrowserTab, css, open_tab, role, wait }
 import ../driving {
-  choose_file, earlier_screens, go_back_to, open_with, rename_heading, start, titled,
+  choose_file, earlier_screens, go_back_to, open_at, open_with, rename_heading, start, titled,
 }
 import ../reading { block_names, response_times, stored_screen }
+import ../rules/reader { read_file }
 import ../rules/shelf { Shelf }
 
 with test_tabs
@@ -174,4 +175,33 @@ test "however saves fail, no tab writes over a screen that it hasn't shown witho
   }
 
   expect rescues > 2 and refusals > 2
+}
+
+test "New asks before losing a screen that couldn't be saved, and keeps both once there's room" {
+  set_time_limit(2m)
+  tab = open_at(1440, 900)
+  rename_heading(tab, "First")
+  tab.set_storage_full(true)
+  rename_heading(tab, "Unsaved")
+  tab.set_storage_full(false)
+  other = open_at(1440, 900)
+  rename_heading(other, "Other")
+  tab.set_storage_full(true)
+  tab.press_in("Booking response", "right")
+  expect tab.has_text(role(:alert), "This tab's changes weren't saved")
+  tab.click("Export")
+  exported = read_file(tab.downloads()[0].text())
+  expect exported.blocks[0].name == "Unsaved" and exported.requests[0].delay == 390
+
+  question = "Replace this screen without keeping it?"
+  start(tab, "Blank screen")
+  expect tab.is_visible(question)
+  tab.click("Cancel")
+  expect tab.has_text(role(:alert), "This tab's changes weren't saved")
+  expect block_names(tab)[0] == "Unsaved" and block_names(other)[0] == "Other"
+
+  tab.set_storage_full(false)
+  start(tab, "Blank screen")
+  expect not tab.is_visible(question) and not tab.has_text(css("body"), "weren't saved")
+  expect block_names(tab).is_empty() and earlier_screens(tab) == ["Unsaved", "Other"]
 }

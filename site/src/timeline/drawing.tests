@@ -2,8 +2,8 @@ import json
 import random
 import test_tabs { BrowserTab, css, open_tab, wait }
 import ../driving { open_at, open_with }
-import ../pointing { drag_through, hold_and_move, pixels }
-import ../reading { drawn }
+import ../pointing { drag_through, hold_and_move, pixels, spot_at }
+import ../reading { drawn, response_times }
 import ../rules/design { Design, Request, TapRange }
 import ../rules/examples { check_in }
 
@@ -17,6 +17,14 @@ test "a drag in either direction draws a request" {
   tab.pointer_up()
   expect drawn(tab, "[data-request='4'] .bar") == "500 1200"
   expect tab.value("Name") == "Request"
+}
+
+test "a mouse draws a request even if it goes further up than sideways" {
+  tab = open_at(1440, 900)
+  (x, y) = spot_at(tab, 700)
+  drag_through(tab, :mouse, css("#drawing"), [spot_at(tab, 500), (x, y - 100.0)])
+  expect response_times(tab) == ["380 ms", "1,300 ms", "900 ms", "200 ms"]
+  expect tab.value("And a pause of") == "500"
 }
 
 // Its timeline is 100 seconds long.

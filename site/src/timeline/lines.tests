@@ -1,4 +1,5 @@
 import test_tabs { css, open_tab, role }
+import ../driving { open_at }
 import ../reading { block_names, drawn, verdict }
 
 with test_tabs
@@ -30,4 +31,21 @@ test "removing a request frees what waited for it, and Undo ties them again" {
   expect drawn(tab, "[data-lane='6'] [data-phase='content']").starts_with("0 ")
   tab.click("Undo")
   expect drawn(tab, "[data-request='2'] .bar") == "380 1680"
+}
+
+test "a full screen offers no more parts, until one is removed" {
+  set_time_limit(2m)
+  tab = open_at(1440, 900)
+  for _ in 0..9 { tab.click("Add request") }
+  for _ in 0..18 {
+    tab.click("Add block")
+    tab.click(role(:menuitem, "Notice"))
+  }
+
+  expect tab.is_disabled("Add request") and tab.is_disabled("Add block")
+  expect tab.count(css("#drawing")) == 0
+  tab.click("Edit Offers")
+  tab.click("Remove Offers")
+  expect tab.is_enabled("Add request") and tab.is_disabled("Add block")
+  expect tab.texts(css("#drawing")) == ["Drag along this line to draw a request"]
 }

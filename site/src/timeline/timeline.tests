@@ -1,6 +1,6 @@
 import test_tabs { BrowserTab, css, open_tab }
-import ../driving { enter, join, open_with, vary }
-import ../reading { clock, drawn, phases, response_times }
+import ../driving { enter, join, open_at, open_with, vary }
+import ../reading { clock, drawn, phases, response_times, verdict }
 import ../rules/design { Design, Request }
 
 with test_tabs
@@ -42,6 +42,19 @@ test "a response that ties with its timeout isn't drawn as late" {
   expect response_times(tab)[1] == reading and tab.count(css(".overdue")) == overdue
 }
 
+test "an allowed late response mends the errors of its blocks, and of those further down its chain" {
+  tab = open_at(1440, 900)
+  tab.click("Edit Booking")
+  enter(tab, "Times out after", "100")
+  tab.click("Let a late response replace the error")
+  expect response_times(tab) == ["380 ms, late but allowed", "1,300 ms", "900 ms"]
+  expect drawn(tab, "[data-lane='4'] [data-phase='error']") == "100 1680"
+  expect tab.count(css("[data-lane='4'] [data-phase='placeholder']")) == 0
+  expect verdict(tab, "own").filter(line => line.contains("error"))
+    == ["Flight", "Passenger", "Continue"].map(name => "{name} flashes an error for 280 ms")
+  expect tab.count(css("#own .errors")) == 0
+}
+
 test "nudging a pause takes the playhead to when the request is sent" {
   tab = open_tab("/")
   for _ in 0..2 { tab.press_in("Pause before Seats", "shift+right") }
@@ -77,6 +90,18 @@ test "a button's track has its range, and marks the taps that miss in your run" 
   for (time, missed) in [("1799", 1), ("1800", 0)] {
     enter(tab, "Your tap", time)
     expect tab.count(css(".tap.missed")) == missed
+  }
+}
+
+test "your tap's handle is colored just when the kiosk says that it misses" {
+  tab = open_at(1440, 900)
+  vary(tab, "Continue")
+  for (time, misses) in [("1019", true), ("1020", false), ("1299", false), ("1300", true)] {
+    enter(tab, "Your tap", time)
+    tab.type("Playhead", "1700")
+    expect tab.texts(css("#own .finger"))
+      == if misses { ["Missed! Tapped Upgrade"] } else { ["Tapped Continue"] }
+    expect tab.count(css(".tap.missed")) == if misses { 1 } else { 0 }
   }
 }
 
