@@ -3,6 +3,7 @@ import icons { Icon }
 import ./commands
 import ./screens { ScreenButtons }
 import ./state/document
+import ./state/history
 
 pub view Toolbar() {
   <header class="dark">
@@ -15,7 +16,7 @@ pub view Toolbar() {
         class="ghost icon"
         aria-label="Undo"
         data-tip="Undo"
-        disabled={not document.can_undo}
+        disabled={not history.can_undo}
         on.click={document.step_back()}
       >
         <Icon name={icons.undo_2}/>
@@ -24,7 +25,7 @@ pub view Toolbar() {
         class="ghost icon"
         aria-label="Redo"
         data-tip="Redo"
-        disabled={not document.can_redo}
+        disabled={not history.can_redo}
         on.click={document.step_forward()}
       >
         <Icon name={icons.redo_2}/>

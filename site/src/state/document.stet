@@ -1,11 +1,11 @@
 // The design that's being edited, which is saved in the browser, and its history.
 import storage
-import extra/undo
-import ../rules/design { Design, Ms }
+import ../rules/design { Design }
 import ../rules/examples
-import ../rules/knobs { Knob }
 import ../rules/reader { read_design }
 import ./earlier
+import ./history
+import ./preview
 
 const storage_key = "design"
 
@@ -14,7 +14,7 @@ live store = storage.slot(
   storage_key,
   examples.check_in,
   from_text: read_design,
-  on.outside_change: forget_history(),
+  on.outside_change: history.forget(),
 )
 
 // What the browser had before this tab's saves began to fail.
@@ -23,36 +23,18 @@ var last_stored: Text? = none
 // This tab's screen, while saving it would erase another tab's that the browser can't keep.
 var withheld: Design? = none
 
-var history = undo.History<Design>.new()
-
-// The control that made the latest change, for a moment after it did.
-var last_source: Text? = none
-
-// A drag in progress. It's laid over the saved design, so canceling it leaves nothing to undo.
-var preview: (Knob, Ms)? = none
-
 pub live saved = @withheld else @store.value
-pub live design = with_preview(@saved, @preview)
+pub live design = preview.laid_over(@saved)
 pub live is_unreadable = @store.is_unreadable
 pub live is_withheld = @withheld is not none
-pub live can_undo = @history.can_undo()
-pub live can_redo = @history.can_redo()
 
-fn with_preview(take base: Design, dragged: (Knob, Ms)?) -> Design {
-  if dragged is some((knob, value)) { knob.set(edit base, value) }
-  base
-}
-
-pub fn set_preview(dragged: (Knob, Ms)?) { @preview = dragged }
-
-// Changes that come quickly from one `source`, such as the letters of a name, are undone together.
+// `source` names a control whose quick edits are undone together.
 pub fn change(make_change: fn(edit Design), source: Text? = none) {
   var next = copy @saved
   make_change(edit next)
   if next == @saved { return }
 
-  if source is none or source != @last_source { @history.record(@saved) }
-  remember_source(source)
+  history.record(@saved, source: source)
   save(next)
 }
 
@@ -86,38 +68,15 @@ pub fn at_stake() -> List<Design> {
 // Opens a screen as a step of its own, and returns whether the browser has saved it. The caller has
 // kept what's at stake, or been told that it may go.
 pub fn open(screen: Design) -> Bool {
-  @history.record(@saved)
-  @last_source = none
+  history.record(@saved)
   overwrite(screen)
   not @store.has_failed
 }
 
-action remember_source(source: Text?) {
-  restart if running
-
-  @last_source = source
-  await sleep(1s)
-  @last_source = none
-}
-
 pub fn step_back() {
   undone = copy @saved
-  var before = copy @saved
-  if @history.undo(edit before) {
-    save(before)
-    earlier.put_back(undone)
-  }
-
-  @last_source = none
+  save(history.step_back(undone) else return)
+  earlier.put_back(undone)
 }
 
-pub fn step_forward() {
-  var later = copy @saved
-  if @history.redo(edit later) { save(later) }
-  @last_source = none
-}
-
-fn forget_history() {
-  @history.clear()
-  @last_source = none
-}
+pub fn step_forward() { save(history.step_forward(@saved) else return) }

@@ -6,6 +6,7 @@ import ../rules/knobs { Knob }
 import ../state/document
 import ../state/entry
 import ../state/playback
+import ../state/preview
 import ../state/runs
 import ../words
 
@@ -42,9 +43,13 @@ fn dragged_value(grip: Grip) -> Ms? {
 
 fn follow() {
   grip = @held else return
-  value = dragged_value(grip)
-  document.set_preview(value.map(it => (grip.knob, it)))
-  playback.seek(if value is some(time) { grip.origin + time } else { runs.scale.span })
+  if dragged_value(grip) is some(value) {
+    preview.show(grip.knob, value)
+    playback.seek(grip.origin + value)
+  } else {
+    preview.clear()
+    playback.seek(runs.scale.span)
+  }
 }
 
 fn drop() {
@@ -57,7 +62,7 @@ fn drop() {
 fn let_go() {
   @lifted = none
   @held = none
-  document.set_preview(none)
+  preview.clear()
 }
 
 task cancel_at_escape {
