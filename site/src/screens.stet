@@ -4,7 +4,6 @@ import icons { Icon }
 import json
 import locale
 import uploads
-import widgets/dialog
 import widgets/menus
 import widgets/toasts
 import ./rules/design { Design }
@@ -13,36 +12,15 @@ import ./rules/reader { read_file }
 import ./state/document
 import ./state/earlier
 import ./state/playback
+import ./state/saving
 
 action start_from(screen: Design, is_listed: Bool = false) {
   queue if running
 
-  // Another tab may edit the screen while the question is open, and the answer wasn't about that.
-  var given_up = List<Design>()
-  chosen = if is_listed { some(copy screen) } else { none }
-  loop {
-    replaced = document.at_stake().filter(it => it != screen)
-    if replaced.all(it => given_up.has(it) or earlier.keep(it, chosen: chosen)) { break }
-    if not await agrees_to_lose_screen() { return }
-    given_up = replaced
-  }
-
-  if screen != document.saved { toasts.show("Undo brings back the screen that you had.") }
+  if not await saving.make_way_for(screen, is_listed) { return }
+  if screen != document.committed { toasts.show("Undo brings back the screen that you had.") }
   playback.show_poster()
-  if screen == document.saved and not is_listed { return }
-
-  // Until it's saved as the open screen, the list has the only lasting copy.
-  is_saved = document.open(screen)
-  if is_listed and is_saved { earlier.take_off(screen) }
-}
-
-fn agrees_to_lose_screen() -> Bool {
-  await dialog.confirm(
-    "Replace this screen without keeping it?",
-    detail: "This browser can't keep it, perhaps because its storage is full. To keep it in a file, cancel and choose Export.",
-    accept: "Replace",
-    is_destructive: true,
-  )
+  document.open(screen, is_listed)
 }
 
 action open_file(file: File) {
@@ -62,7 +40,7 @@ fn refuse(reason: Str) {
 }
 
 fn download() {
-  Files.download(File([json.encode(document.saved)], "kiosk-screen.json"))
+  Files.download(File([json.encode(document.committed)], "kiosk-screen.json"))
 }
 
 pub view ScreenButtons() {

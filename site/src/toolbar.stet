@@ -4,6 +4,7 @@ import ./commands
 import ./screens { ScreenButtons }
 import ./state/document
 import ./state/history
+import ./state/saving
 
 pub view Toolbar() {
   <header class="dark">
@@ -40,12 +41,12 @@ pub view Toolbar() {
       </button>
     </div>
   </header>
-  if document.is_withheld {
+  if saving.is_withheld {
     <p class="alert warning withheld" role="alert">
       "This tab's changes weren't saved, because another tab has saved a screen that this browser can't also keep. To keep them in a file, choose Export."
     </p>
   }
-  if document.is_unreadable {
+  if saving.is_unreadable {
     <p class="alert warning" role="alert">
       "The screen saved in this browser couldn't be read, so this is the example."
     </p>

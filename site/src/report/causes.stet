@@ -9,14 +9,14 @@ import ../words
 
 fn fix_label(problem: Problem) -> Text {
   match problem {
-    :blink(_) => "Hold {words.ms(document.saved.checks.blink)}"
+    :blink(_) => "Hold {words.ms(document.committed.checks.blink)}"
     :error_flash(_, _) => "Keep error"
     :shift(_, _) => "Keep space"
   }
 }
 
 fn fix_effect(problem: Problem) -> Text {
-  design = document.saved
+  design = document.committed
   match problem {
     :blink(id) => "The placeholder of {design.block_name(id)} will stay at least {words.ms(design.checks.blink)}."
     :error_flash(_, id) => "A late response to {design.request_name(id)} will be ignored."
@@ -32,7 +32,7 @@ fn fix(problem: Problem) {
 pub view Causes(only: Problem?, on.choose: Problem?) {
   <ul class="causes" aria-label="Problems">
     for cause in trials.causes {
-      (problem, title) = (cause.problem, words.cause(document.saved, cause.problem))
+      (problem, title) = (cause.problem, words.cause(document.committed, cause.problem))
       <li class.shift={problem.is_shift()}>
         <button
           class="plain cause"

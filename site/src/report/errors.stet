@@ -18,11 +18,11 @@ pub view Errors() {
         }
       </b>
       " "
-      <small>"{@percent}%, {@side} the {document.saved.checks.error_percent}% limit"</small>
+      <small>"{@percent}%, {@side} the {document.committed.checks.error_percent}% limit"</small>
     </p>
     if trials.ending_in_error > 0 {
       <ul aria-label="Blocks that end in an error">
-        for block in document.saved.blocks {
+        for block in document.committed.blocks {
           count = trials.all.count(trial => trial.errors.has(block.id))
           if count > 0 { <li>"{block.name}: {count.with_noun("run", "runs")}"</li> }
         }

@@ -82,12 +82,12 @@ view Story(trial: Trial) {
 
   for i, found in folding.shown(trial.findings, @is_unfolded) key i {
     <div class="finding" class.shift={found.problem.is_shift()}>
-      {words.finding(document.saved, found)}
+      {words.finding(document.committed, found)}
     </div>
   }
   <folding.Unfold findings={trial.findings} is_unfolded={edit @is_unfolded}/>
   <div class="delays">
-    for i, request in document.saved.requests {
+    for i, request in document.committed.requests {
       <span>
         <RequestDot request={request.id}/>"{request.name}: "<b>{trial.delays[i].with_commas()}</b>
       </span>

@@ -16,12 +16,12 @@ pub view Limits() {
     <div class="stack">
       <Limit
         label="A blink is shorter than"
-        time={document.saved.checks.blink}
+        time={document.committed.checks.blink}
         on.slide={document.change(it => it.checks.blink = value, source: "blink")}
       />
       <Limit
         label="Time from aim to tap"
-        time={document.saved.checks.aim}
+        time={document.committed.checks.aim}
         on.slide={document.change(it => it.checks.aim = value, source: "aim")}
       />
       <small class="muted">
@@ -49,7 +49,7 @@ view Limit(label: Str, time: Ms, on.slide: Ms) {
 }
 
 view ErrorLimit() {
-  live percent = document.saved.checks.error_percent
+  live percent = document.committed.checks.error_percent
 
   <label>
     "Runs that may end in an error: {@percent}%"

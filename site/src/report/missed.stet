@@ -8,7 +8,7 @@ import ../words
 
 pub view Missed() {
   <div class="misses">
-    for position, block in document.saved.blocks if block.tap_after is not none {
+    for position, block in document.committed.blocks if block.tap_after is not none {
       <div class="tally" data-button={block.id}>
         <Icon name={icons.pointer}/>
         if shares.of_button(trials.all, position) is some(summary) {
@@ -34,7 +34,7 @@ view Split(name: Str, summary: Summary) {
   if not summary.hits.is_empty() {
     <ul aria-label="What the misses of {name} hit">
       for i, hit in summary.hits key i {
-        target = if hit.block is some(at) { document.saved.blocks[at].name } else { "nothing" }
+        target = if hit.block is some(at) { document.committed.blocks[at].name } else { "nothing" }
         <li>"{words.share(hit.share)} hit {target}"</li>
       }
     </ul>

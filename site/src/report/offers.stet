@@ -11,7 +11,7 @@ fn vary(button: Id) {
 
 pub view Offers() {
   <ul class="offers" aria-label="Buttons that were tried at only one time">
-    for position, block in document.saved.blocks {
+    for position, block in document.committed.blocks {
       tried = block.taps_tried() else continue
       if tried.size() > 1 or not trials.has_tapped(position) { continue }
 

@@ -40,7 +40,7 @@ pub view Report() {
         <b>"Not cleared yet"</b>
         if trials.has_too_many_errors {
           <span>
-            "More runs end in an error than the limit of {document.saved.checks.error_percent}% allows. Try longer timeouts, or let late responses replace their errors."
+            "More runs end in an error than the limit of {document.committed.checks.error_percent}% allows. Try longer timeouts, or let late responses replace their errors."
           </span>
         }
         if not runs.are_steady {

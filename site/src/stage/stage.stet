@@ -11,7 +11,10 @@ import ./kiosk { Kiosk }
 
 pub view Stage() {
   <section class="stage dark" aria-label="Replays">
-    <div class="versions" class.varied={document.saved.blocks.any(it => it.tap_range is not none)}>
+    <div
+      class="versions"
+      class.varied={document.committed.blocks.any(it => it.tap_range is not none)}
+    >
       <Version id="fast" title="Fast" run={runs.fast}/>
       <Version id="own" title="Your run" run={runs.own}/>
       <Version id="slow" title="Slow" run={runs.slow}/>

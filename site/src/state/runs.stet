@@ -13,4 +13,4 @@ pub live are_steady =
 pub live end = max(@own.ends_at(), max(@fast.ends_at(), @slow.ends_at()))
 
 // This ignores a drag in progress, so that the track holds still under the pointer.
-pub live scale = Axis(document.saved)
+pub live scale = Axis(document.committed)

@@ -7,12 +7,12 @@ import ./runs
 
 var seed = 1
 
-pub live all = batch.try_all(document.saved, @seed)
+pub live all = batch.try_all(document.committed, @seed)
 pub live failing = @all.count(trial => not trial.findings.is_empty())
 pub live causes = batch.causes(@all)
 pub live ending_in_error = batch.count_errors(@all)
-pub live has_too_many_errors = clearance.has_too_many_errors(@all, document.saved.checks)
-pub live is_cleared = clearance.is_cleared(@all, document.saved.checks, runs.are_steady)
+pub live has_too_many_errors = clearance.has_too_many_errors(@all, document.committed.checks)
+pub live is_cleared = clearance.is_cleared(@all, document.committed.checks, runs.are_steady)
 
 // Whether the block at this position is tapped in any run of the batch, or on any kiosk.
 pub fn has_tapped(button: Size) -> Bool {
