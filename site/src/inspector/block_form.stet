@@ -6,20 +6,21 @@ import ../rules/design { Block, Height, Id, Placeholder, Style, max_height, min_
 import ../rules/groups
 import ../rules/tapping
 import ../state/document
-import ../state/entry
 import ./controls { NameField, RemoveButton, SideBySide, Switch, TimeField }
 
 const usual_placeholder = Placeholder { style: :spinner, delay: 200, minimum: 0 }
 
-fn change(id: Id, make_change: fn(edit Block), source: Text? = none) {
-  document.change(it => it.change_block(id, make_change), source: source)
+fn change(id: Id, make_change: fn(edit Block)) {
+  document.change_now(it => it.change_block(id, make_change))
 }
 
 action set_height(id: Id, height: Height) {
   queue if running
 
-  await entry.finish()
-  change(id, it => it.height = height, source: "height {id}")
+  await document.change_after_entry(
+    it => it.change_block(id, block => block.height = height),
+    source: "height {id}",
+  )
 }
 
 pub view BlockForm(block: Block) {

@@ -9,7 +9,7 @@ pub view RequestForm(request: Request) {
   live position = document.design.requests.find_where(it => it.id == request.id) else 0
 
   fn save(changed: Request) {
-    document.change(it => it.change_request(changed.id, old_one => old_one = changed))
+    document.change_now(it => it.change_request(changed.id, old_one => old_one = changed))
   }
 
   <header class="row">

@@ -26,7 +26,7 @@ fn fix_effect(problem: Problem) -> Text {
 
 fn fix(problem: Problem) {
   toasts.show(fix_effect(problem), kind: :success)
-  document.change(it => batch.fix(edit it, problem))
+  document.change_now(it => batch.fix(edit it, problem))
 }
 
 pub view Causes(only: Problem?, on.choose: Problem?) {

@@ -17,12 +17,12 @@ pub view Limits() {
       <Limit
         label="A blink is shorter than"
         time={document.committed.checks.blink}
-        on.slide={document.change(it => it.checks.blink = value, source: "blink")}
+        on.slide={document.change_now(it => it.checks.blink = value, source: "blink")}
       />
       <Limit
         label="Time from aim to tap"
         time={document.committed.checks.aim}
-        on.slide={document.change(it => it.checks.aim = value, source: "aim")}
+        on.slide={document.change_now(it => it.checks.aim = value, source: "aim")}
       />
       <small class="muted">
         "A passenger picks a spot before touching it, and the button has to hold still in between."
@@ -59,7 +59,7 @@ view ErrorLimit() {
       min="0"
       max="100"
       value={@percent}
-      on.input={document.change(it => it.checks.error_percent = value, source: "errors")}
+      on.input={document.change_now(it => it.checks.error_percent = value, source: "errors")}
     />
   </label>
 }

@@ -6,7 +6,7 @@ import ../state/trials
 import ../words
 
 fn vary(button: Id) {
-  document.change(it => it.change_block(button, block => tapping.set_varied(edit block, true)))
+  document.change_now(it => it.change_block(button, block => tapping.set_varied(edit block, true)))
 }
 
 pub view Offers() {

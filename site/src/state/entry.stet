@@ -8,6 +8,7 @@ fn focused_field() -> HTMLElement? {
 pub fn is_open() -> Bool { focused_field() is not none }
 
 // Takes it, by leaving the field. A mouse's press does that by itself, but a finger's drag doesn't.
+// For an edit, call `document.change_after_entry`, which does this first.
 pub fn finish() {
   field = focused_field() else return
   field.blur()

@@ -24,7 +24,7 @@ pub fn make_up_more() { @seed += 1 }
 
 // Makes a trial the designer's own run, and plays it.
 pub fn replay(trial: Trial) {
-  document.change(it => batch.make_own(edit it, trial.delays))
+  document.change_now(it => batch.make_own(edit it, trial.delays))
   playback.restart()
   Window.scroll_into_view("own")
 }

@@ -1,7 +1,6 @@
 // An empty track, on which a drag draws a new request from its sending to its response.
 import extra/sortable/dragging { Point }
 import ../rules/design { Ms, round_ms }
-import ../state/entry
 import ../state/parts
 import ../state/runs
 import ../words
@@ -59,14 +58,10 @@ fn let_go() {
   @stroke = none
 }
 
-action finish() {
-  queue if running
-
+fn finish() {
   @press = none
   drawn = replace(edit @stroke, none) else return
-  if drawn.delay == 0 { return }
-  await entry.finish()
-  parts.add_request(drawn.pause, drawn.delay)
+  if drawn.delay > 0 { parts.add_request(drawn.pause, drawn.delay) }
 }
 
 task cancel_at_escape {

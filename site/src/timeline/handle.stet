@@ -54,7 +54,7 @@ fn follow() {
 
 fn drop() {
   grip = @held else return let_go()
-  if dragged_value(grip) is some(value) { document.change(it => grip.knob.set(edit it, value)) }
+  if dragged_value(grip) is some(value) { document.change_now(it => grip.knob.set(edit it, value)) }
   let_go()
   playback.restart()
 }
@@ -87,7 +87,8 @@ pub view Handle(
   // beyond its end waits there, and is dragged from there.
   live at = min(origin + value, runs.scale.span)
 
-  // An unfinished entry may move this handle. Only a task sees where it is after that.
+  // A handle takes an unfinished entry as its drag begins, and not as it's dropped, since the entry
+  // may move it. Only a task sees where it is after that.
   task take_hold {
     run while @lifted?.knob == knob
 
@@ -106,7 +107,7 @@ pub view Handle(
 
     key.prevent_default()
     moved = round_ms(F64(value + direction * if key.shift { 100 } else { 10 })).clamp(least, most)
-    document.change(it => knob.set(edit it, moved), source: label)
+    document.change_now(it => knob.set(edit it, moved), source: label)
     playback.seek(origin + moved)
   }
 

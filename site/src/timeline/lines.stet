@@ -6,7 +6,6 @@ import extra/sortable { Sortable }
 import ../marks { KindIcon, RequestDot }
 import ../rules/design { Kind }
 import ../state/document
-import ../state/entry
 import ../state/parts
 import ../state/runs
 import ../state/selection { Part }
@@ -43,10 +42,7 @@ pub view Blocks() {
     id={lane => lane.block.id}
     name={lane => lane.block.name}
     by_handle_only={true}
-    on.move={
-      await entry.finish()
-      document.change(it => it.move_block(value))
-    }
+    on.move={await document.change_after_entry(it => it.move_block(value))}
   >
     view row(lane) {
       <Line part={:block(lane.block.id)} name={lane.block.name}>

@@ -34,8 +34,9 @@ fn has_joint(block: Block, request: Request) -> Bool {
 action toggle(block: design.Id, request: design.Id) {
   queue if running
 
-  await entry.finish()
-  document.change(it => it.change_block(block, found => edits.toggle_need(edit found, request)))
+  await document.change_after_entry(
+    it => it.change_block(block, found => edits.toggle_need(edit found, request))
+  )
 
   // With one of the two selected, an emptied joint stays in sight to be clicked again.
   if selection.part != :request(request) { selection.select(:block(block)) }
