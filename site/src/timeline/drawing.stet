@@ -1,49 +1,37 @@
 // An empty track, on which a drag draws a new request from its sending to its response.
-import extra/sortable/dragging { Point }
 import ../rules/design { Ms, round_ms }
 import ../state/parts
 import ../state/runs
 import ../words
-import ./handle { time_at }
+import ./track_drag { time_at, track_drag }
 
 // A finger may stray this many pixels before it's clear which way it's going.
 const wobble = 8.0
 
-// Where the drag began, in the window and on the timeline. A mouse's drag can't scroll the page.
-data Press { at: Point, moment: F64, can_scroll: Bool }
+// Where on the timeline the drag began. A mouse's drag can't scroll the page.
+data Start { moment: F64, can_scroll: Bool }
 
 // The request that the drag would make if it ended now.
 data Stroke { pause: Ms, delay: Ms }
 
-var press: Press? = none
 var stroke: Stroke? = none
 
-live drag = dragging.drag<Press>(
-  on.lift: lift(value),
-  on.follow: follow(),
-  on.drop: finish(),
-  on.cancel: let_go(),
-)
+live drag = track_drag<Start>(on.follow: follow(), on.drop: drop(), on.end: @stroke = none)
 
 fn moment_at(client_x: F64) -> F64 { min(time_at(client_x), F64(runs.scale.span)) }
 
 fn begin(pointer: PointerEvent) {
-  at = Point { x: pointer.client_x, y: pointer.client_y }
-  pressed = Press { at, moment: moment_at(at.x), can_scroll: pointer.touch or pointer.pen }
-  @drag.begin(pressed, pointer.handle, on_handle: true)
-}
-
-fn lift(start: Press) {
-  @press = start
-  follow()
+  start = Start { moment: moment_at(pointer.client_x), can_scroll: pointer.touch or pointer.pen }
+  @drag.begin(start, pointer)
 }
 
 fn follow() {
-  start = @press else return
-  down = (@drag.pointer.y - start.at.y).abs()
-  if start.can_scroll and down > (@drag.pointer.x - start.at.x).abs() {
+  press = @drag.press else return
+  start = press.subject
+  down = (@drag.pointer.y - press.at.y).abs()
+  if start.can_scroll and down > (@drag.pointer.x - press.at.x).abs() {
     // The page can't scroll until the drag has been stopped.
-    if down > wobble { let_go() } else { @stroke = none }
+    if down > wobble { @drag.cancel() } else { @stroke = none }
     return
   }
 
@@ -52,23 +40,9 @@ fn follow() {
   @stroke = Stroke { pause, delay: round_ms(max(start.moment, end) - F64(pause)) }
 }
 
-fn let_go() {
-  @drag.stop()
-  @press = none
-  @stroke = none
-}
-
-fn finish() {
-  @press = none
-  drawn = replace(edit @stroke, none) else return
+fn drop() {
+  drawn = @stroke else return
   if drawn.delay > 0 { parts.add_request(drawn.pause, drawn.delay) }
-}
-
-task cancel_at_escape {
-  run while @press is not none
-
-  await Window.wait_for_key("Escape")
-  let_go()
 }
 
 pub view DrawingTrack() {

@@ -1,6 +1,4 @@
 // Something on a track that can be dragged, or moved with the arrow keys.
-import page
-import extra/sortable/dragging
 import ../rules/design { Ms, max_ms, round_ms }
 import ../rules/knobs { Knob }
 import ../state/document
@@ -9,28 +7,15 @@ import ../state/playback
 import ../state/preview
 import ../state/runs
 import ../words
+import ./track_drag { time_at, track_drag }
 
 // A knob's value counts from `origin` on the timeline, and stops at `least` and `most`.
 data Grip { knob: Knob, origin: Int, value: Ms, least: Ms, most: Ms, pressed_x: F64 }
 
-data Press { knob: Knob, x: F64 }
-
-// A press that has become a drag waits here, until its handle makes a grip of it.
-var lifted: Press? = none
+// It's none until the dragged handle has taken hold.
 var held: Grip? = none
 
-live drag = dragging.drag<Press>(
-  on.lift: @lifted = value,
-  on.follow: follow(),
-  on.drop: drop(),
-  on.cancel: let_go(),
-)
-
-// The moment on the timeline that's this far from the window's left edge.
-pub fn time_at(client_x: F64) -> F64 {
-  box = page.rect("#axis") else panic("the timeline isn't drawn")
-  (client_x - box.x) / box.width * F64(runs.scale.span)
-}
+live drag = track_drag<Knob>(on.follow: follow(), on.drop: drop(), on.end: release())
 
 // It's none if the handle came from beyond the end of the timeline, and is at that end.
 fn dragged_value(grip: Grip) -> Ms? {
@@ -53,24 +38,14 @@ fn follow() {
 }
 
 fn drop() {
-  grip = @held else return let_go()
+  grip = @held else return
   if dragged_value(grip) is some(value) { document.change_now(it => grip.knob.set(edit it, value)) }
-  let_go()
   playback.restart()
 }
 
-fn let_go() {
-  @lifted = none
+fn release() {
   @held = none
   preview.clear()
-}
-
-task cancel_at_escape {
-  run while @held is not none
-
-  await Window.wait_for_key("Escape")
-  @drag.stop()
-  let_go()
 }
 
 pub view Handle(
@@ -90,11 +65,11 @@ pub view Handle(
   // A handle takes an unfinished entry as its drag begins, and not as it's dropped, since the entry
   // may move it. Only a task sees where it is after that.
   task take_hold {
-    run while @lifted?.knob == knob
+    run while @drag.press?.subject == knob and @held is none
 
     await entry.finish()
-    press = replace(edit @lifted, none) else return
-    @held = Grip { knob, origin, value, least, most, pressed_x: press.x }
+    press = @drag.press else return
+    @held = Grip { knob, origin, value, least, most, pressed_x: press.at.x }
     follow()
   }
 
@@ -122,7 +97,7 @@ pub view Handle(
     data-tip={if @held is none { "{label}: {words.ms(value)}" } else { none }}
     class.beyond={@at < origin + value}
     style.--at={@at}
-    on.pointerdown={@drag.begin(Press { knob, x: event.client_x }, event.handle, on_handle: true)}
+    on.pointerdown={@drag.begin(knob, event)}
     on.keydown={nudge(event)}
     ...
   >
