@@ -4,7 +4,7 @@ import ./replay { Lane }
 import ./schedule { Phase }
 import ./sight
 
-pub const margin = 16
+const margin = 16
 const gap = 12
 const least_screen_height = 580
 
@@ -31,7 +31,7 @@ pub fn room_at(lane: Lane, time: Int) -> Int {
   room_for(height_in(lane.block, lane.phase_at(time)))
 }
 
-pub fn room_for(height: Size) -> Int {
+fn room_for(height: Size) -> Int {
   if height == 0 { 0 } else { height + gap }
 }
 
@@ -49,17 +49,50 @@ pub fn top_at(lanes: [Lane], index: Size, time: Int) -> Int {
   top
 }
 
-// The position of the block that shows something `y` from the top of the screen.
-pub fn find_at(lanes: [Lane], y: Int, time: Int) -> Size? {
-  claim if result is some(index) { index < lanes.size }
-  claim every index in 0..lanes.size { (result == index) == sight.covers(lanes, index, y, time) }
+// A block shows something from `top` down to just above `bottom`. They're equal while it's blank.
+pub data Slot { top: Int, bottom: Int }
 
-  for index, lane in lanes {
-    (phase, top) = (lane.phase_at(time), top_at(lanes, index, time))
-    if phase != :blank and top <= y < top + height_in(lane.block, phase) { return index }
+// The blocks show just as the slots say at this moment.
+pub spec fn shows(slots: [Slot], lanes: [Lane], time: Int) -> Bool {
+  slots.size == lanes.size and every i, slot in slots {
+    phase = lanes[i].phase_at(time)
+    slot.top == sight.top(lanes, i, time)
+      and slot.bottom
+        == slot.top + (if phase == :blank { 0 } else { sight.height(lanes[i].block, phase) })
+  }
+}
+
+pub spec fn are_stacked(slots: [Slot]) -> Bool {
+  every i, slot in slots {
+    slot.top <= slot.bottom and every above in 0..i { slots[above].bottom <= slot.top }
+  }
+}
+
+// A slot for each lane, at this moment.
+pub fn lay_out(lanes: [Lane], time: Int) -> List<Slot> {
+  claim shows(result, lanes, time) and are_stacked(result)
+
+  var slots = List<Slot>(), top = margin
+  for i, lane in lanes {
+    invariant slots.size == i and top == 16 + lanes[..i].sum(it => sight.room(it, time))
+
+    phase = lane.phase_at(time)
+    height = height_in(lane.block, phase)
+    slots.push(Slot { top, bottom: if phase == :blank { top } else { top + height } })
+    top += room_for(height)
   }
 
-  none
+  slots
+}
+
+// The position of the block that shows something `y` from the top of the screen.
+pub fn find(slots: [Slot], y: Int) -> Size? {
+  proved require are_stacked(slots)
+  claim if result is some(index) { index < slots.size }
+  claim every index, slot in slots { (result == index) == (slot.top <= y < slot.bottom) }
+
+  position = slots.partition_point(slot => slot.bottom <= y)
+  if position < slots.size and slots[position].top <= y { position } else { none }
 }
 
 // The screen grows to hold its blocks, so that none is cut off.

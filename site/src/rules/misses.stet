@@ -1,6 +1,7 @@
 // Finds which of a button's taps don't land on it, and what they hit instead.
 import ./design { Checks, Ms, TapRange, max_blocks }
 import ./frames { Frame }
+import ./layout
 import ./replay { Lane }
 import ./sight
 
@@ -119,14 +120,14 @@ fn sweep(
 
     until = min(film[aim].until + checks.aim, film[touch].until)
     latest = min(tried.latest, until - 1 - appears)
-    hit = film[touch].find(film[aim].slots[button].top + height / 2)
+    hit = layout.find(film[touch].slots, film[aim].slots[button].top + height / 2)
     prove every after in earliest..=latest {
       every index in 0..lanes.size {
         (hit == index) == sight.lands_on(lanes, checks, button, after, index)
       }
     } by {
-      prove frames.shows(film[aim].slots, lanes, appears + after - min(after, checks.aim))
-      prove frames.shows(film[touch].slots, lanes, appears + after)
+      prove layout.shows(film[aim].slots, lanes, appears + after - min(after, checks.aim))
+      prove layout.shows(film[touch].slots, lanes, appears + after)
     }
 
     if hit != button { misses.push(Miss { earliest, latest, hit }) }

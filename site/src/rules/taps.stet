@@ -32,7 +32,8 @@ pub fn all(lanes: [Lane], checks: Checks) -> List<Tap> {
     // Nobody aims at a button before it's there.
     aimed_at = max(appears, at - checks.aim)
     y = layout.top_at(lanes, button, aimed_at) + lane.block.height / 2
-    found.push(Tap { button, aimed_at, at, y, hit: layout.find_at(lanes, y, at) })
+    hit = layout.find(layout.lay_out(lanes, at), y)
+    found.push(Tap { button, aimed_at, at, y, hit })
   }
 
   found
