@@ -1,5 +1,6 @@
 // Looks through a replay for flicker, and for buttons that move just before a tap.
 import ./design { Checks, Id, TapRange }
+import ./frames
 import ./layout
 import ./replay { Lane, Replay }
 import ./schedule { Phase }
@@ -46,7 +47,7 @@ pub fn find(played: Replay, checks: Checks) -> List<Finding> {
 
   // A flicker begins at a turning point, as a move does, so going through those needs no sort.
   var found = List<Finding>()
-  times = turning_points(played.lanes)
+  times = frames.turning_points(played.lanes)
   prove every flicker in flickers {
     sight.is_true_flicker(played.lanes, checks, flicker) and not flicker.problem.is_shift()
   }
@@ -139,23 +140,6 @@ proof fn flicker_begins_at_a_change(lanes: [Lane], checks: Checks, found: Findin
     lane.phase_at(found.from)
       != if found.from > Int.min_value() { lane.phase_at(found.from - 1) } else { :blank }
   }
-}
-
-// The only moments at which these blocks can change.
-fn turning_points(lanes: [Lane]) -> List<Int> {
-  claim every time: Int {
-    if not result.has(time) {
-      every lane in lanes {
-        lane.phase_at(time) == if time > Int.min_value() { lane.phase_at(time - 1) } else { :blank }
-      }
-    }
-  }
-
-  claim every i in 1..result.size { result[i - 1] <= result[i] }
-
-  Set.of(lanes.flat_map(lane => lane.schedule.spells().map(spell => spell.from)))
-    .map(it => it)
-    .sorted()
 }
 
 // Each button that moves at this moment, if that catches your tap or another in its range. A range

@@ -5,6 +5,8 @@ import ./layout { Slot, are_stacked, lay_out, shows }
 import ./replay { Lane }
 import ./sight
 
+part proofs/frames
+
 // There's a slot for each lane.
 pub data Frame { from: Int, until: Int, slots: List<Slot> }
 
@@ -20,37 +22,59 @@ pub spec fn is_film(film: [Frame], lanes: [Lane]) -> Bool {
   }
 }
 
+// The only moments at which these blocks can change, in order.
+pub fn turning_points(lanes: [Lane]) -> List<Int> {
+  claim every time: Int {
+    if not result.has(time) {
+      every lane in lanes {
+        lane.phase_at(time) == if time > Int.min_value() { lane.phase_at(time - 1) } else { :blank }
+      }
+    }
+  }
+
+  claim every i in 1..result.size { result[i - 1] <= result[i] }
+
+  Set.of(lanes.flat_map(lane => lane.schedule.spells().map(spell => spell.from)))
+    .map(it => it)
+    .sorted()
+}
+
 // The frames in order, from when the screen opens until after the latest tap that there could be.
 pub fn all(lanes: [Lane]) -> List<Frame> {
   claim is_film(result, lanes)
 
+  times = turning_points(lanes)
   var frames = List<Frame>(), from = 0
-  loop {
-    invariant is_film(frames, lanes) and from == (frames.last()?.until else 0)
+  for i, until in times {
+    invariant is_film(frames, lanes) and from == (frames.last()?.until else 0) and from >= 0
+    invariant every time in times[..i] { time <= from }
 
-    next = next_change(lanes, from)
-    frame = Frame { from, until: next else (from + max_ms + 1), slots: lay_out(lanes, from) }
-    prove every time in frame.from..frame.until { shows(frame.slots, lanes, time) } by {
-      prove every i in 0..lanes.size { sight.top(lanes, i, time) == sight.top(lanes, i, from) }
-    }
-
-    frames.push(frame)
-    from = next else return frames
+    if until <= from { continue }
+    prove every time in from + 1..until { not times.has(time) }
+    frames.push(still_frame(lanes, from, until))
+    from = until
   }
+
+  frames.push(still_frame(lanes, from, from + max_ms + 1))
+  frames
 }
 
-fn next_change(lanes: [Lane], time: Int) -> Int? {
-  claim every later: Int {
-    if time <= later and (if result is some(change) { later < change }) {
-      every lane in lanes { lane.phase_at(later) == lane.phase_at(time) }
-    }
+fn still_frame(lanes: [Lane], from: Int, until: Int) -> Frame {
+  proved require from >= 0 and has_no_change(lanes, from, until)
+  claim result.from == from and result.until == until and is_true(result, lanes)
+
+  frame = Frame { from, until, slots: lay_out(lanes, from) }
+  prove every time in from..until { shows(frame.slots, lanes, time) } by {
+    phases_stay(lanes, from, time)
+    prove every i in 0..lanes.size { sight.top(lanes, i, time) == sight.top(lanes, i, from) }
   }
 
-  var next: Int? = none
-  for lane in lanes {
-    at = lane.schedule.next_change(time) else continue
-    next = min(at, next else at)
-  }
+  frame
+}
 
-  next
+// No block changes between these two moments.
+spec fn has_no_change(lanes: [Lane], from: Int, until: Int) -> Bool {
+  every time in from + 1..until {
+    every lane in lanes { lane.phase_at(time) == lane.phase_at(time - 1) }
+  }
 }
