@@ -216,6 +216,7 @@ fn find_shift(lane: Lane, checks: Checks, time: Int, distance: Int, pusher: Id) 
 fn growth(lane: Lane, time: Int) -> Int {
   claim time > Int.min_value() and result == sight.room(lane, time) - sight.room(lane, time - 1)
 
+  // Few blocks change at any one turning point, and asking is quicker than measuring twice.
   if lane.schedule.next_change(time - 1) != time { return 0 }
   layout.room_at(lane, time) - layout.room_at(lane, time - 1)
 }

@@ -11,36 +11,36 @@ pub data Miss { earliest: Ms, latest: Ms, hit: Size? }
 // The taps that were tried on the button at this position, and those that miss, earliest first.
 pub data Tally { key button: Size, tried: TapRange, misses: List<Miss> }
 
-// What the batch keeps of a tally: how many taps there were, and how many missed by hitting the
-// block at each position. Nothing counts as a block below all the others. If none missed, `hits`
-// is empty.
-pub data Count { key button: Size, taps: Int, missed: Int, hits: List<Int> }
+// What the batch keeps of a tally: how many taps there were, how many missed, and how many of those
+// hit the block at each position or hit nothing. If none missed, `on_block` is empty. The counts
+// aren't looked up by a Miss's `hit`, since a Map or a search makes the largest batches a quarter
+// slower.
+pub data Count { key button: Size, taps: Int, missed: Int, on_block: List<Int>, on_nothing: Int }
 
-pub const nothing = max_blocks
+spec fn taps_that_hit(all: [Miss], hit: Size?) -> Int {
+  all.filter(miss => miss.hit == hit).sum(miss => miss.latest - miss.earliest + 1)
+}
 
 pub fn Tally.count(self) -> Count {
   claim result.button == @button and result.taps == @tried.latest - @tried.earliest + 1
   claim result.missed == @misses.sum(miss => miss.latest - miss.earliest + 1)
-  claim result.hits.is_empty() == @misses.is_empty()
-  claim every position, taps in result.hits {
-    taps == @misses
-      .filter(miss => (miss.hit else nothing) == position)
-      .sum(miss => miss.latest - miss.earliest + 1)
-  }
+  claim result.on_block.is_empty() == @misses.is_empty()
+  claim every position, taps in result.on_block { taps == taps_that_hit(@misses, position) }
+  claim result.on_nothing == taps_that_hit(@misses, none)
 
-  var hits = List.filled(if @misses.is_empty() { 0 } else { nothing + 1 }, 0)
+  var on_block = List.filled(if @misses.is_empty() { 0 } else { max_blocks }, 0)
+  var on_nothing = 0, missed = 0
   for i, miss in @misses {
-    invariant hits.size == if @misses.is_empty() { 0 } else { nothing + 1 }
-    invariant every position, taps in hits {
-      taps == @misses[..i]
-        .filter(it => (it.hit else nothing) == position)
-        .sum(it => it.latest - it.earliest + 1)
-    }
+    invariant on_block.size == if @misses.is_empty() { 0 } else { max_blocks }
+    invariant every position, taps in on_block { taps == taps_that_hit(@misses[..i], position) }
+    invariant on_nothing == taps_that_hit(@misses[..i], none)
 
-    hits[miss.hit else nothing] += miss.latest - miss.earliest + 1
+    taps = miss.latest - miss.earliest + 1
+    missed += taps
+    if miss.hit is some(position) { on_block[position] += taps } else { on_nothing += taps }
   }
 
-  Count { button: @button, taps: @tried.size(), missed: hits.sum(), hits }
+  Count { button: @button, taps: @tried.size(), missed, on_block, on_nothing }
 }
 
 // The unbroken stretches of taps that miss, whatever they hit.

@@ -119,9 +119,8 @@ fn expect_tally(film: [List<Slot>], block: Block, tally: Tally, aim: Int) {
   }
 
   expect listed == seen and tally.count().missed == seen.size
-  for position, taps in tally.count().hits {
-    expect taps == seen.count(it => (it.1 else misses.nothing) == position)
-  }
+  expect tally.count().on_nothing == seen.count(it => it.1 is none)
+  for position, taps in tally.count().on_block { expect taps == seen.count(it => it.1 == position) }
 
   missed = seen.map(it => it.0)
   expect tally.stretches().map(it => Int(it.earliest))

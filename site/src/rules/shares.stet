@@ -1,6 +1,6 @@
 // Adds up the taps that miss, for a run or for a button.
 import ./batch { Trial }
-import ./misses { nothing }
+import ./design { max_blocks }
 
 // `part` of `whole` taps.
 pub data Share { part: Int, whole: Int }
@@ -31,21 +31,20 @@ pub data Summary { runs: Int, missed: Share, hits: List<Hit> }
 
 // `button` is a position among the blocks. This is none if it's tapped in none of the trials.
 pub fn of_button(trials: [Trial], button: Size) -> Summary? {
-  var parts = List.filled(nothing + 1, 0), runs = 0, whole = 0
+  var on_block = List.filled(max_blocks, 0), on_nothing = 0, runs = 0, whole = 0
   for trial in trials {
     count = trial.counts.first_where(it => it.button == button) else continue
     runs += 1
     whole += count.taps
-    for position, taps in count.hits { parts[position] += taps }
+    for position, taps in count.on_block { on_block[position] += taps }
+    on_nothing += count.on_nothing
   }
 
   if runs == 0 { return none }
   var hits = List<Hit>()
-  for position, part in parts {
-    block: Size? = if position == nothing { none } else { position }
-    if part > 0 { hits.push(Hit { block, share: Share { part, whole } }) }
-  }
-
+  for block, part in on_block { hits.push(Hit { block, share: Share { part, whole } }) }
+  hits.push(Hit { block: none, share: Share { part: on_nothing, whole } })
+  hits.retain(hit => hit.share.part > 0)
   hits.sort_by(hit => -hit.share.part)
-  Summary { runs, missed: Share { part: parts.sum(), whole }, hits }
+  Summary { runs, missed: Share { part: on_block.sum() + on_nothing, whole }, hits }
 }
