@@ -34,9 +34,20 @@ pub fn turning_points(lanes: [Lane]) -> List<Int> {
 
   claim every i in 1..result.size { result[i - 1] <= result[i] }
 
-  Set.of(lanes.flat_map(lane => lane.schedule.spells().map(spell => spell.from)))
-    .map(it => it)
-    .sorted()
+  var times = Set<Int>()
+  for i, lane in lanes {
+    invariant every done in lanes[..i] {
+      times.has(done.schedule.placeholder_at)
+        and times.has(done.schedule.error_at)
+        and if done.schedule.content_at is some(at) { times.has(at) } else { true }
+    }
+
+    times.add(lane.schedule.placeholder_at)
+    times.add(lane.schedule.error_at)
+    if lane.schedule.content_at is some(at) { times.add(at) }
+  }
+
+  times.map(it => it).sorted()
 }
 
 // The frames in order, from when the screen opens until after the latest tap that there could be.
