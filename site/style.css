@@ -35,6 +35,27 @@
 }
 .moment { left: calc(100% * var(--at) / var(--span)); translate: -50% -50% }
 
+/* The timeline's layers, from the top down. They decide which dot or handle takes a press. On one
+   layer, whatever comes later in the markup is on top, so a range's ends cover the dots, and a later
+   request's dot covers an earlier one's. The rest of a track lies below them all.
+
+   A press goes to whatever is seen under it. So on a block's track, each dot and handle is drawn by
+   its ::before, above the unseen margins, which are their ::after. The element itself mustn't have
+   a z-index or a translate, which would put both on one layer. */
+:root {
+  --layer-unsaved-warning: 6;
+  --layer-ruler: 5;
+  /* Two responses may arrive together, and the selected one's dot has to be within reach. */
+  --layer-selected-dot: 4;
+  --layer-your-tap: 3;
+  --layer-range-end: 2;
+  --layer-dot: 2;
+  --layer-response: 2;
+  --layer-response-time: 1;
+  --layer-grip: 1;
+  --layer-margin: 1;
+}
+
 .spell[data-phase="content"] { background: light-dark(#cfdcf1, #2b3c5c) }
 .spell[data-phase="error"] { background: var(--failure) }
 .spell[data-phase="placeholder"] { background: repeating-linear-gradient(120deg, #f6c453 0 4px, #fbe3a6 0 8px) }

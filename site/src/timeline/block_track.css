@@ -4,20 +4,17 @@
 .tap-range { height: 2px; background: var(--foreground) }
 .miss { min-width: 3px; height: 6px; border-radius: 3px; background: var(--shift) }
 
-/* A press goes to whatever is seen under it. So each dot and handle is drawn by its ::before, on
-   layers 2 to 4, above all the unseen margins on layer 1. The element itself has no z-index or
-   translate, which would put both on one layer. */
-.tap, .range-end { height: 22px; margin-top: -11px; translate: none }
+/* The handle that's seen is ::before, and handle.css gives it a margin. style.css says why. */
+.tap, .range-end { height: 22px; margin-top: -11px; translate: none; --margin-y: 2px }
 .tap::before, .range-end::before { content: ""; position: absolute; inset: 0; background: var(--foreground) }
-.track .tap::after, .track .range-end::after { inset-block: -2px; z-index: 1 }
 
 .tap { display: grid; place-items: center; width: 22px; margin-left: -11px; border-radius: 50%; color: var(--background); font-size: 12px }
-.tap::before, .tap > :global(svg) { z-index: 3; border-radius: 50% }
+.tap::before, .tap > :global(svg) { z-index: var(--layer-your-tap); border-radius: 50% }
 .tap.missed::before { background: var(--shift) }
 
 /* An end has a tab outside the range, by which it can be caught when your tap is on top of it. */
 .range-end { width: 19px }
-.range-end::before { z-index: 2; clip-path: polygon(0 0, 2px 0, 2px 7px, 100% 7px, 100% 15px, 2px 15px, 2px 100%, 0 100%) }
+.range-end::before { z-index: var(--layer-range-end); clip-path: polygon(0 0, 2px 0, 2px 7px, 100% 7px, 100% 15px, 2px 15px, 2px 100%, 0 100%) }
 .earliest { margin-left: -19px }
 .earliest::before { scale: -1 1 }
-.range-end ~ .tap::after { inset-inline: 0 }
+.range-end ~ .tap { --margin-x: 0px }

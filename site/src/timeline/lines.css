@@ -11,4 +11,4 @@
 /* The sortable list's rows are cards by default, but these have to line up with the ruler. */
 .blocks { gap: 0 }
 .blocks :global(.sortable-row) { position: relative; display: block; padding: 0; border: 0; border-radius: 0; background: var(--background) }
-.blocks :global(.sortable-handle) { position: absolute; top: 0; left: 2px; z-index: 1; width: 24px; height: var(--row); margin: 0; padding: 4px 6px; scale: 0.8 }
+.blocks :global(.sortable-handle) { position: absolute; top: 0; left: 2px; z-index: var(--layer-grip); width: 24px; height: var(--row); margin: 0; padding: 4px 6px; scale: 0.8 }

@@ -14,7 +14,7 @@
     linear-gradient(var(--failure) 0 0) center / 2px calc(100% - 4px) no-repeat;
 }
 .response {
-  z-index: 2;
+  z-index: var(--layer-response);
   width: 18px;
   height: 18px;
   border: 4px solid var(--hue);
@@ -23,7 +23,7 @@
   box-shadow: 0 1px 4px #0006;
 }
 .reading {
-  z-index: 1;
+  z-index: var(--layer-response-time);
   padding: 0 3px;
   border-radius: 3px;
   background: var(--background);

@@ -25,7 +25,7 @@ header { display: flex; flex-wrap: wrap; align-items: center; justify-content: s
 .scroller { overflow: hidden auto }
 .lines { position: relative; overflow-x: clip }
 
-.ruler { display: grid; height: var(--row); padding-inline: var(--names) var(--end); position: sticky; top: 0; z-index: 5; border-block: 1px solid var(--border); background: var(--muted) }
+.ruler { display: grid; height: var(--row); padding-inline: var(--names) var(--end); position: sticky; top: 0; z-index: var(--layer-ruler); border-block: 1px solid var(--border); background: var(--muted) }
 .tick { color: var(--muted-foreground); font-size: 0.6875rem; white-space: nowrap; translate: 5px -50% }
 /* The slider can't be seen. It overhangs by half its thumb, so that the thumb is under the cursor. */
 .ruler input { position: absolute; inset: 0 -8px; width: calc(100% + 16px); max-width: none; height: 100%; margin: 0; opacity: 0; cursor: col-resize }
