@@ -60,7 +60,7 @@
 .spell[data-phase="error"] { background: var(--failure) }
 .spell[data-phase="placeholder"] { background: repeating-linear-gradient(120deg, #f6c453 0 4px, #fbe3a6 0 8px) }
 
-/* Dots mark a block that's waiting for its group. They have a ground, to show on a placeholder. */
+/* A dotted line marks a block that's waiting for its group. It has a ground, to show on a placeholder. */
 .held { height: 6px; border-radius: 3px; background: radial-gradient(circle, var(--foreground) 1.4px, transparent 1.9px) right / 6px 6px, var(--background) }
 
 /* A cross marks a run that ends in an error, whatever its tile's color. */

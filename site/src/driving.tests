@@ -62,7 +62,7 @@ pub fn go_back_to(tab: BrowserTab, name: Str) {
 }
 
 // The names of the earlier screens that New lists. It opens the menu, and closes it again.
-pub fn earlier_screens(tab: BrowserTab) -> List<Text> {
+pub fn listed_screens(tab: BrowserTab) -> List<Text> {
   tab.click("New")
   names = tab.texts(css(".earlier span"))
   tab.press("escape")

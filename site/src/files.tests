@@ -1,7 +1,7 @@
 // Works Export and Open through the page.
 import json
 import test_tabs { css, open_tab, wait }
-import ./driving { choose_file, earlier_screens, enter, rename_heading, start }
+import ./driving { choose_file, enter, listed_screens, rename_heading, start }
 import ./reading { block_names, tap_times }
 import ./rules/examples
 
@@ -48,7 +48,7 @@ test "a field that's added to any object in a file is named, and the refusal cha
     expect (tab.stored(:local, "design"), tab.stored(:local, "earlier")) == saved
   }
 
-  expect block_names(tab)[0] == "Second" and earlier_screens(tab) == ["First"]
+  expect block_names(tab)[0] == "Second" and listed_screens(tab) == ["First"]
   tab.click("Undo")
   expect block_names(tab)[0] == "Drop your bag"
 }

@@ -41,13 +41,13 @@ test "the kiosk marks, names and selects the right blocks" {
   expect tab.attribute(css("#own .selected"), "data-block") == "5"
 }
 
-test "each track, wire and joint is at its own request's times" {
+test "each track, wire and dot is at its own request's times" {
   tab = open_with(renumbered)
   tab.click("Edit Seat map")
   for row, (id, bar) in [(2, "0 380"), (0, "380 1680"), (1, "0 900")] {
     arrives = bar.cut(' ').1 else ""
     expect drawn(tab, "[data-request='{id}'] .bar") == bar
-    expect drawn(tab, "[data-lane='1'] .joint[data-hue='{id}']") == arrives
+    expect drawn(tab, "[data-lane='1'] .dot[data-hue='{id}']") == arrives
     expect drawn(tab, ".wire[data-hue='{id}']") == arrives
     expect style(tab, ".wire[data-hue='{id}']").contains("--first: {row};")
   }
@@ -56,7 +56,7 @@ test "each track, wire and joint is at its own request's times" {
   expect drawn(tab, "[data-lane='3'] .flag") == "1680 1880"
 }
 
-test "a joint, a handle and the inspector edit the right parts" {
+test "a dot, a handle and the inspector edit the right parts" {
   tab = open_with(renumbered)
   tab.click("Edit Offers")
   expect tab.texts(css(".inspector option")) == ["Screen opens", "Booking", "Seats"]

@@ -63,7 +63,7 @@ pub view ScreenButtons() {
 }
 
 view EarlierScreens() {
-  <div class="shelf" role="group" aria-label="Earlier screens">
+  <div class="earlier-screens" role="group" aria-label="Earlier screens">
     <small aria-hidden="true">"Earlier screens, and when they were replaced"</small>
     for i, kept in earlier.listed key i {
       <menus.MenuItem class="earlier" on.click={start_from(kept.screen, is_listed: true)}>

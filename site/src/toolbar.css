@@ -4,7 +4,7 @@ h1 { margin: 0; font-size: 1rem }
 header p { margin: 0; color: #a5b3cf; font-size: 0.8125rem }
 .row { --gap: 2px }
 /* On a small window, the edit that brings this warning is made far down the page. */
-.withheld { position: sticky; top: 0; z-index: var(--layer-unsaved-warning) }
+.unsaved { position: sticky; top: 0; z-index: var(--layer-unsaved-warning) }
 
 @media (width < 1100px) {
   header p { display: none }

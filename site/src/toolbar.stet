@@ -42,7 +42,7 @@ pub view Toolbar() {
     </div>
   </header>
   if saving.is_withheld {
-    <p class="alert warning withheld" role="alert">
+    <p class="alert warning unsaved" role="alert">
       "This tab's changes weren't saved, because another tab has saved a screen that this browser can't also keep. To keep them in a file, choose Export."
     </p>
   }

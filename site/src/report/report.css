@@ -5,4 +5,4 @@ h2 { margin: 0; font-size: 1.25rem }
 .clearance { display: grid; justify-items: center; gap: 6px; margin: 32px 20px; color: var(--muted-foreground); text-align: center }
 .clearance :global(svg) { width: 44px; height: 44px; color: var(--steady) }
 .clearance b { color: var(--foreground); font-size: 1.1rem }
-.clearance.withheld :global(svg) { color: var(--blink) }
+.clearance.not-yet :global(svg) { color: var(--blink) }

@@ -35,7 +35,7 @@ pub view Report() {
       </p>
       <Offers/>
     } else {
-      <p class="clearance withheld">
+      <p class="clearance not-yet">
         <Icon name={icons.triangle_alert}/>
         <b>"Not cleared yet"</b>
         if trials.has_too_many_errors {

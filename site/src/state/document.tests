@@ -72,6 +72,6 @@ test "a block can't be tied to a request that another tab removes meanwhile" {
   tab.press_in("Waits for", "enter")
   tab.reload()
   expect tab.count(css("[data-request]")) == if is_removed { 2 } else { 3 }
-  expect tab.count(css("[data-lane='4'] .joint[aria-pressed='true']"))
+  expect tab.count(css("[data-lane='4'] .dot[aria-pressed='true']"))
     == if is_removed { 1 } else { 2 }
 }

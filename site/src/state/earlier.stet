@@ -4,13 +4,13 @@ import storage
 import widgets/toasts
 import ../rules/design { Design }
 import ../rules/examples
-import ../rules/shelf { Shelf }
+import ../rules/earlier_screens { EarlierScreens }
 
 const storage_key = "earlier"
 
 // This only reads. A slot goes on showing a change that it couldn't save, but a screen mustn't be
 // listed unless it's safe.
-live store = storage.slot(storage_key, Shelf())
+live store = storage.slot(storage_key, EarlierScreens())
 
 // The screens that this tab has taken off the list.
 var taken = List<Design>()
@@ -39,10 +39,10 @@ pub fn put_back(undone: Design) {
   }
 }
 
-fn change(make_change: fn(edit Shelf)) -> Bool {
-  var latest = Shelf()
+fn change(make_change: fn(edit EarlierScreens)) -> Bool {
+  var latest = EarlierScreens()
   if Storage.get(:local, storage_key) is some(text) {
-    if json.try_decode<Shelf>(text) is some(saved) {
+    if json.try_decode<EarlierScreens>(text) is some(saved) {
       latest = saved
     } else if not Storage.set(:local, "{storage_key}.unread", text) {
       // A list that can't be read is set aside, as a slot would do, or else left alone.

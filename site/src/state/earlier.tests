@@ -1,6 +1,6 @@
 import random
 import test_tabs { css, open_blank_tab, open_tab, wait }
-import ../driving { choose_file, earlier_screens, enter, go_back_to, rename_heading, start, titled }
+import ../driving { choose_file, enter, go_back_to, listed_screens, rename_heading, start, titled }
 import ../reading { block_names }
 
 with test_tabs
@@ -10,11 +10,11 @@ test "a replaced screen outlasts a reload, and the one that it replaces is kept 
   enter(tab, "Name", "Cabin")
   for choice in ["Bag drop example", "Blank screen", "Check-in example"] { start(tab, choice) }
   tab.reload()
-  expect earlier_screens(tab) == ["Choose your seat"]
+  expect listed_screens(tab) == ["Choose your seat"]
 
   rename_heading(tab, "Second")
   go_back_to(tab, "Choose your seat")
-  expect block_names(tab)[3] == "Cabin" and earlier_screens(tab) == ["Second"]
+  expect block_names(tab)[3] == "Cabin" and listed_screens(tab) == ["Second"]
 }
 
 // The screen that should be open, and those that should be listed, by the rules in README.md.
@@ -71,7 +71,7 @@ test "whatever two tabs edit, start, open and choose, the last ten replaced scre
     wait(1s)
     reader = tabs[rng.below(2)]
     expect block_names(reader) == model.open.blocks.map(block => block.name)
-    expect earlier_screens(reader) == model.earlier.map(screen => screen.blocks[0].name)
+    expect listed_screens(reader) == model.earlier.map(screen => screen.blocks[0].name)
   }
 
   expect model.pushed_off > 3
@@ -87,15 +87,15 @@ test "the list has the last ten screens, and each only once" {
 
   start(tab, "Blank screen")
   down_to_s3 = List.filled_by(9, i => "S{11 - i}")
-  expect earlier_screens(tab) == down_to_s3 + ["S2"]
+  expect listed_screens(tab) == down_to_s3 + ["S2"]
   go_back_to(tab, "S2")
-  expect earlier_screens(tab) == down_to_s3
+  expect listed_screens(tab) == down_to_s3
 
   tab.click("Export")
   start(tab, "Blank screen")
   choose_file(tab, tab.downloads()[0].body)
   start(tab, "Blank screen")
-  expect earlier_screens(tab) == ["S2"] + down_to_s3
+  expect listed_screens(tab) == ["S2"] + down_to_s3
 }
 
 test "a screen with no blocks is listed too, and each says when it was replaced" {
@@ -108,7 +108,7 @@ test "a screen with no blocks is listed too, and each says when it was replaced"
   wait(90s)
   start(tab, "Blank screen")
   wait(1h)
-  expect earlier_screens(tab) == ["Later", "Screen with no blocks"]
+  expect listed_screens(tab) == ["Later", "Screen with no blocks"]
   tab.click("New")
   expect tab.texts(css(".earlier small")) == ["Mar 1, 2027, 9:01:30 AM", "Mar 1, 2027, 9:00:00 AM"]
 }
@@ -121,7 +121,17 @@ test "a chosen screen stays listed if it can't be saved as the open one" {
   go_back_to(tab, "First")
   expect block_names(tab)[0] == "First"
   tab.reload()
-  expect earlier_screens(tab) == ["First"]
+  expect listed_screens(tab) == ["First"]
+}
+
+test "a list that's written in the saved format is shown, and its screen opens" {
+  tab = open_tab("/")
+  heading = `{"id":1,"name":"Kept","kind":"heading","height":44}`
+  screen = `{"requests":[],"blocks":[` + heading + "]}"
+  text = `{"kept":[{"screen":` + screen + `,"replaced_at":"2027-01-15T08:00:00Z"}]}`
+  tab.store(:local, "earlier", text)
+  go_back_to(tab, "Kept")
+  expect block_names(tab) == ["Kept"]
 }
 
 test "a list that can't be read is set aside, and a new one is begun" {
@@ -129,7 +139,7 @@ test "a list that can't be read is set aside, and a new one is begun" {
   tab.store(:local, "earlier", "nonsense")
   rename_heading(tab, "First")
   start(tab, "Blank screen")
-  expect earlier_screens(tab) == ["First"] and tab.stored(:local, "earlier.unread") == "nonsense"
+  expect listed_screens(tab) == ["First"] and tab.stored(:local, "earlier.unread") == "nonsense"
 }
 
 test "a chosen screen isn't lost if the choice is undone" {
@@ -139,7 +149,7 @@ test "a chosen screen isn't lost if the choice is undone" {
   go_back_to(tab, "First")
   tab.click("Undo")
   start(tab, "Bag drop example")
-  expect tab.is_disabled("Redo") and earlier_screens(tab) == ["First"]
+  expect tab.is_disabled("Redo") and listed_screens(tab) == ["First"]
 }
 
 test "a chosen screen that was open already isn't lost if an older step is undone or redone" {
@@ -148,11 +158,11 @@ test "a chosen screen that was open already isn't lost if an older step is undon
   start(tab, "Blank screen")
   tab.click("Undo")
   go_back_to(tab, "First")
-  expect earlier_screens(tab).is_empty()
+  expect listed_screens(tab).is_empty()
   key = each("ctrl+z", "ctrl+shift+z")
   for _ in 0..2 { tab.press(key) }
   tab.reload()
-  expect block_names(tab).has("First") or earlier_screens(tab) == ["First"]
+  expect block_names(tab).has("First") or listed_screens(tab) == ["First"]
 }
 
 test "Undo says so if the browser can't put a chosen screen back" {

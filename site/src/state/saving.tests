@@ -3,11 +3,11 @@ import json
 import random
 import test_tabs { BrowserTab, css, open_tab, role, wait }
 import ../driving {
-  choose_file, earlier_screens, go_back_to, open_at, open_with, rename_heading, start, titled,
+  choose_file, go_back_to, listed_screens, open_at, open_with, rename_heading, start, titled,
 }
 import ../reading { block_names, response_times, stored_screen }
 import ../rules/reader { read_file }
-import ../rules/shelf { Shelf }
+import ../rules/earlier_screens { EarlierScreens }
 
 with test_tabs
 
@@ -28,7 +28,7 @@ test "if the browser can't keep a screen, every way of replacing it asks first" 
 
     expect block_names(tab)[0] == "Second"
     tab.click(answer)
-    expect block_names(tab)[0] == shown and earlier_screens(tab) == ["First"]
+    expect block_names(tab)[0] == shown and listed_screens(tab) == ["First"]
   }
 
   tab.click("Undo")
@@ -43,14 +43,14 @@ test "a screen that another tab saves while the page is asking is kept" {
   tab.set_storage_full(false)
   rename_heading(open_tab("/"), "Second")
   tab.click("Replace")
-  expect block_names(tab).is_empty() and earlier_screens(tab) == ["Second"]
+  expect block_names(tab).is_empty() and listed_screens(tab) == ["Second"]
 }
 
 test "New keeps a saved screen that this tab never heard of" {
   tab = open_tab("/")
   tab.store(:local, "design", json.encode(titled("Unheard")), is_heard: false)
   start(tab, "Blank screen")
-  expect earlier_screens(tab) == ["Unheard"]
+  expect listed_screens(tab) == ["Unheard"]
 }
 
 test "after a failed save, New keeps this tab's screen and any that another has saved since" {
@@ -62,7 +62,7 @@ test "after a failed save, New keeps this tab's screen and any that another has 
   is_overtaken = each(false, true)
   if is_overtaken { rename_heading(open_tab("/"), "Other") }
   start(tab, "Blank screen")
-  expect earlier_screens(tab)
+  expect listed_screens(tab)
     == if is_overtaken { ["Never saved", "Other"] } else { ["Never saved"] }
 }
 
@@ -78,7 +78,7 @@ test "an edit after a failed save keeps another tab's screen, but without one it
   tab.reload()
   expect block_names(tab)[0] == if has_failed { "Unsaved" } else { "Other" }
   expect response_times(tab)[0] == "400 ms"
-  expect earlier_screens(tab) == if has_failed { ["Other"] } else { [] }
+  expect listed_screens(tab) == if has_failed { ["Other"] } else { [] }
 }
 
 // Chromium has room for 5 Mi characters. This leaves enough for one screen, but not for a second.
@@ -99,7 +99,7 @@ test "if the other tab's screen can't be kept it stays saved, and this tab says 
   leave_room_for_one(tab)
   rename_heading(tab, "Later")
   for (step, shown) in [("Undo", "Unsaved"), ("Redo", "Later")] {
-    expect stored_screen(tab).blocks[0].name == "Other" and earlier_screens(tab).is_empty()
+    expect stored_screen(tab).blocks[0].name == "Other" and listed_screens(tab).is_empty()
     expect tab.has_text(role(:alert), "This tab's changes weren't saved")
     tab.click(step)
     expect block_names(tab)[0] == shown
@@ -108,18 +108,18 @@ test "if the other tab's screen can't be kept it stays saved, and this tab says 
   tab.resize(390, 800)
   wait(50ms)
   tab.focus("Height")
-  expect tab.bounding_box(css("h1")).y < 0.0 and tab.bounding_box(css(".withheld")).y == 0.0
+  expect tab.bounding_box(css("h1")).y < 0.0 and tab.bounding_box(css(".unsaved")).y == 0.0
 
   tab.store(:local, "padding", none)
   tab.press_in("Booking response", "right")
   expect not tab.has_text(css("body"), "weren't saved")
   tab.reload()
-  expect block_names(tab)[0] == "Later" and earlier_screens(tab) == ["Other"]
+  expect block_names(tab)[0] == "Later" and listed_screens(tab) == ["Other"]
 }
 
 fn stored_names(tab: BrowserTab) -> List<Text> {
   text = tab.stored(:local, "earlier") else return []
-  found = json.try_decode<Shelf>(text) else panic("it can't be read")
+  found = json.try_decode<EarlierScreens>(text) else panic("it can't be read")
   found.kept.map(kept => kept.screen.blocks[0].name)
 }
 
@@ -203,5 +203,5 @@ test "New asks before losing a screen that couldn't be saved, and keeps both onc
   tab.set_storage_full(false)
   start(tab, "Blank screen")
   expect not tab.is_visible(question) and not tab.has_text(css("body"), "weren't saved")
-  expect block_names(tab).is_empty() and earlier_screens(tab) == ["Unsaved", "Other"]
+  expect block_names(tab).is_empty() and listed_screens(tab) == ["Unsaved", "Other"]
 }

@@ -6,7 +6,7 @@ import ../state/runs
 import ../words
 import ./group_marks { GroupMarks }
 import ./handle { Handle }
-import ./wires { Joints }
+import ./wires { Dots }
 
 pub view BlockTrack(lane: Lane) {
   live flagged = runs.own.findings.filter(found => found.problem.block() == lane.block.id)
@@ -29,7 +29,7 @@ pub view BlockTrack(lane: Lane) {
       ></i>
     }
     <GroupMarks lane={lane}/>
-    <Joints block={lane.block}/>
+    <Dots block={lane.block}/>
     if lane.schedule.content_at is some(appears) and lane.block.tap_after is some(after) {
       <Taps block={lane.block} appears={appears} yours={after}/>
     }

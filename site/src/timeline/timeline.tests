@@ -19,7 +19,7 @@ test "a block's track has its spells, what it waits for and what goes wrong" {
   expect drawn(tab, "[data-lane='2'] [data-phase='placeholder']") == "100 500"
   expect drawn(tab, "[data-lane='2'] [data-phase='content']") == "500 5000"
   expect drawn(tab, "[data-lane='3'] .flag") == "250 380"
-  expect drawn(tab, "[data-lane='4'] .joint[aria-pressed='true']") == "1680"
+  expect drawn(tab, "[data-lane='4'] .dot[aria-pressed='true']") == "1680"
   expect drawn(tab, "[data-lane='6'] .flag.shift") == "1680 1880"
   expect drawn(tab, "[data-lane='6'] .tap") == "1880"
 }

@@ -5,10 +5,10 @@
   translate: -50% 0;
 }
 /* The dot that's seen is ::before, and ::after is its margin. style.css says why. */
-.joint { width: 12px; height: 12px; min-height: 0; margin: -6px; padding: 0; border: 0; border-radius: 50%; translate: none; transition: box-shadow 0.1s }
-.joint::before { content: ""; position: absolute; inset: 0; z-index: var(--layer-dot); border: 1.5px solid var(--hue); border-radius: 50%; background: var(--background) }
-.joint::after { content: ""; position: absolute; inset: -6px; z-index: var(--layer-margin) }
-.joint[aria-pressed="true"]::before { background: var(--hue) }
+.dot { width: 12px; height: 12px; min-height: 0; margin: -6px; padding: 0; border: 0; border-radius: 50%; translate: none; transition: box-shadow 0.1s }
+.dot::before { content: ""; position: absolute; inset: 0; z-index: var(--layer-dot); border: 1.5px solid var(--hue); border-radius: 50%; background: var(--background) }
+.dot::after { content: ""; position: absolute; inset: -6px; z-index: var(--layer-margin) }
+.dot[aria-pressed="true"]::before { background: var(--hue) }
 .front::before { z-index: var(--layer-selected-dot) }
 /* It grows behind its neighbors, so that it hides none of them. */
-.joint:hover { box-shadow: 0 0 0 2px var(--hue) }
+.dot:hover { box-shadow: 0 0 0 2px var(--hue) }

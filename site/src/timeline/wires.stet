@@ -13,7 +13,7 @@ pub view Wires() {
 
   for row, request in document.design.requests {
     sent = runs.own.played.exchanges[row].sent else continue
-    last = document.design.blocks.find_last_where(block => has_joint(block, request)) else continue
+    last = document.design.blocks.find_last_where(block => has_dot(block, request)) else continue
     <i
       class="moment wire"
       data-hue={marks.hue(request.id)}
@@ -24,8 +24,8 @@ pub view Wires() {
   }
 }
 
-// The selected block or request also has an empty joint for each tie that it could make.
-fn has_joint(block: Block, request: Request) -> Bool {
+// The selected block or request also has a hollow dot for each tie that it could make.
+fn has_dot(block: Block, request: Request) -> Bool {
   block.needs.has(request.id)
     or selection.part == :request(request.id)
     or selection.part == :block(block.id)
@@ -38,17 +38,17 @@ action toggle(block: design.Id, request: design.Id) {
     it => it.change_block(block, found => edits.toggle_need(edit found, request))
   )
 
-  // With one of the two selected, an emptied joint stays in sight to be clicked again.
+  // With one of the two selected, a dot that's been emptied stays in sight to be clicked again.
   if selection.part != :request(request) { selection.select(:block(block)) }
 }
 
 // The places where the wires cross one block's track.
-pub view Joints(block: Block) {
-  for row, request in document.design.requests if has_joint(block, request) {
+pub view Dots(block: Block) {
+  for row, request in document.design.requests if has_dot(block, request) {
     sent = runs.own.played.exchanges[row].sent else continue
     is_tied = block.needs.has(request.id)
     <button
-      class="plain moment joint"
+      class="plain moment dot"
       class.front={selection.part == :request(request.id)}
       aria-label="{block.name} waits for {request.name}"
       aria-pressed={is_tied}

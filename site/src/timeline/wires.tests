@@ -88,7 +88,7 @@ fn layers(tab: BrowserTab, screen: Design, selected: Id?) -> List<Shape> {
   shown = screen.requests.filter(
     it => (selected else it.id) == it.id or screen.blocks[0].needs.has(it.id)
   )
-  boxes = tab.bounding_boxes(css(".joint"))
+  boxes = tab.bounding_boxes(css(".dot"))
   dots = List.filled_by(shown.size, i => Shape { box: boxes[i], request: shown[i].id }).reversed()
   [earliest, tap, latest] = tab.bounding_boxes(css(".range-end, .tap")) else panic("it has three")
   handles = [
@@ -149,7 +149,7 @@ test "a dot takes its press even if the entry that's being typed then moves it" 
   expect tab.value("In your run") == "900" and tab.is_disabled("Undo")
 }
 
-test "a joint ties a block to a new request, and unties it" {
+test "a dot ties a block to a new request, and unties it" {
   tab = open_tab("/")
   tab.click("Add request")
   tab.click("Choose your seat waits for Request")
@@ -158,14 +158,14 @@ test "a joint ties a block to a new request, and unties it" {
   expect drawn(tab, "[data-lane='1'] .spell") == "0 5000"
 }
 
-test "of two responses that arrive together, the selected one's joint takes the click" {
+test "of two responses that arrive together, the selected one's dot takes the click" {
   tab = open_tab("/")
   tab.click("Add request")
   tab.click("Add request")
   tab.click("Flight waits for Request 2")
   tab.click("Edit Request")
-  joint = "Flight waits for Request"
-  expect tab.bounding_box(joint).overlaps(tab.bounding_box("Flight waits for Request 2"))
-  tab.click(joint)
-  expect tab.attribute(joint, "aria-pressed") == "true"
+  dot = "Flight waits for Request"
+  expect tab.bounding_box(dot).overlaps(tab.bounding_box("Flight waits for Request 2"))
+  tab.click(dot)
+  expect tab.attribute(dot, "aria-pressed") == "true"
 }

@@ -7,16 +7,16 @@ const max_kept = 10
 pub data Kept { screen: Design, replaced_at: Moment }
 
 // The newest comes first.
-pub type Shelf { pub readonly kept: List<Kept> }
+pub type EarlierScreens { pub readonly kept: List<Kept> }
 
-pub Shelf is Json { is_saved = true }
+pub EarlierScreens is Json { is_saved = true }
 
-pub fn Shelf.new() -> Shelf { Shelf { kept: [] } }
+pub fn EarlierScreens.new() -> EarlierScreens { EarlierScreens { kept: [] } }
 
-fn Shelf.has(self, screen: Design) -> Bool { @kept.any(it => it.screen == screen) }
+fn EarlierScreens.has(self, screen: Design) -> Bool { @kept.any(it => it.screen == screen) }
 
-// `chosen` is a screen that's about to be taken off the shelf, so that no other has to make room.
-pub fn Shelf.keep(edit self, screen: Design, now: Moment, chosen: Design?) {
+// `chosen` is a screen that's about to be taken off the list, so that no other has to make room.
+pub fn EarlierScreens.keep(edit self, screen: Design, now: Moment, chosen: Design?) {
   spec all = [Kept { screen, replaced_at: now }] + (old @kept).filter(it => it.screen != screen)
   spec has_room = chosen is some(leaving) and any it in all { it.screen == leaving }
   claim @kept == if has_room { all } else { all[..min(10, all.size)] }
@@ -32,7 +32,7 @@ pub fn Shelf.keep(edit self, screen: Design, now: Moment, chosen: Design?) {
   @kept.truncate(max_kept)
 }
 
-pub fn Shelf.remove(edit self, screen: Design) {
+pub fn EarlierScreens.remove(edit self, screen: Design) {
   claim @kept == (old @kept).filter(it => it.screen != screen)
 
   @kept.retain(it => it.screen != screen)
