@@ -4,7 +4,7 @@ import widgets/combobox
 import ../marks { KindIcon }
 import ../rules/design { Block, Height, Id, Placeholder, Style, max_height, min_height }
 import ../rules/groups
-import ../rules/tapping
+import ../rules/tap_edits
 import ../state/document
 import ./controls { NameField, RemoveButton, SideBySide, Switch, TimeField }
 
@@ -128,32 +128,32 @@ view TapFields(block: Block) {
   <Switch
     label="The passenger taps it"
     is_on={block.tap_after is not none}
-    on.flip={change(block.id, it => tapping.set_tapped(edit it, value))}
+    on.flip={change(block.id, it => tap_edits.set_tapped(edit it, value))}
   />
   if block.tap_after is some(after) {
     <Switch
       label="Passengers vary"
       is_on={block.tap_range is not none}
-      on.flip={change(block.id, it => tapping.set_varied(edit it, value))}
+      on.flip={change(block.id, it => tap_edits.set_varied(edit it, value))}
     />
     <SideBySide>
       if block.tap_range is some(range) {
         <TimeField
           label="Earliest tap"
           time={range.earliest}
-          on.enter={change(block.id, it => tapping.set_earliest(edit it, value))}
+          on.enter={change(block.id, it => tap_edits.set_earliest(edit it, value))}
         />
       }
       <TimeField
         label="Your tap"
         time={after}
-        on.enter={change(block.id, it => tapping.set_tap(edit it, value))}
+        on.enter={change(block.id, it => tap_edits.set_tap(edit it, value))}
       />
       if block.tap_range is some(range) {
         <TimeField
           label="Latest tap"
           time={range.latest}
-          on.enter={change(block.id, it => tapping.set_latest(edit it, value))}
+          on.enter={change(block.id, it => tap_edits.set_latest(edit it, value))}
         />
       }
     </SideBySide>

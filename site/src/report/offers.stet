@@ -1,12 +1,14 @@
 // Names the buttons that were tried at only one time, beside an offer to try more.
 import ../rules/design { Id }
-import ../rules/tapping
+import ../rules/tap_edits
 import ../state/document
 import ../state/trials
 import ../words
 
 fn vary(button: Id) {
-  document.change_now(it => it.change_block(button, block => tapping.set_varied(edit block, true)))
+  document.change_now(
+    it => it.change_block(button, block => tap_edits.set_varied(edit block, true))
+  )
 }
 
 pub view Offers() {

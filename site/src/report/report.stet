@@ -9,7 +9,7 @@ import ./causes { Causes }
 import ./errors { Errors }
 import ./failures { Failures }
 import ./limits { Limits }
-import ./missed { Missed }
+import ./miss_shares { MissShares }
 import ./offers { Offers }
 import ./tiles { Tiles }
 
@@ -22,7 +22,7 @@ pub view Report() {
   <section class="report" aria-label="Batch" tabindex="-1">
     <Score/>
     <Tiles/>
-    <Missed/>
+    <MissShares/>
     <Errors/>
     if trials.failing > 0 {
       <Causes only={@only} on.choose={@chosen = value}/>

@@ -8,7 +8,7 @@ import ./promises
 import ./replay { Lane }
 import ./run { Run }
 import ./sight
-import ./tapping
+import ./tap_edits
 
 part proofs/batch
 
@@ -85,7 +85,7 @@ pub fn make_own(edit screen: Design, delays: [Ms]) {
   for tally in run.tallies {
     id = screen.blocks[tally.button].id
     time = tally.misses.first()?.earliest else run.first_caught(id) else continue
-    screen.change_block(id, block => tapping.set_tap(edit block, time))
+    screen.change_block(id, block => tap_edits.set_tap(edit block, time))
   }
 }
 

@@ -1,6 +1,6 @@
 // The times in a design that can be dragged along the timeline.
 import ./design { Design, Id, Ms }
-import ./tapping
+import ./tap_edits
 
 pub type Knob =
   | pause(request: Id)
@@ -15,8 +15,8 @@ pub fn Knob.set(self, edit design: Design, value: Ms) {
     :pause(id) => design.change_request(id, request => request.pause = value)
     :response(id) => design.change_request(id, request => request.delay = value)
     :timeout(id) => design.change_request(id, request => request.timeout = value)
-    :tap(id) => design.change_block(id, block => tapping.set_tap(edit block, value))
-    :earliest_tap(id) => design.change_block(id, block => tapping.set_earliest(edit block, value))
-    :latest_tap(id) => design.change_block(id, block => tapping.set_latest(edit block, value))
+    :tap(id) => design.change_block(id, block => tap_edits.set_tap(edit block, value))
+    :earliest_tap(id) => design.change_block(id, block => tap_edits.set_earliest(edit block, value))
+    :latest_tap(id) => design.change_block(id, block => tap_edits.set_latest(edit block, value))
   }
 }

@@ -23,12 +23,12 @@ spec fn all_taps_land(lanes: [Lane], checks: Checks) -> Bool {
 // The harm is a passenger who misses in a run that's called steady, be it on a kiosk or in a batch.
 pub proof fn steady_runs_are_never_missed(screen: Design, delays: [Ms]) {
   require delays.size == screen.requests.size
-  claim if Run(screen, delays) returns played and played.findings.is_empty() {
-    all_taps_land(played.played.lanes, screen.checks)
+  claim if Run(screen, delays) returns run and run.findings.is_empty() {
+    all_taps_land(run.played.lanes, screen.checks)
   }
 
-  if Run(screen, delays) returns played and played.findings.is_empty() {
-    still_buttons_are_hit(played.played.lanes, screen.checks, played.tallies)
+  if Run(screen, delays) returns run and run.findings.is_empty() {
+    still_buttons_are_hit(run.played.lanes, screen.checks, run.tallies)
   }
 }
 
@@ -125,8 +125,8 @@ pub proof fn widening_clears_no_screen(
   }
 }
 
-// Without a range, a move is judged by the rule that there was before there were any.
-pub proof fn one_tap_is_judged_as_before(lane: Lane, checks: Checks, found: Finding) {
+// Without a range, a move counts just when it comes between your aim and your tap.
+pub proof fn only_your_tap_counts_without_a_range(lane: Lane, checks: Checks, found: Finding) {
   require lane.block.tap_range is none
 
   spec tap_at = (lane.schedule.content_at else 0) + (lane.block.tap_after else 0)

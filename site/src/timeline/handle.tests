@@ -7,7 +7,7 @@ import ../reading {
   clock, drawn, number_in, phases, response_times, stored_screen, tap_times, verdict,
 }
 import ../rules/examples { check_in }
-import ../rules/tapping
+import ../rules/tap_edits
 
 with test_tabs
 
@@ -118,7 +118,7 @@ test "whatever its time, every kind of handle is on its track and goes on taking
   time: Ms = each(0, 4620, 4630, 59_900)
   var screen = copy check_in
   if knob is :earliest_tap(_) | :latest_tap(_) {
-    screen.change_block(6, button => tapping.set_varied(edit button, true))
+    screen.change_block(6, button => tap_edits.set_varied(edit button, true))
   }
 
   knob.set(edit screen, time)
@@ -244,7 +244,7 @@ test "a handle takes the time where it's dropped, unless it was beyond the end a
     origin = 380 + rng.below(10)
     (end, time) = (5000 - origin, 5000 - origin + beyond)
     var screen = copy check_in
-    screen.change_block(6, button => tapping.set_varied(edit button, true))
+    screen.change_block(6, button => tap_edits.set_varied(edit button, true))
     Knob.response(1).set(edit screen, origin)
     knob.set(edit screen, time)
     for (moved, down) in [(0, 12.0), (60, 0.0), (-500, 0.0)] {

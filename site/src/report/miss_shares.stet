@@ -6,7 +6,7 @@ import ../state/document
 import ../state/trials
 import ../words
 
-pub view Missed() {
+pub view MissShares() {
   <div class="misses">
     for position, block in document.committed.blocks if block.tap_after is not none {
       <div class="tally" data-button={block.id}>
