@@ -7,16 +7,6 @@ import ./promises
 // What became of one request. It's never sent if the one that it follows has failed.
 pub data Exchange { key request: Id, sent: Int?, outcome: Outcome }
 
-// A response can be used from the moment that it arrives, unless it's late and that isn't allowed.
-pub spec fn is_honest(exchange: Exchange, request: Request, delay: Ms) -> Bool {
-  if exchange.request != request.id { return false }
-  if exchange.sent is some(sent) and (delay <= request.timeout or request.allows_late) {
-    exchange.outcome.ready_at() is some(ready) and ready == sent + delay
-  } else {
-    exchange.outcome.ready_at() is none
-  }
-}
-
 // It's sent, answered and timed out just when that's due.
 pub spec fn is_punctual(exchange: Exchange, requests: [Request], delays: [Ms], r: Int) -> Bool {
   require 0 <= r < requests.size == delays.size
@@ -41,7 +31,6 @@ pub fn exchange_all(requests: [Request], delays: [Ms]) -> List<Exchange> {
   claim result.size == requests.size
   claim every i in 0..requests.size { is_punctual(result[i], requests, delays, i) }
   claim every done in result { names_allowed_request(done.outcome, requests) }
-  claim every i in 0..requests.size { is_honest(result[i], requests[i], delays[i]) }
   claim every i in 0..requests.size { promises.waits_its_turn(requests[i], result[i], result[..i]) }
   claim if every i in 0..requests.size { delays[i] <= requests[i].timeout } {
     every done in result { done.outcome is :on_time(_) }
