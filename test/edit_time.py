@@ -132,8 +132,17 @@ class QuietHandler(http.server.SimpleHTTPRequestHandler):
         pass
 
 
+def built_site():
+    """`stet test --scripts` names its build in SITE. Run by hand, this makes one."""
+    if "SITE" in os.environ:
+        return os.environ["SITE"]
+    project = os.path.dirname(os.path.dirname(os.path.abspath(__file__)))
+    subprocess.run(["stet", "build"], cwd=project, check=True)
+    return os.path.join(project, "site", "tmp", "site")
+
+
 def main():
-    handler = functools.partial(QuietHandler, directory=os.environ["SITE"])
+    handler = functools.partial(QuietHandler, directory=built_site())
     server = http.server.ThreadingHTTPServer(("127.0.0.1", 0), handler)
     threading.Thread(target=server.serve_forever, daemon=True).start()
     url = f"http://127.0.0.1:{server.server_port}/"
