@@ -1,4 +1,4 @@
-import test_tabs { BrowserTab, css, open_tab, role }
+import test_tabs { BrowserTab, becomes_true, css, open_tab, role, wait }
 import ../driving { enter, open_with, set_error_limit }
 import ../reading { response_times, verdict }
 import ../rules/design { Block, Checks, Design, Request }
@@ -59,6 +59,30 @@ test "taking each fix in turn makes every run steady" {
 
   expect score(tab) == "All 200 runs are steady"
   expect tab.is_checked("Keep its space while it waits") and tab.value("Stays at least") == "300"
+}
+
+test "the example in README.md clears the check-in as it says" {
+  set_time_limit(2m)
+  tab = open_tab("/")
+  tab.set_frame_rate(10)
+  tab.click("Play")
+  expect becomes_true(5s, () => tab.texts(css("#own .finger")) == ["Missed! Tapped Upgrade"])
+  expect score(tab) == "100 of 200 runs go wrong" and tab.count(css(".fix")) == 5
+  for (fix, then) in [
+    ("Hold 300 ms: Passenger blinks", "78 of 200 runs go wrong"),
+    ("Keep space: Seat map moves Continue", "52 of 200 runs go wrong"),
+    ("Hold 300 ms: Seat map blinks", "33 of 200 runs go wrong"),
+    ("Keep space: Upgrade moves Continue", "14 of 200 runs go wrong"),
+    ("Keep error: Upgrade flashes an error when Offers is late", "All 200 runs are steady"),
+  ] {
+    wait(1s)
+    tab.click(fix)
+    expect score(tab) == then
+  }
+
+  expect tab.is_visible("Cleared for takeoff")
+  tab.click("Play")
+  expect becomes_true(5s, () => tab.texts(css("#own .finger")) == ["Tapped Continue"])
 }
 
 test "a steady batch doesn't clear a screen whose own run misses a tap" {
