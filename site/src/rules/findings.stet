@@ -157,6 +157,7 @@ fn find_shifts(lanes: [Lane], checks: Checks, time: Int) -> List<Finding> {
   // If several blocks change at once, the one that takes the button furthest that way is blamed.
   var found = List<Finding>(), distance = 0, grows_most = 0, shrinks_most = 0
   for button, lane in lanes {
+    // Whichever way the button moves, a block above it goes that way, so each shift so far is true.
     invariant if button < lanes.size { distance == sight.movement(lanes, button, time) }
     invariant 0 <= grows_most < max(button, 1) and 0 <= shrinks_most < max(button, 1)
     invariant if distance > 0 { growths[grows_most] > 0 }

@@ -77,7 +77,6 @@ fn still_frame(lanes: [Lane], from: Int, until: Int) -> Frame {
   frame = Frame { from, until, slots: lay_out(lanes, from) }
   prove every time in from..until { shows(frame.slots, lanes, time) } by {
     phases_stay(lanes, from, time)
-    prove every i in 0..lanes.size { sight.top(lanes, i, time) == sight.top(lanes, i, from) }
   }
 
   frame

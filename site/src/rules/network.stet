@@ -47,6 +47,7 @@ pub fn exchange_all(requests: [Request], delays: [Ms]) -> List<Exchange> {
       :on_time(0)
     }
 
+    // The wait before it is just its leader's, so it's punctual because that one is.
     spec leader = due.leader(requests, i)
     prove (leader is none) == (request.after is none)
     prove if leader is some(r) {
